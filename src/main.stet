@@ -1,0 +1,38 @@
+// A server that turns pairwise delay measurements into a correction for each antenna. README.md has
+// its settings and its protocol.
+import cli
+import net
+import system
+import tasks
+import server/listener
+import server/saved_state
+import ./roster { Roster }
+import ./state { database }
+import ./talk
+
+data Options is cli.Cli {
+  listen: net.Address,  // where agents connect
+  data: cli.File?,      // the folder that holds the measurements (data by default)
+}
+
+fn serve(address: net.Address, array: Roster) {
+  has_listened = listener.serve(
+    address.host,
+    address.port,
+    talk.options,
+    port => Console.line("listening on {address.line_with_port(port)}"),
+    connection => talk.handle_connection(edit connection, array),
+    talk.send_goodbye,
+  )
+  if not has_listened { tasks.quit(1) }
+}
+
+fn main() {
+  system.private_file_modes()  // so that this machine's other users can't read what it saves
+  options = cli.read<Options>("delay-consensus")
+  array = roster.from_env()
+  folder: Path = options.data?.path() else "data"
+  with saved_state.Store = database.open_in(folder) {
+    database.upkeep().run(() => serve(options.listen, array))
+  }
+}

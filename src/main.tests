@@ -1,0 +1,103 @@
+// These tests run the real main on a simulated network, disk and clock.
+import tasks
+import server/scenarios { checkpoint, power_loss, send_sigterm, set_disk_fault, start, write_bytes }
+
+with scenarios
+
+fn token(name: Str) -> Text { "the-test-token-of-{name}" }
+
+fn with_server(scenario: fn()) {
+  agents = ["a", "b", "c", "d", "e"].map(name => "{name}:{token(name)}").join(",")
+  scenarios.run(main, settings: ["--listen", "127.0.0.1:8090", "ANTENNA_TOKENS={agents}"], scenario)
+}
+
+// Signs in on a new connection, and sends the requests. Returns the replies to them, which are
+// empty if none came.
+fn call(caller: Str, requests: Str) -> Text {
+  reply = write_bytes(caller, "HELLO {token(caller)}\n{requests}\n", 10s)
+  scenarios.close(caller)
+  reply.bytes().utf8_lossy().trim_prefix("OK {caller}\n").trim_end()
+}
+
+// ## Connections
+
+test "a stranger is turned away, and its later lines aren't run" {
+  (greeting, refusal) = each(("", "ERR hello_first\n"), ("HELLO guess\n", "ERR denied\n"))
+  with_server(() => {
+    reply = write_bytes("stranger", "{greeting}REPORT 7 b 1 1\n", 1s)
+    expect reply.bytes() == refusal
+    expect reply.is_closed()
+  })
+}
+
+test "a line that isn't a command, or is too long, closes the connection" {
+  with_server(() => {
+    expect call("a", "DANCE\nREPORT 7 b 1 1") == "ERR unknown_command"
+    expect call("a", "{"x".repeat(2_000)}\nREPORT 7 b 1 1") == "ERR too_long"
+    expect call("a", "REPORT 7 b 1 1\r") == "OK added"
+  })
+}
+
+test "a shutdown doesn't wait for an idle agent" {
+  with_server(() => {
+    expect write_bytes("a", "HELLO {token("a")}\n", 1s).bytes() == "OK a\n"
+    since = checkpoint()
+    send_sigterm()
+    expect since.exit_codes() == [0]
+    expect checkpoint().at - since.at < 1000
+  })
+}
+
+// ## Reports
+
+test "a pair is one pair from either end, and another in the next observation" {
+  with_server(() => {
+    expect call("a", "REPORT 7 b 1.5 0.1\nREPORT 7 b 1.5 0.1") == "OK added\nOK unchanged"
+    expect call("b", "REPORT 7 a -1.5 0.1") == "OK unchanged"
+    expect call("b", "REPORT 7 a -1.6 0.1") == "OK replaced"
+    expect call("b", "REPORT 8 a -1.6 0.1") == "OK added"
+  })
+}
+
+test "a bad report is refused, and the connection stays open" {
+  with_server(() => {
+    for id, (arguments, reason) in [
+      ("7 b 1", "bad_arguments"),
+      ("-7 b 1 1", "bad_observation"),
+      ("9223372036854775808 b 1 1", "bad_observation"),
+      ("7 z 1 1", "unknown_antenna"),
+      ("7 a 1 1", "same_antenna"),
+      ("7 b NaN 1", "bad_delay"),
+      ("7 b 0.0001 1", "bad_delay"),
+      ("7 b -1000000000.001 1", "bad_delay"),
+      ("7 b 1 0", "bad_uncertainty"),
+      ("7 b 1 -1", "bad_uncertainty"),
+      ("7 b 1 1000.001", "bad_uncertainty"),
+    ] {
+      expect call("a", "REPORT {arguments}\nREPORT {id} b -1e9 1000") == "ERR {reason}\nOK added"
+    }
+  })
+}
+
+test "when both ends report at once, the pair is added once" {
+  with_server(() => {
+    replies = simulate(only: [], () => {
+      tasks.map([("a", "b 2"), ("b", "a -2")], ((end, rest)) => call(end, "REPORT 7 {rest} 1"))
+    })
+
+    expect replies.sorted() == ["OK added", "OK unchanged"]
+  })
+}
+
+test "a report that can't be saved isn't confirmed" {
+  with_server(() => {
+    set_disk_fault(:full)
+    expect call("a", "REPORT 7 b 1 1") == "ERR down"
+    set_disk_fault(:ok)
+    expect call("a", "REPORT 7 b 1 1") == "OK added"
+
+    power_loss()
+    start([])
+    expect call("a", "REPORT 7 b 1 1") == "OK unchanged"
+  })
+}

@@ -1,0 +1,53 @@
+// What agents report. Each range is part of a type, so it's checked once, where a value is read
+// from a request or from the disk.
+
+pub type Antenna = Text where is_antenna_name(it)
+pub type ObservationId = Int where it >= 0
+
+// Its units are picoseconds.
+pub type Nanoseconds = Decimal(3)
+
+// A second is more than any baseline on Earth needs.
+pub type Delay = Nanoseconds where -1_000_000_000 <= it <= 1_000_000_000
+
+// One standard deviation. The fit's weights go by its square, so they span twelve of a float's
+// sixteen digits.
+pub type Uncertainty = Nanoseconds where 0.001 <= it <= 1_000
+
+fn is_antenna_name(text: Str) -> Bool {
+  1 <= text.size <= 32 and text.bytes.all(c => c is 'a'..='z' | 'A'..='Z' | '0'..='9' | '-' | '_')
+}
+
+// One signal arrives `delay` later than another.
+pub data Reading { delay: Delay, uncertainty: Uncertainty }
+
+// The same reading, as the other end sees it.
+pub fn Reading.reversed(self) -> Reading {
+  claim result.delay == -@delay and result.uncertainty == @uncertainty
+
+  Reading { ..self, delay: -@delay }
+}
+
+// How much later the first antenna's signal arrives than the second's. The names are in order, so a
+// pair has only one spelling.
+pub data Measurement { first: Antenna, second: Antenna, reading: Reading } where first < second
+
+// Returns none if an antenna is measured against itself.
+pub fn from_report(reporter: Antenna, other: Antenna, reading: Reading) -> Measurement? {
+  claim (result is none) == (reporter == other)
+  claim if result is some(made) {
+    (made.first == reporter and made.second == other and made.reading == reading)
+      or (made.first == other and made.second == reporter and made.reading == reading.reversed())
+  }
+
+  if reporter == other { return none }
+  if reporter < other {
+    return Measurement { first: reporter, second: other, reading }
+  }
+
+  Measurement { first: other, second: reporter, reading: reading.reversed() }
+}
+
+pub proof fn either_end_reports_the_same(one: Antenna, other: Antenna, reading: Reading) {
+  claim from_report(one, other, reading) == from_report(other, one, reading.reversed())
+}

@@ -1,0 +1,37 @@
+// Parses a line into a request. README.md lists the commands.
+import ./measurement { Antenna, Delay, Nanoseconds, ObservationId, Reading, Uncertainty }
+import ./rejection { Rejection }
+
+pub type Request = | report(id: ObservationId, other: Antenna, reading: Reading)
+
+// Returns the token in a connection's first line.
+pub fn parse_hello(line: [u8]) -> Text? {
+  ["HELLO", token] = (try line.utf8()).words().list() else return none
+  token
+}
+
+pub fn parse(line: [u8]) -> Request {
+  text = line.utf8() else fail Rejection.unknown_command
+  match text.words().list() {
+    ["REPORT", id, other, delay, uncertainty] =>
+      :report(parse_id(id), parse_antenna(other), parse_reading(delay, uncertainty))
+    ["REPORT", ..] => fail Rejection.bad_arguments
+    else => fail Rejection.unknown_command
+  }
+}
+
+fn parse_id(word: Str) -> ObservationId {
+  word.parse_digits(10) else fail Rejection.bad_observation
+}
+
+fn parse_antenna(word: Str) -> Antenna { Antenna.of(word) else fail Rejection.unknown_antenna }
+
+fn parse_reading(delay: Str, uncertainty: Str) -> Reading {
+  Reading {
+    delay: parse_delay(delay) else fail Rejection.bad_delay,
+    uncertainty: parse_uncertainty(uncertainty) else fail Rejection.bad_uncertainty,
+  }
+}
+
+fn parse_delay(word: Str) -> Delay? { Delay.of(try Nanoseconds.read(word)) }
+fn parse_uncertainty(word: Str) -> Uncertainty? { Uncertainty.of(try Nanoseconds.read(word)) }

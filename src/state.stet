@@ -1,0 +1,52 @@
+// The stored measurements.
+import server/saved_state
+import server/store
+import ./measurement { Antenna, Measurement, ObservationId, Reading }
+import ./rejection { Rejection }
+
+const max_readings = 1_000_000
+
+type PairKey = (ObservationId, Antenna, Antenna)
+
+pub type State { readings: store.Table<PairKey, Reading> = store.Table(max_rows: max_readings) }
+
+pub State is store.Tables
+
+pub const database = saved_state.Database<State>.new()
+
+pub State is saved_state.Stored {
+  fn rules(before: State, after: State, edit tx: saved_state.Tx) {
+    in_order = after.readings.all_changes(before.readings, (key, _, _) => key.1 < key.2)
+    tx.guard_rule("a pair is stored under only one spelling", in_order)
+  }
+}
+
+pub type Recorded = added | replaced | unchanged
+
+pub fn State.record(edit self, id: ObservationId, measured: Measurement) -> Recorded {
+  // A pair's latest report takes the place of its earlier ones, and touches no other pair.
+  spec pair = (id, measured.first, measured.second)
+
+  claim if succeeds { @readings.row(pair) == measured.reading }
+  claim every other: PairKey {
+    other == pair or @readings.row(other) == (old @readings).row(other)
+  }
+
+  claim succeeds == ((old @readings).has(pair) or (old @readings).size() < old @readings.max_rows)
+
+  key: PairKey = (id, measured.first, measured.second)
+  earlier = @readings.get(key)
+  if earlier == measured.reading { return :unchanged }
+  if earlier is none and @readings.size() >= @readings.max_rows { fail Rejection.full }
+
+  @readings.put(key, measured.reading)
+  if earlier is none { :added } else { :replaced }
+}
+
+// They're in order of their names, whatever order they were reported in.
+pub fn State.measurements(self, id: ObservationId) -> List<Measurement> {
+  @readings.all()
+    .under(id)
+    .to_list()
+    .map((((_, first, second), reading)) => Measurement { first, second, reading })
+}

@@ -1,0 +1,33 @@
+import ./measurement { Delay }
+
+type Dish = a | b | c
+
+fn measured(reporter: Antenna, other: Antenna, delay: Delay) -> Measurement {
+  measurement.from_report(reporter, other, Reading { delay, uncertainty: 1 })
+    else panic("the antennas differ")
+}
+
+test "each pair is kept once, with its latest reading" (reports: List<(Dish, Dish, Delay)>) {
+  var state = State {}, latest = Map<(Text, Text), Delay>()
+  for (reporter, other, delay) in reports {
+    if reporter == other { continue }
+    _ = state.record(7, measured(reporter.name, other.name, delay))
+    latest[(reporter.name, other.name)] = delay
+    latest[(other.name, reporter.name)] = -delay
+  }
+
+  kept = state.measurements(7)
+  expect 2 * kept.size == latest.size
+  for one in kept {
+    expect latest.get((one.first, one.second)) == one.reading.delay
+  }
+
+  expect state.measurements(8).is_empty()
+}
+
+test "a full store refuses a new pair, and still lets an old one be mended" {
+  var state = State { readings: store.Table(max_rows: 1) }
+  expect state.record(7, measured("a", "b", 1)) == :added
+  expect state.record(7, measured("a", "c", 1)) fails :full
+  expect state.record(7, measured("b", "a", 2)) == :replaced
+}

@@ -1,0 +1,54 @@
+// Handles one connection: it signs the caller in, and then answers each line.
+import error
+import net
+import server/listener
+import ./commands
+import ./protocol
+import ./rejection { Rejection }
+import ./roster { Roster }
+
+const max_line_size = 1_024
+
+pub const options: listener.Options = listener.Options {
+  idle_timeout: 1h,  // An agent may have nothing to say between observations.
+  request_read_timeout: 30s,
+  shutdown_timeout: 4s,
+  files_per_connection: 0,
+}
+
+pub fn handle_connection(edit connection: listener.Connection, array: Roster) {
+  token = protocol.parse_hello(next_line(edit connection))
+    else return connection.send("ERR hello_first\n")
+  caller = array.sign_in(connection.socket, token) else return connection.send("ERR denied\n")
+  connection.send("OK {caller}\n")
+
+  loop {
+    line = next_line(edit connection)
+    reply = commands.run(array, caller, protocol.parse(line)) catch e {
+      match e {
+        // The client may be speaking another protocol, so its later lines mustn't run as commands.
+        Rejection(:unknown_command) => return connection.send("ERR unknown_command\n")
+        Rejection(reason) => "ERR {reason.name}"
+        error.Error(failure) => {
+          Log.line("can't save a change: {failure}")
+          "ERR down"
+        }
+      }
+    }
+
+    connection.send("{reply}\n")
+  }
+}
+
+fn next_line(edit connection: listener.Connection) -> List<u8> {
+  connection.mark_idle()  // A shutdown doesn't wait for a connection that is between requests.
+  connection.read_line(max_line_size)
+}
+
+pub fn send_goodbye(socket: net.Conn, reason: listener.EndReason) {
+  match reason {
+    :full => _ = Net.write(socket, "ERR busy\n")
+    :too_long => _ = Net.write(socket, "ERR too_long\n")
+    :draining | :idle | :stopped(_) | :closed | :aborted => {}
+  }
+}

@@ -1,0 +1,113 @@
+// The measurement graph. Its antennas are numbered from 0 to `count` - 1.
+import graph
+
+// The first antenna's signal arrives `delay` later than the second's. Both times are in
+// picoseconds.
+pub data Link { first: Size, second: Size, delay: Int, uncertainty: F64 }
+
+pub fn Link.variance(self) -> F64 { @uncertainty * @uncertainty }
+
+// Each antenna in `path` was measured against the one before it.
+pub spec fn is_chain(links: [Link], path: [Int]) -> Bool {
+  every at in 1..path.size {
+    any link in links {
+      (link.first == path[at - 1] and link.second == path[at])
+        or (link.second == path[at - 1] and link.first == path[at])
+    }
+  }
+}
+
+// No link runs between antennas on different sides. Two antennas have no chain between them exactly
+// when some such split parts them.
+pub spec fn is_split(links: [Link], sides: [Int]) -> Bool {
+  every link in links {
+    link.first < sides.size and link.second < sides.size and sides[link.first] == sides[link.second]
+  }
+}
+
+// Labels the antennas, so that two have the same label exactly when a chain of links joins them.
+pub fn chain_groups(count: Size, links: [Link]) -> List<Int> {
+  claim result.size == count and is_split(links, result)
+  claim every label in result { 0 <= label < count }
+  claim every sides: [Int] {
+    if sides.size == count and is_split(links, sides) {
+      every antenna in 0..count { sides[result[antenna]] == sides[antenna] }
+    }
+  }
+
+  var labels = List.filled_by(count, antenna => Int(antenna))
+  for at, link in links {
+    invariant labels.size == count and is_split(links[..at], labels)
+    invariant every label in labels { 0 <= label < count }
+    invariant every sides: [Int] {
+      if sides.size == count and is_split(links, sides) {
+        every antenna in 0..count { sides[labels[antenna]] == sides[antenna] }
+      }
+    }
+
+    (kept, merged) = (labels[link.first], labels[link.second])
+    if kept != merged {
+      labels = labels.map(label => if label == merged { kept } else { label })
+    }
+  }
+
+  labels
+}
+
+pub proof fn chain_stays_on_one_side(links: [Link], sides: [Int], path: [Int]) {
+  require is_split(links, sides) and is_chain(links, path) and path.size > 0
+
+  claim sides.get(path[0]) == sides.get(path[path.size - 1])
+
+  if path.size > 1 { chain_stays_on_one_side(links, sides, path[..path.size - 1]) }
+}
+
+// Labels the antennas, so that two have the same label exactly when they'd still be joined without
+// any one link. Every link between them is then on a loop that checks it.
+pub fn loop_groups(count: Size, links: [Link]) -> List<Int> {
+  // A second forest covers each gap that any of the other links would, and is much smaller.
+  (forest, others) = split_off_forest(links)
+  (spares, _) = split_off_forest(others)
+  both = forest + spares
+
+  on_loops = forest.filter(link => {
+    var joined = graph.UnionFind()
+    for other in both {
+      if other != link { _ = joined.union(other.first, other.second) }
+    }
+
+    joined.find(link.first) == joined.find(link.second)
+  })
+
+  chain_groups(count, on_loops)
+}
+
+// Returns a spanning forest, and the other links, each of which closes a loop in it.
+fn split_off_forest(links: [Link]) -> (List<Link>, List<Link>) {
+  var joined = graph.UnionFind(), forest = List<Link>(), others = List<Link>()
+  for link in links {
+    if joined.union(link.first, link.second) { forest.push(link) } else { others.push(link) }
+  }
+
+  (forest, others)
+}
+
+// Returns offsets that agree exactly with a spanning forest. What any other link misses them by is
+// the sum of the delays around the loop that it closes.
+pub fn forest_offsets(count: Size, links: [Link]) -> List<Int> {
+  var labels = List.filled_by(count, antenna => antenna), offsets = List.filled(count, 0)
+  for link in links {
+    (kept, merged) = (labels[link.first], labels[link.second])
+    if kept == merged { continue }
+
+    shift = offsets[link.first] - offsets[link.second] - link.delay
+    for antenna in 0..count {
+      if labels[antenna] == merged {
+        labels[antenna] = kept
+        offsets[antenna] += shift
+      }
+    }
+  }
+
+  offsets
+}

@@ -37,3 +37,13 @@ pub fn are_joined(links: [Link], from: Int, to: Int) -> Bool {
 
   reached.has(to)
 }
+
+// Every pair of the antennas from `low` up to `high`, all measured as level.
+pub fn all_pairs(low: Size, high: Size) -> List<Link> {
+  var links = List<Link>()
+  for a in low..high {
+    for b in a + 1..high { links.push(link(a, b)) }
+  }
+
+  links
+}

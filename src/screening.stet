@@ -1,0 +1,85 @@
+// Finds suspects: links without which every loop adds up. The search is greedy, and picks one link
+// even where another would do as well, so a suspect isn't yet at fault.
+import ./fit { Fit }
+import ./network { Link }
+
+// In standard deviations. An honest link is this far out once in two million.
+pub const tolerance = 5.0
+
+// Below this, a link's redundancy is only rounding error, and no loop tests it.
+const min_redundancy = 1e-13
+
+// Returns whether each link is a suspect. The other links still join all that were joined.
+pub fn find_suspects(count: Size, links: [Link]) -> List<Bool> {
+  var is_suspect = List.filled(links.size, false)
+  fitted = suspect_until_loops_close(count, links, edit is_suspect)
+
+  // A good link can look bad beside faults that hadn't been found yet, so it gets a second chance.
+  for at, link in links {
+    if is_suspect[at] and not contradicts(link, fitted) { is_suspect[at] = false }
+  }
+
+  _ = suspect_until_loops_close(count, links, edit is_suspect)
+  is_suspect
+}
+
+pub fn fit_without(count: Size, links: [Link], is_suspect: [Bool]) -> Fit {
+  var kept = List<Link>()
+  for at, link in links {
+    if not is_suspect[at] { kept.push(link) }
+  }
+
+  Fit(count, kept)
+}
+
+// Whether the loops fail that a link would close, in a fit that was made without it.
+pub fn contradicts(link: Link, others: Fit) -> Bool {
+  variance = link.variance() + others.variance(link.first, link.second)
+  others.residual(link).abs() > tolerance * variance.sqrt()
+}
+
+// Returns the fit of the links that are left.
+fn suspect_until_loops_close(count: Size, links: [Link], edit is_suspect: [Bool]) -> Fit {
+  loop {
+    fitted = fit_without(count, links, is_suspect)
+    var misfits = List<Misfit>()
+    for at, link in links {
+      if not is_suspect[at] and misfit_of(at, link, fitted) is some(misfit) { misfits.push(misfit) }
+    }
+
+    if misfits.is_empty() { return fitted }
+    for at in worst_batch(misfits) { is_suspect[at] = true }
+  }
+}
+
+// `deviations` is how far the loops through a link are from closing. `leverage` is the link's own
+// share in the fitted difference between its ends, which is 1 if it's on no loop.
+data Misfit { at: Size, deviations: F64, leverage: F64 }
+
+// The test in `contradicts`, for a link that's part of the fit.
+fn misfit_of(at: Size, link: Link, fitted: Fit) -> Misfit? {
+  leverage = fitted.variance(link.first, link.second) / link.variance()
+  redundancy = 1.0 - leverage
+  if redundancy < min_redundancy { return none }
+
+  deviations = fitted.residual(link).abs() / (link.uncertainty * redundancy.sqrt())
+  if deviations > tolerance { Misfit { at, deviations, leverage } } else { none }
+}
+
+// Returns the worst link and, to save fits in a large array, others that are at least half as bad.
+// Their leverages total at most a half. So they can't split the graph, which takes a total of 1,
+// and none is there only because one of the others drags it.
+fn worst_batch(take misfits: List<Misfit>) -> List<Size> {
+  worst = misfits.map(misfit => misfit.deviations).max() else return []
+  misfits.retain(misfit => misfit.deviations >= worst / 2.0)
+  misfits.sort_by(misfit => -misfit.deviations)
+
+  var batch = List<Size>(), leverage = 0.0
+  for misfit in misfits {
+    leverage += misfit.leverage
+    if leverage > 0.5 and not batch.is_empty() { break }
+    batch.push(misfit.at)
+  }
+
+  batch
+}

@@ -1,0 +1,32 @@
+import ./samples { Drawn, all_pairs, are_joined, link, links_of }
+
+test "a triangle may fail by five standard deviations and no more" {
+  // Three links of 10 ps give 5 * sqrt(300) = 86.6 ps.
+  expect not find_suspects(3, [link(0, 1), link(1, 2), link(2, 0, 86)]).has(true)
+  expect find_suspects(3, [link(0, 1), link(1, 2), link(2, 0, 87)]).count(flag => flag) == 1
+}
+
+test "one bad link is found, however precise it says that it is" {
+  bad = each(0..6)
+  var links = all_pairs(0, 4).map(one => Link { ..one, uncertainty: 1e6 })
+  links[bad].delay = each(10_000_000, -1_000_000_000_000)
+  links[bad].uncertainty = each(1.0, 1e3, 1e6)
+  expect find_suspects(4, links) == List.filled_by(6, at => at == bad)
+}
+
+test "the links that are left agree, and still join all that were joined" (drawn: List<Drawn>) {
+  links = links_of(drawn)
+  is_suspect = find_suspects(samples.count, links)
+  var kept = List<Link>()
+  for at, one in links {
+    if not is_suspect[at] { kept.push(one) }
+  }
+
+  for one in links { expect are_joined(kept, one.first, one.second) }
+  for one in kept {
+    others = kept.filter(other => other != one)
+    if are_joined(others, one.first, one.second) {
+      expect not contradicts(one, Fit(samples.count, others))
+    }
+  }
+}

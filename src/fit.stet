@@ -5,6 +5,9 @@
 // accurate when some links are a million times more precise than others.
 import ./network { Link }
 
+// A bound on the relative rounding error of a variance.
+pub const precision = 1e-13
+
 // A number for each pair of antennas, at [higher][lower].
 type Triangle = List<List<F64>>
 
@@ -32,9 +35,11 @@ pub fn Fit.residual(self, link: Link) -> F64 {
   left_over(link, @whole) - (@rest[link.first] - @rest[link.second])
 }
 
+pub fn Fit.joins(self, a: Size, b: Size) -> Bool { @groups[a] == @groups[b] }
+
 // The variance of the fitted difference between two antennas.
 pub fn Fit.variance(self, a: Size, b: Size) -> F64 {
-  require @groups[a] == @groups[b]
+  require @joins(a, b)
 
   if a == b { 0.0 } else { @variances[max(a, b)][min(a, b)] }
 }

@@ -5,6 +5,7 @@ import graph
 // picoseconds.
 pub data Link { first: Size, second: Size, delay: Int, uncertainty: F64 }
 
+pub fn Link.ends_at(self, antenna: Size) -> Bool { @first == antenna or @second == antenna }
 pub fn Link.variance(self) -> F64 { @uncertainty * @uncertainty }
 
 // Each antenna in `path` was measured against the one before it.

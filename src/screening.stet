@@ -6,9 +6,6 @@ import ./network { Link }
 // In standard deviations. An honest link is this far out once in two million.
 pub const tolerance = 5.0
 
-// Below this, a link's redundancy is only rounding error, and no loop tests it.
-const min_redundancy = 1e-13
-
 // Returns whether each link is a suspect. The other links still join all that were joined.
 pub fn find_suspects(count: Size, links: [Link]) -> List<Bool> {
   var is_suspect = List.filled(links.size, false)
@@ -60,7 +57,7 @@ data Misfit { at: Size, deviations: F64, leverage: F64 }
 fn misfit_of(at: Size, link: Link, fitted: Fit) -> Misfit? {
   leverage = fitted.variance(link.first, link.second) / link.variance()
   redundancy = 1.0 - leverage
-  if redundancy < min_redundancy { return none }
+  if redundancy < fit.precision { return none }  // No loop tests this link.
 
   deviations = fitted.residual(link).abs() / (link.uncertainty * redundancy.sqrt())
   if deviations > tolerance { Misfit { at, deviations, leverage } } else { none }

@@ -1,0 +1,165 @@
+// Decides which suspects are clearly at fault.
+//
+// If a suspect were right, the antennas on one side of it would all have to shift by what it misses
+// by. So at each boundary between its ends, the links that cross take a vote on that shift. The
+// suspect is at fault only if it loses every vote.
+import ./fit { Fit }
+import ./network { Link }
+import ./screening { tolerance }
+
+// A disputed link is on a loop that fails by `miss` picoseconds, with no telling where.
+pub type Verdict = accepted | disputed(miss: F64) | faulty
+
+// Votes can be fractions, so anything closer than this is a tie.
+const min_lead = 0.5
+
+// Returns a verdict for each link.
+pub fn judge(count: Size, links: [Link]) -> List<Verdict> {
+  trial = Trial(count, links)
+  is_erratic = trial.erratic_antennas()
+  var verdicts = List.filled(links.size, Verdict.accepted)
+  for suspect in trial.suspects {
+    erratic_ends = [suspect.link.first, suspect.link.second].filter(end => is_erratic[end])
+    rivals = if erratic_ends.is_empty() {
+      trial.rivals(suspect)
+    } else {
+      trial.kept_at(erratic_ends)
+    }
+
+    miss = suspect.miss.abs()
+    is_clear = rivals.is_empty() and screening.contradicts(suspect.link, trial.fitted)
+    verdicts[suspect.at] = if is_clear { :faulty } else { :disputed(miss) }
+    for at in rivals { verdicts[at] = verdicts[at].with_dispute(miss) }
+  }
+
+  verdicts
+}
+
+// The smallest miss is kept, so that one wild link can't take all the weight from its rivals.
+fn Verdict.with_dispute(self, miss: F64) -> Verdict {
+  :disputed(if self is :disputed(earlier) { min(earlier, miss) } else { miss })
+}
+
+// `at` is a link's position in the list that's being judged.
+data Kept { at: Size, link: Link }
+
+// `miss` is its residual in the fit of the kept links, and `variance` is that residual's.
+data Suspect { at: Size, link: Link, miss: F64, variance: F64 }
+
+type Trial { count: Size, fitted: Fit, kept: List<Kept>, suspects: List<Suspect> }
+
+fn Trial.new(count: Size, links: [Link]) -> Trial {
+  is_suspect = screening.find_suspects(count, links)
+  fitted = screening.fit_without(count, links, is_suspect)
+  var kept = List<Kept>(), suspects = List<Suspect>()
+  for at, link in links {
+    if is_suspect[at] {
+      variance = link.variance() + fitted.variance(link.first, link.second)
+      suspects.push(Suspect { at, link, miss: fitted.residual(link), variance })
+    } else {
+      kept.push(Kept { at, link })
+    }
+  }
+
+  Trial { count, fitted, kept, suspects }
+}
+
+// Returns whether most of each antenna's links are suspects. The rest may then agree only by
+// chance, as they do when a dead receiver reports noise.
+fn Trial.erratic_antennas(self) -> List<Bool> {
+  List.filled_by(@count, antenna => {
+    @suspects.count(one => one.link.ends_at(antenna))
+      > @kept.count(one => one.link.ends_at(antenna))
+  })
+}
+
+fn Trial.kept_at(self, antennas: [Size]) -> List<Size> {
+  @kept.filter(one => antennas.any(antenna => one.link.ends_at(antenna))).map(one => one.at)
+}
+
+// Returns the kept links that could be wrong in the suspect's place.
+fn Trial.rivals(self, suspect: Suspect) -> List<Size> {
+  var poll = Poll(@layers(suspect.link))
+  for one in @kept {
+    // A link that's too coarse to rule the shift out has only part of a vote.
+    poll.cast(one.link, min(1.0, (suspect.miss / (tolerance * one.link.uncertainty)).powi(2)))
+  }
+
+  // The suspect votes for itself, and so do the others that the same shift would clear.
+  for other in @suspects {
+    miss = if poll.runs_forward(other.link) { other.miss } else { -other.miss }
+    if (miss - suspect.miss).abs() <= tolerance * (suspect.variance + other.variance).sqrt() {
+      poll.cast(other.link, -1.0)
+    }
+  }
+
+  undecided = poll.undecided_along(suspect.link)
+  @kept
+    .filter(one => undecided.any(boundary => poll.crosses(one.link, boundary)))
+    .map(one => one.at)
+}
+
+// Numbers the antennas in layers, from a link's first end to its second, by how far each would
+// follow if the ends were pulled apart. The layers part where the graph between the ends is
+// weakest. Antennas that no chain joins to the link stay in layer 0, where their links cross no
+// boundary.
+fn Trial.layers(self, link: Link) -> List<Size> {
+  var places = List<Place>()
+  for antenna in 0..@count {
+    if not @fitted.joins(antenna, link.first) { continue }
+    to_first = @fitted.variance(antenna, link.first)
+    to_second = @fitted.variance(antenna, link.second)
+    rounding = fit.precision * (to_first + to_second)
+    places.push(Place { antenna, position: to_first - to_second, rounding })
+  }
+
+  places.sort_by(place => place.position)
+  var layers = List.filled(@count, Size(0))
+  for at in 1..places.size {
+    (before, place) = (places[at - 1], places[at])
+    is_apart = place.position - before.position > place.rounding + before.rounding
+    layers[place.antenna] = layers[before.antenna] + if is_apart { 1 } else { 0 }
+  }
+
+  layers
+}
+
+data Place { antenna: Size, position: F64, rounding: F64 }
+
+// The votes against a shift, less those for it. Boundary n lies after layer n, and its lead is the
+// sum of `steps` up to n, so a link votes at all the boundaries that it crosses in one go.
+type Poll { layers: List<Size>, steps: List<F64> }
+
+fn Poll.new(take layers: List<Size>) -> Poll {
+  Poll { steps: List.filled(layers.size, 0.0), layers }
+}
+
+fn Poll.span(self, link: Link) -> (Size, Size) {
+  (first, second) = (@layers[link.first], @layers[link.second])
+  (min(first, second), max(first, second))
+}
+
+fn Poll.runs_forward(self, link: Link) -> Bool { @layers[link.first] < @layers[link.second] }
+
+fn Poll.crosses(self, link: Link, boundary: Size) -> Bool {
+  (low, high) = @span(link)
+  low <= boundary < high
+}
+
+fn Poll.cast(edit self, link: Link, vote: F64) {
+  (low, high) = @span(link)
+  if low == high { return }
+  @steps[low] += vote
+  @steps[high] -= vote
+}
+
+// Returns the boundaries between a link's ends at which the shift wasn't voted down.
+fn Poll.undecided_along(self, link: Link) -> List<Size> {
+  var undecided = List<Size>(), lead = 0.0
+  for boundary, step in @steps {
+    lead += step
+    if @crosses(link, boundary) and lead < min_lead { undecided.push(boundary) }
+  }
+
+  undecided
+}

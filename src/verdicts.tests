@@ -1,0 +1,88 @@
+import random
+import ./samples { Drawn, all_pairs, are_joined, link, links_of }
+
+// Lists the links that aren't accepted.
+fn flagged(count: Size, links: [Link]) -> Text {
+  var found = List<Text>()
+  for at, verdict in judge(count, links) {
+    match verdict {
+      :accepted => {}
+      :disputed(_) => found.push("{links[at].first}-{links[at].second}?")
+      :faulty => found.push("{links[at].first}-{links[at].second}!")
+    }
+  }
+
+  found.join(" ")
+}
+
+test "a link that two other routes contradict is at fault" {
+  expect flagged(4, [link(0, 1, 900), link(0, 2), link(2, 1), link(0, 3), link(3, 1)]) == "0-1!"
+}
+
+test "a lone loop that fails blames none of its links, and disputes no others" {
+  loop_links = [link(0, 1, 90_000_000, each(1, 1_000_000)), link(1, 2, 0, each(1, 300)), link(2, 0)]
+  expect flagged(7, loop_links + [link(2, 3)] + all_pairs(4, 7)) == "0-1? 1-2? 2-0?"
+}
+
+test "two links that disagree about two clusters are both disputed" {
+  links = all_pairs(0, 4) + all_pairs(4, 8) + [link(0, 4), link(1, 5, 900)]
+  expect flagged(8, links) == "0-4? 1-5?"
+  expect flagged(8, links + [link(2, 6)]) == "1-5!"
+  expect flagged(8, links + [link(6, 2, -900)]) == "0-4!"
+}
+
+test "two against two is a tie, and three against two isn't" {
+  links = all_pairs(0, 5) + [link(5, 0), link(5, 1), link(5, 2, 900), link(3, 5, -900)]
+  expect flagged(6, links) == "5-0? 5-1? 5-2? 3-5?"
+  expect flagged(6, links + [link(5, 4)]) == "5-2! 3-5!"
+}
+
+test "a link that's too coarse to tell doesn't break a tie" {
+  links = all_pairs(0, 4) + [link(4, 0), link(4, 1, 900), link(4, 2, 0, 2_000)]
+  expect flagged(5, links) == "4-0? 4-1? 4-2?"
+}
+
+test "an antenna that reports noise is disputed, though two of its links agree" {
+  var links = all_pairs(0, 5)
+  for other, delay in [0, 0, 7_000, -3_000, 12_000] { links.push(link(5, other, delay)) }
+  expect flagged(6, links) == "5-0? 5-1? 5-2? 5-3? 5-4?"
+}
+
+type Exponent = Int where 0 <= it <= 6
+
+test "one gross fault is set aside exactly when no other link could be it" (
+  drawn: List<(Drawn, Exponent)>,
+  pick: Size,
+) {
+  var links = links_of(drawn.map(one => one.0))
+  if links.is_empty() { return }
+  for at in 0..links.size {
+    links[at] = link(links[at].first, links[at].second, 0, 10.pow(drawn[at].1))
+  }
+
+  bad = pick % links.size
+  links[bad].delay = 1_000_000_000
+  (first, second) = (links[bad].first, links[bad].second)
+  good = links.filter(one => one.delay == 0)
+  is_seen = are_joined(good, first, second)
+  is_rival = links.map(one => {
+    is_seen and not are_joined(good.filter(other => other != one), first, second)
+  })
+
+  for at, verdict in judge(samples.count, links) {
+    expect (verdict is :faulty) == (at == bad and is_seen and not is_rival.has(true))
+    expect (verdict is :disputed(_)) == (is_rival[at] or (at == bad and is_rival.has(true)))
+  }
+}
+
+test "in a noisy array with a tenth of its links wrong, just those are set aside" {
+  var rng = random.new(each(0..10)), links = all_pairs(0, 27), is_wrong = List<Bool>()
+  for edit one in links {
+    one.uncertainty = F64(rng.between(5, 50))
+    one.delay = (rng.normal() * one.uncertainty).round().to_int() else panic("noise is small")
+    is_wrong.push(rng.chance(0.1))
+    if is_wrong.last() == true { one.delay += [-2_000, -1_000, 1_000, 500_000][rng.below(4)] }
+  }
+
+  expect judge(27, links) == is_wrong.map(flag => if flag { Verdict.faulty } else { :accepted })
+}

@@ -26,25 +26,27 @@ pub spec fn is_split(links: [Link], sides: [Int]) -> Bool {
   }
 }
 
-// Labels the antennas, so that two have the same label exactly when a chain of links joins them.
-pub fn chain_groups(count: Size, links: [Link]) -> List<Int> {
-  claim result.size == count and is_split(links, result)
-  claim every label in result { 0 <= label < count }
-  claim every sides: [Int] {
-    if sides.size == count and is_split(links, sides) {
-      every antenna in 0..count { sides[result[antenna]] == sides[antenna] }
+// Each antenna's label is the number of an antenna that no split parts it from.
+spec fn labels_are_joined(links: [Link], labels: [Int]) -> Bool {
+  (every label in labels { 0 <= label < labels.size }) and every sides: [Int] {
+    if sides.size == labels.size and is_split(links, sides) {
+      every antenna in 0..labels.size { sides[labels[antenna]] == sides[antenna] }
     }
   }
+}
+
+// Two antennas have the same label exactly when a chain of links joins them.
+pub spec fn labels_chains(links: [Link], labels: [Int]) -> Bool {
+  is_split(links, labels) and labels_are_joined(links, labels)
+}
+
+pub fn chain_groups(count: Size, links: [Link]) -> List<Int> {
+  claim result.size == count and labels_chains(links, result)
 
   var labels = List.filled_by(count, antenna => Int(antenna))
   for at, link in links {
     invariant labels.size == count and is_split(links[..at], labels)
-    invariant every label in labels { 0 <= label < count }
-    invariant every sides: [Int] {
-      if sides.size == count and is_split(links, sides) {
-        every antenna in 0..count { sides[labels[antenna]] == sides[antenna] }
-      }
-    }
+    invariant labels_are_joined(links, labels)
 
     (kept, merged) = (labels[link.first], labels[link.second])
     if kept != merged {

@@ -6,6 +6,7 @@ pub const count = 7
 pub type Node = Int where 0 <= it < count
 pub type SmallDelay = Int where -1_000 <= it <= 1_000
 pub type SmallUncertainty = Int where 1 <= it <= 30
+pub type Exponent = Int where 0 <= it <= 6
 pub type Drawn = (Node, Node, SmallDelay, SmallUncertainty)
 
 pub fn link(first: Size, second: Size, delay: Int = 0, uncertainty: Int = 10) -> Link {

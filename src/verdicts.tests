@@ -1,5 +1,5 @@
 import random
-import ./samples { Drawn, all_pairs, are_joined, link, links_of }
+import ./samples { Drawn, Exponent, all_pairs, are_joined, link, links_of }
 
 // Lists the links that aren't accepted.
 fn flagged(count: Size, links: [Link]) -> Text {
@@ -47,8 +47,6 @@ test "an antenna that reports noise is disputed, though two of its links agree" 
   for other, delay in [0, 0, 7_000, -3_000, 12_000] { links.push(link(5, other, delay)) }
   expect flagged(6, links) == "5-0? 5-1? 5-2? 5-3? 5-4?"
 }
-
-type Exponent = Int where 0 <= it <= 6
 
 test "one gross fault is set aside exactly when no other link could be it" (
   drawn: List<(Drawn, Exponent)>,

@@ -1,0 +1,92 @@
+import ./measurement { Delay, Reading }
+import ./samples { Drawn, Exponent, Node, are_joined, links_of }
+
+fn measured(reporter: Antenna, other: Antenna, reading: Reading) -> Measurement {
+  measurement.from_report(reporter, other, reading) else panic("the antennas differ")
+}
+
+fn solve(reports: [(Antenna, Antenna, Delay)]) -> Solution {
+  Solution(reports.map(((a, b, delay)) => measured(a, b, Reading { delay, uncertainty: 0.1 })))
+}
+
+fn name(number: Int) -> Antenna { "dish{number}" }
+
+fn solve_links(links: [Link]) -> Solution {
+  Solution(links.map(link => {
+    delay = Nanoseconds.units(link.delay)
+    uncertainty = from_picoseconds(link.uncertainty)
+    measured(name(link.first), name(link.second), Reading { delay, uncertainty })
+  }))
+}
+
+test "a late antenna gets a negative correction, whose uncertainty grows along a chain" {
+  solution = solve([("b", "a", 10), ("c", "b", 5)])
+  expect solution.correction("c", "a")
+    == Correction { delay: -15, uncertainty: 0.141, support: :unchecked }
+}
+
+test "a faulty link changes no correction" {
+  good: List<(Antenna, Antenna, Delay)> = [
+    ("c", "a", 20),
+    ("c", "b", 10.1),
+    ("d", "a", 30),
+    ("d", "b", 20),
+  ]
+  antenna: Antenna = each("b", "c", "d")
+  with_fault = solve(good + [("b", "a", each(12, -1_000_000_000))])
+  expect with_fault.correction(antenna, "a") == solve(good).correction(antenna, "a")
+}
+
+test "a dispute is split down the middle, and leaves the rest of the array as it was" {
+  solution =
+    solve([("b", "a", 10), ("c", "a", 20), ("c", "b", 10), ("d", "a", 30), ("d", "b", 120)])
+  expect solution.correction("b", "a")
+    == Correction { delay: -10, uncertainty: 0.082, support: :checked }
+  expect solution.correction("d", "a")
+    == Correction { delay: -80, uncertainty: 70.711, support: :disputed }
+}
+
+test "a correction takes a chain, and one that hangs on a single link is never called checked" (
+  drawn: List<Drawn>,
+  a: Node,
+  b: Node,
+) {
+  links = links_of(drawn)
+  correction = solve_links(links).correction(name(a), name(b))
+  expect (correction is not none) == are_joined(links, a, b)
+  if correction?.support == :checked {
+    expect links.all(lost => are_joined(links.filter(link => link != lost), a, b))
+  }
+}
+
+test "one gross fault never spoils a correction without a warning" (
+  drawn: List<Drawn>,
+  truth: [i32; 7],
+  pick: Size,
+  a: Node,
+  b: Node,
+) {
+  var links = links_of(drawn)
+  if links.is_empty() { return }
+  for edit link in links { link.delay = Int(truth[link.first]) - truth[link.second] }
+  links[pick % links.size].delay += 50_000
+
+  if solve_links(links).correction(name(a), name(b)) is some(given) and given.support is :checked {
+    expect given.delay.units == Int(truth[b]) - truth[a]
+  }
+}
+
+test "wild measurements at every scale still give each joined antenna a correction" (
+  drawn: List<(Drawn, Exponent, Exponent)>,
+) {
+  var links = links_of(drawn.map(one => one.0))
+  for at in 0..links.size {
+    links[at].delay *= 30.pow(drawn[at].1)
+    links[at].uncertainty = F64(10.pow(drawn[at].2))
+  }
+
+  solution = solve_links(links)
+  for link in links {
+    expect solution.correction(name(link.first), name(link.second)) is not none
+  }
+}

@@ -12,6 +12,7 @@ import ./talk
 
 data Options is cli.Cli {
   listen: net.Address,  // where agents connect
+  reference: Text,      // the antenna that a new observation lines up with
   data: cli.File?,      // the folder that holds the measurements (data by default)
 }
 
@@ -30,7 +31,7 @@ fn serve(address: net.Address, array: Roster) {
 fn main() {
   system.private_file_modes()  // so that this machine's other users can't read what it saves
   options = cli.read<Options>("delay-consensus")
-  array = roster.from_env()
+  array = roster.from_env(options.reference)
   folder: Path = options.data?.path() else "data"
   with saved_state.Store = database.open_in(folder) {
     database.upkeep().run(() => serve(options.listen, array))

@@ -8,7 +8,11 @@ fn token(name: Str) -> Text { "the-test-token-of-{name}" }
 
 fn with_server(scenario: fn()) {
   agents = ["a", "b", "c", "d", "e"].map(name => "{name}:{token(name)}").join(",")
-  scenarios.run(main, settings: ["--listen", "127.0.0.1:8090", "ANTENNA_TOKENS={agents}"], scenario)
+  scenarios.run(
+    main,
+    settings: ["--listen", "127.0.0.1:8090", "--reference", "a", "ANTENNA_TOKENS={agents}"],
+    scenario,
+  )
 }
 
 // Signs in on a new connection, and sends the requests. Returns the replies to them, which are
@@ -99,5 +103,64 @@ test "a report that can't be saved isn't confirmed" {
     power_loss()
     start([])
     expect call("a", "REPORT 7 b 1 1") == "OK unchanged"
+  })
+}
+
+// ## Corrections
+
+test "a correction follows the evidence as reports come in" {
+  with_server(() => {
+    expect call("c", "CORRECTION 7") == "ERR unknown_observation"
+    expect call("c", "REPORT 7 b 5 0.1\nCORRECTION 7") == "OK added\nNONE a"
+    expect call("a", "CORRECTION 7") == "OK 0.000 0.000 a reference"
+
+    expect call("b", "REPORT 7 a 10 0.1") == "OK added"
+    expect call("c", "CORRECTION 7") == "WARN -15.000 0.141 a unchecked"
+
+    expect call("c", "REPORT 7 a 45 0.1") == "OK added"
+    expect call("c", "CORRECTION 7") == "WARN -35.000 24.495 a disputed"
+
+    expect call("d", "REPORT 7 a 1 0.1\nREPORT 7 c -14 0.1") == "OK added\nOK added"
+    expect call("c", "CORRECTION 7") == "OK -15.000 0.100 a checked"
+    expect call("e", "CORRECTION 7") == "NONE a"
+  })
+}
+
+test "reporting a pair again, or from its other end, is no cross-check and adds no weight" {
+  with_server(() => {
+    _ = call("b", "REPORT 7 a 10 0.1\nREPORT 7 a 10 0.1")
+    _ = call("a", "REPORT 7 b -11 0.1")
+    expect call("b", "CORRECTION 7") == "WARN -11.000 0.100 a unchecked"
+  })
+}
+
+test "a restart with another default reference affects only new observations" {
+  with_server(() => {
+    _ = call("b", "REPORT 7 c 10 1")
+    start(["--listen", "127.0.0.1:8090", "--reference", "c"])
+    _ = call("b", "REPORT 8 c 10 1")
+    expect call("b", "CORRECTION 7\nCORRECTION 8") == "NONE a\nWARN -10.000 1.000 c unchecked"
+  })
+}
+
+test "whatever fails, a confirmed report counts" {
+  with_server(() => {
+    reply = simulate(() => call("b", "REPORT 7 a 10 1"))
+    answer = call("b", "CORRECTION 7")
+    was_dropped = answer == "ERR unknown_observation"
+    expect answer == "WARN -10.000 1.000 a unchecked" or (was_dropped and reply != "OK added")
+  })
+}
+
+// ## Settings
+
+test "the server doesn't start with a bad list of antennas" {
+  too_many = List.filled_by(256, number => "n{number}") + ["a"]
+  names: List<Text> = each(["b", "c"], ["a", "not.a.name"], too_many)
+  with_server(() => {
+    send_sigterm()
+    since = checkpoint()
+    start(["ANTENNA_TOKENS={names.map(name => "{name}:{token(name)}").join(",")}"])
+    expect since.exit_codes() == [2]
   })
 }

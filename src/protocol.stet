@@ -2,7 +2,9 @@
 import ./measurement { Antenna, Delay, Nanoseconds, ObservationId, Reading, Uncertainty }
 import ./rejection { Rejection }
 
-pub type Request = | report(id: ObservationId, other: Antenna, reading: Reading)
+pub type Request =
+  | report(id: ObservationId, other: Antenna, reading: Reading)
+  | correction(id: ObservationId)
 
 // Returns the token in a connection's first line.
 pub fn parse_hello(line: [u8]) -> Text? {
@@ -15,7 +17,8 @@ pub fn parse(line: [u8]) -> Request {
   match text.words().list() {
     ["REPORT", id, other, delay, uncertainty] =>
       :report(parse_id(id), parse_antenna(other), parse_reading(delay, uncertainty))
-    ["REPORT", ..] => fail Rejection.bad_arguments
+    ["CORRECTION", id] => :correction(parse_id(id))
+    ["REPORT" | "CORRECTION", ..] => fail Rejection.bad_arguments
     else => fail Rejection.unknown_command
   }
 }

@@ -5,6 +5,7 @@ pub type Rejection =
   | bad_observation
   | bad_delay
   | bad_uncertainty
-  | unknown_antenna  // The array has no antenna of that name.
-  | same_antenna     // An antenna can't be measured against itself.
-  | full             // The store has no room for another pair or observation.
+  | unknown_observation  // Nothing is stored under that number.
+  | unknown_antenna      // The array has no antenna of that name.
+  | same_antenna         // An antenna can't be measured against itself.
+  | full                 // The store has no room for another pair or observation.

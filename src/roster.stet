@@ -8,9 +8,9 @@ import ./rejection { Rejection }
 // A fit's time grows with the cube of the number of antennas.
 const max_antennas = 256
 
-pub type Roster { agents: config.Tokens }
+pub type Roster { pub readonly default_reference: Antenna, agents: config.Tokens }
 
-pub fn from_env() -> Roster {
+pub fn from_env(reference: Str) -> Roster {
   agents = config.tokens_from_env("ANTENNA_TOKENS")
   names = Set.of(agents.names())
   if names.size > max_antennas {
@@ -21,7 +21,11 @@ pub fn from_env() -> Roster {
     fail config.exit_error(2, "a name in ANTENNA_TOKENS isn't 1 to 32 letters, digits, - or _")
   }
 
-  Roster { agents }
+  if not agents.has(reference) {
+    fail config.exit_error(2, "--reference isn't one of the antennas in ANTENNA_TOKENS")
+  }
+
+  Roster { default_reference: reference, agents }
 }
 
 pub fn Roster.check_has(self, antenna: Antenna) {

@@ -4,11 +4,17 @@ import server/store
 import ./measurement { Antenna, Measurement, ObservationId, Reading }
 import ./rejection { Rejection }
 
+const max_observations = 100_000
 const max_readings = 1_000_000
 
 type PairKey = (ObservationId, Antenna, Antenna)
 
-pub type State { readings: store.Table<PairKey, Reading> = store.Table(max_rows: max_readings) }
+pub data Observation { reference: Antenna }
+
+pub type State {
+  observations: store.Table<ObservationId, Observation> = store.Table(max_rows: max_observations),
+  readings: store.Table<PairKey, Reading> = store.Table(max_rows: max_readings),
+}
 
 pub State is store.Tables
 
@@ -18,7 +24,24 @@ pub State is saved_state.Stored {
   fn rules(before: State, after: State, edit tx: saved_state.Tx) {
     in_order = after.readings.all_changes(before.readings, (key, _, _) => key.1 < key.2)
     tx.guard_rule("a pair is stored under only one spelling", in_order)
+
+    is_open = after.readings.all_changes(before.readings, (key, _, reading) => {
+      reading is none or after.observations.has(key.0)
+    })
+
+    tx.guard_rule("a reading is stored only for an observation that exists", is_open)
   }
+}
+
+pub fn State.observation(self, id: ObservationId) -> Observation {
+  @observations.get(id) else fail Rejection.unknown_observation
+}
+
+// An observation keeps the reference that it was opened with, even if the server's default changes.
+pub fn State.open_if_new(edit self, id: ObservationId, reference: Antenna) {
+  if @observations.has(id) { return }
+  if @observations.size() >= @observations.max_rows { fail Rejection.full }
+  @observations.insert(id, Observation { reference })
 }
 
 pub type Recorded = added | replaced | unchanged

@@ -31,3 +31,11 @@ test "a full store refuses a new pair, and still lets an old one be mended" {
   expect state.record(7, measured("a", "c", 1)) fails :full
   expect state.record(7, measured("b", "a", 2)) == :replaced
 }
+
+test "a full store opens no new observation" {
+  var state = State { observations: store.Table(max_rows: 1) }
+  state.open_if_new(7, "a")
+  state.open_if_new(7, "b")
+  expect state.open_if_new(8, "a") fails :full
+  expect state.observation(7).reference == "a"
+}

@@ -13,11 +13,24 @@ pub fn run(array: Roster, caller: Antenna, request: Request) -> Text {
   match request {
     :report(id, other, reading) => report(array, id, caller, other, reading)
     :correction(id) => {
-      saved = database.state()
-      reference = saved.observation(id).reference
-      replies.correction(Solution(saved.measurements(id)).correction(caller, reference), reference)
+      (solved, reference) = look_up(id)
+      replies.correction(solved.correction(caller, reference), reference)
+    }
+    :antennas(id) => {
+      (solved, reference) = look_up(id)
+      replies.antennas(solved, reference)
+    }
+    :links(id) => {
+      (solved, _) = look_up(id)
+      replies.links(solved)
     }
   }
+}
+
+// Returns an observation's solution and its reference.
+fn look_up(id: ObservationId) -> (Solution, Antenna) {
+  saved = database.state()
+  (Solution(saved.measurements(id)), saved.observation(id).reference)
 }
 
 fn report(

@@ -152,6 +152,41 @@ test "whatever fails, a confirmed report counts" {
   })
 }
 
+// ## Listings
+
+// The true delays behind a are 10 for b, 15 for c and 1 for d. c's measurement against a is wrong.
+fn report_with_one_fault() {
+  expect call("b", "REPORT 7 a 10 0.1") == "OK added"
+  expect call("c", "REPORT 7 b 5 0.1\nREPORT 7 a 45 0.1") == "OK added\nOK added"
+  expect call("d", "REPORT 7 a 1 0.1\nREPORT 7 c -14 0.1") == "OK added\nOK added"
+}
+
+test "the listings show each antenna's correction, and which link was set aside" {
+  with_server(() => {
+    report_with_one_fault()
+    expect call("e", "ANTENNAS 7\nLINKS 7") == """
+      OK 4
+      a OK 0.000 0.000 a reference
+      b OK -10.000 0.087 a checked
+      c OK -15.000 0.100 a checked
+      d OK -1.000 0.087 a checked
+      OK 5
+      a b -10.000 0.100 0.000 accepted
+      a c -45.000 0.100 -30.000 faulty
+      a d -1.000 0.100 0.000 accepted
+      b c -5.000 0.100 0.000 accepted
+      c d 14.000 0.100 0.000 accepted
+      """
+  })
+}
+
+test "a reference that nobody has measured is listed, and gives nobody else a correction" {
+  with_server(() => {
+    _ = call("b", "REPORT 7 c 10 1")
+    expect call("b", "ANTENNAS 7") == "OK 3\na OK 0.000 0.000 a reference\nb NONE a\nc NONE a"
+  })
+}
+
 // ## Settings
 
 test "the server doesn't start with a bad list of antennas" {

@@ -5,6 +5,8 @@ import ./rejection { Rejection }
 pub type Request =
   | report(id: ObservationId, other: Antenna, reading: Reading)
   | correction(id: ObservationId)
+  | antennas(id: ObservationId)
+  | links(id: ObservationId)
 
 // Returns the token in a connection's first line.
 pub fn parse_hello(line: [u8]) -> Text? {
@@ -18,7 +20,9 @@ pub fn parse(line: [u8]) -> Request {
     ["REPORT", id, other, delay, uncertainty] =>
       :report(parse_id(id), parse_antenna(other), parse_reading(delay, uncertainty))
     ["CORRECTION", id] => :correction(parse_id(id))
-    ["REPORT" | "CORRECTION", ..] => fail Rejection.bad_arguments
+    ["ANTENNAS", id] => :antennas(parse_id(id))
+    ["LINKS", id] => :links(parse_id(id))
+    ["REPORT" | "CORRECTION" | "ANTENNAS" | "LINKS", ..] => fail Rejection.bad_arguments
     else => fail Rejection.unknown_command
   }
 }

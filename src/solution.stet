@@ -15,9 +15,15 @@ pub type Support =
 // Adding `delay` to the antenna's signal lines it up with the reference's.
 pub data Correction { delay: Nanoseconds, uncertainty: Nanoseconds, support: Support }
 
+// `residual` is the measured delay, less the fitted one.
+pub data Finding { measured: Measurement, residual: Nanoseconds, verdict: Verdict }
+
+// `links` and `verdicts` run parallel to `measurements`, and the other lists go by antenna number.
 pub type Solution {
-  numbers: Map<Antenna, Size>,
+  measurements: List<Measurement>,
   links: List<Link>,
+  verdicts: List<Verdict>,
+  numbers: Map<Antenna, Size>,
   fitted: Fit,
   offsets: List<Int>,
   chains: List<Int>,
@@ -26,7 +32,7 @@ pub type Solution {
 }
   claim @chains.size == @numbers.size and network.labels_chains(@links, @chains)
 
-pub fn Solution.new(measurements: [Measurement]) -> Solution {
+pub fn Solution.new(take measurements: List<Measurement>) -> Solution {
   var numbers = Map<Antenna, Size>(), links = List<Link>()
   for measured in measurements {
     links.push(Link {
@@ -55,6 +61,8 @@ pub fn Solution.new(measurements: [Measurement]) -> Solution {
     chains: network.chain_groups(count, links),
     accepted_chains: network.chain_groups(count, accepted),
     accepted_loops: network.loop_groups(count, accepted),
+    verdicts: judged,
+    measurements,
     numbers,
     links,
     fitted,
@@ -90,6 +98,17 @@ pub fn Solution.correction(self, antenna: Antenna, reference: Antenna) -> Correc
 fn Solution.support(self, from: Size, to: Size) -> Support {
   if @accepted_chains[from] != @accepted_chains[to] { return :disputed }
   if @accepted_loops[from] == @accepted_loops[to] { :checked } else { :unchecked }
+}
+
+// The antennas that have been measured.
+pub fn Solution.antennas(self) -> List<Antenna> { @numbers.keys() }
+
+pub fn Solution.findings(self) -> List<Finding> {
+  List.filled_by(@links.size, at => Finding {
+    measured: @measurements[at],
+    residual: from_picoseconds(@fitted.residual(@links[at])),
+    verdict: @verdicts[at],
+  })
 }
 
 fn from_picoseconds(time: F64) -> Nanoseconds {

@@ -4,17 +4,22 @@ import ./measurement { Antenna, ObservationId, Reading }
 import ./protocol { Request }
 import ./rejection { Rejection }
 import ./replies
-import ./roster { Roster }
+import ./roster { Caller, Roster }
 import ./solution { Solution }
 import ./state { database }
 
 // Returns the reply.
-pub fn run(array: Roster, caller: Antenna, request: Request) -> Text {
+pub fn run(array: Roster, caller: Caller, request: Request) -> Text {
+  // An agent reports only as its own antenna, and only an operator changes anything else.
+  claim before report(_, _, own, _, _) { caller is :agent(antenna) and antenna == own }
+  claim if caller is :agent(_) { set_reference never called and forget never called }
+
   match request {
-    :report(id, other, reading) => report(array, id, caller, other, reading)
+    :report(id, other, reading) => report(array, id, caller.own_antenna(), other, reading)
     :correction(id) => {
+      own = caller.own_antenna()
       (solved, reference) = look_up(id)
-      replies.correction(solved.correction(caller, reference), reference)
+      replies.correction(solved.correction(own, reference), reference)
     }
     :antennas(id) => {
       (solved, reference) = look_up(id)
@@ -23,6 +28,17 @@ pub fn run(array: Roster, caller: Antenna, request: Request) -> Text {
     :links(id) => {
       (solved, _) = look_up(id)
       replies.links(solved)
+    }
+    :set_reference(id, reference) => {
+      caller.check_is_operator()
+      array.check_has(reference)
+      set_reference(id, reference)
+      "OK"
+    }
+    :forget(id) => {
+      caller.check_is_operator()
+      forget(id)
+      "OK"
     }
   }
 }
@@ -49,4 +65,12 @@ fn report(
   })
 
   "OK {recorded.name}"
+}
+
+fn set_reference(id: ObservationId, reference: Antenna) {
+  database.change(rules.no_caller(), (state, _) => state.set_reference(id, reference))
+}
+
+fn forget(id: ObservationId) {
+  database.change(rules.no_caller(), (state, _) => state.forget(id))
 }

@@ -10,7 +10,14 @@ fn with_server(scenario: fn()) {
   agents = ["a", "b", "c", "d", "e"].map(name => "{name}:{token(name)}").join(",")
   scenarios.run(
     main,
-    settings: ["--listen", "127.0.0.1:8090", "--reference", "a", "ANTENNA_TOKENS={agents}"],
+    settings: [
+      "--listen",
+      "127.0.0.1:8090",
+      "--reference",
+      "a",
+      "ANTENNA_TOKENS={agents}",
+      "OPERATOR_TOKENS=ops:{token("ops")}",
+    ],
     scenario,
   )
 }
@@ -18,7 +25,8 @@ fn with_server(scenario: fn()) {
 // Signs in on a new connection, and sends the requests. Returns the replies to them, which are
 // empty if none came.
 fn call(caller: Str, requests: Str) -> Text {
-  reply = write_bytes(caller, "HELLO {token(caller)}\n{requests}\n", 10s)
+  greeting = if caller == "ops" { "HELLO OPERATOR" } else { "HELLO" }
+  reply = write_bytes(caller, "{greeting} {token(caller)}\n{requests}\n", 10s)
   scenarios.close(caller)
   reply.bytes().utf8_lossy().trim_prefix("OK {caller}\n").trim_end()
 }
@@ -26,7 +34,11 @@ fn call(caller: Str, requests: Str) -> Text {
 // ## Connections
 
 test "a stranger is turned away, and its later lines aren't run" {
-  (greeting, refusal) = each(("", "ERR hello_first\n"), ("HELLO guess\n", "ERR denied\n"))
+  (greeting, refusal) = each(
+    ("", "ERR hello_first\n"),
+    ("HELLO guess\n", "ERR denied\n"),
+    ("HELLO OPERATOR the-test-token-of-a\n", "ERR denied\n"),
+  )
   with_server(() => {
     reply = write_bytes("stranger", "{greeting}REPORT 7 b 1 1\n", 1s)
     expect reply.bytes() == refusal
@@ -184,6 +196,56 @@ test "a reference that nobody has measured is listed, and gives nobody else a co
   with_server(() => {
     _ = call("b", "REPORT 7 c 10 1")
     expect call("b", "ANTENNAS 7") == "OK 3\na OK 0.000 0.000 a reference\nb NONE a\nc NONE a"
+  })
+}
+
+// ## Operators
+
+test "a new reference shifts every correction alike, and survives a power failure" {
+  with_server(() => {
+    report_with_one_fault()
+    expect call("b", "CORRECTION 7") == "OK -10.000 0.087 a checked"
+    expect call("ops", "REFERENCE 7 c") == "OK"
+    expect call("ops", "ANTENNAS 7") == """
+      OK 4
+      a OK 15.000 0.100 c checked
+      b OK 5.000 0.087 c checked
+      c OK 0.000 0.000 c reference
+      d OK 14.000 0.087 c checked
+      """
+
+    power_loss()
+    start([])
+    expect call("b", "CORRECTION 7") == "OK 5.000 0.087 c checked"
+  })
+}
+
+test "the reference can be chosen before the first report" {
+  with_server(() => {
+    expect call("ops", "REFERENCE 7 z\nREFERENCE 7 c\nLINKS 7") == "ERR unknown_antenna\nOK\nOK 0"
+    expect call("b", "REPORT 7 c 1 1\nCORRECTION 7") == "OK added\nWARN -1.000 1.000 c unchecked"
+  })
+}
+
+test "a forgotten observation starts afresh, and its neighbors stay" {
+  with_server(() => {
+    _ = call("b", "REPORT 6 a 1 1\nREPORT 7 a 1 1\nREPORT 8 a 1 1\nCORRECTION 7")
+    expect call("ops", "FORGET 7\nFORGET 7") == "OK\nERR unknown_observation"
+    expect call("b", "CORRECTION 7") == "ERR unknown_observation"
+    expect call("ops", "REFERENCE 7 a\nLINKS 7") == "OK\nOK 0"
+    expect call("b", "REPORT 7 c 1 1\nCORRECTION 7") == "OK added\nNONE a"
+    for id in [6, 8] {
+      expect call("b", "CORRECTION {id}") == "WARN -1.000 1.000 a unchecked"
+    }
+  })
+}
+
+test "agents and operators keep to their own commands" {
+  with_server(() => {
+    _ = call("b", "REPORT 7 a 1 1")
+    expect call("b", "REFERENCE 7 b\nFORGET 7") == "ERR operators_only\nERR operators_only"
+    expect call("ops", "REPORT 7 a 2 1\nCORRECTION 7") == "ERR agents_only\nERR agents_only"
+    expect call("b", "CORRECTION 7") == "WARN -1.000 1.000 a unchecked"
   })
 }
 

@@ -7,11 +7,18 @@ pub type Request =
   | correction(id: ObservationId)
   | antennas(id: ObservationId)
   | links(id: ObservationId)
+  | set_reference(id: ObservationId, reference: Antenna)
+  | forget(id: ObservationId)
 
-// Returns the token in a connection's first line.
-pub fn parse_hello(line: [u8]) -> Text? {
-  ["HELLO", token] = (try line.utf8()).words().list() else return none
-  token
+// A connection's first line.
+pub type Hello = agent(token: Text) | operator(token: Text)
+
+pub fn parse_hello(line: [u8]) -> Hello? {
+  match (try line.utf8()).words().list() {
+    ["HELLO", token] => :agent(token)
+    ["HELLO", "OPERATOR", token] => :operator(token)
+    else => none
+  }
 }
 
 pub fn parse(line: [u8]) -> Request {
@@ -22,7 +29,10 @@ pub fn parse(line: [u8]) -> Request {
     ["CORRECTION", id] => :correction(parse_id(id))
     ["ANTENNAS", id] => :antennas(parse_id(id))
     ["LINKS", id] => :links(parse_id(id))
-    ["REPORT" | "CORRECTION" | "ANTENNAS" | "LINKS", ..] => fail Rejection.bad_arguments
+    ["REFERENCE", id, antenna] => :set_reference(parse_id(id), parse_antenna(antenna))
+    ["FORGET", id] => :forget(parse_id(id))
+    ["REPORT" | "CORRECTION" | "ANTENNAS" | "LINKS" | "REFERENCE" | "FORGET", ..] =>
+      fail Rejection.bad_arguments
     else => fail Rejection.unknown_command
   }
 }

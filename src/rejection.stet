@@ -8,4 +8,6 @@ pub type Rejection =
   | unknown_observation  // Nothing is stored under that number.
   | unknown_antenna      // The array has no antenna of that name.
   | same_antenna         // An antenna can't be measured against itself.
-  | full                 // The store has no room for another pair or observation.
+  | agents_only
+  | operators_only
+  | full  // The store has no room for another pair or observation.

@@ -1,14 +1,39 @@
 // The array's antennas, and who may call.
 import net
+import settings
 import server/auth_throttle
 import server/config
 import ./measurement { Antenna }
+import ./protocol { Hello }
 import ./rejection { Rejection }
 
 // A fit's time grows with the cube of the number of antennas.
 const max_antennas = 256
 
-pub type Roster { pub readonly default_reference: Antenna, agents: config.Tokens }
+// An agent speaks for one antenna. An operator looks after the observations.
+pub type Caller = agent(Antenna) | operator(Text)
+
+pub fn Caller.name(self) -> Text {
+  match self {
+    :agent(antenna) => antenna
+    :operator(name) => name
+  }
+}
+
+pub fn Caller.own_antenna(self) -> Antenna {
+  :agent(antenna) = self else fail Rejection.agents_only
+  antenna
+}
+
+pub fn Caller.check_is_operator(self) {
+  if self is not :operator(_) { fail Rejection.operators_only }
+}
+
+pub type Roster {
+  pub readonly default_reference: Antenna,
+  agents: config.Tokens,
+  operators: config.Tokens,
+}
 
 pub fn from_env(reference: Str) -> Roster {
   agents = config.tokens_from_env("ANTENNA_TOKENS")
@@ -25,7 +50,17 @@ pub fn from_env(reference: Str) -> Roster {
     fail config.exit_error(2, "--reference isn't one of the antennas in ANTENNA_TOKENS")
   }
 
-  Roster { default_reference: reference, agents }
+  operators = if settings.has("OPERATOR_TOKENS") {
+    config.tokens_from_env("OPERATOR_TOKENS")
+  } else {
+    config.empty_tokens()
+  }
+
+  if operators.overlaps(agents) {
+    fail config.exit_error(2, "OPERATOR_TOKENS and ANTENNA_TOKENS share a token")
+  }
+
+  Roster { default_reference: reference, agents, operators }
 }
 
 pub fn Roster.check_has(self, antenna: Antenna) {
@@ -33,7 +68,14 @@ pub fn Roster.check_has(self, antenna: Antenna) {
 }
 
 // Returns none if the token is wrong, or the client's address has had too many tries.
-pub fn Roster.sign_in(self, socket: net.Conn, token: Str) -> Antenna? {
-  :valid(name) = auth_throttle.verify_token_text(socket, token, @agents) else return none
-  Antenna.of(name) else panic("the names were checked at startup")
+pub fn Roster.sign_in(self, socket: net.Conn, hello: Hello) -> Caller? {
+  match hello {
+    :agent(token) => :agent(try owner_of(socket, token, @agents))
+    :operator(token) => :operator(try owner_of(socket, token, @operators))
+  }
+}
+
+fn owner_of(socket: net.Conn, token: Str, tokens: config.Tokens) -> Text? {
+  :valid(name) = auth_throttle.verify_token_text(socket, token, tokens) else return none
+  name
 }

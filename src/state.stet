@@ -44,6 +44,19 @@ pub fn State.open_if_new(edit self, id: ObservationId, reference: Antenna) {
   @observations.insert(id, Observation { reference })
 }
 
+pub fn State.set_reference(edit self, id: ObservationId, reference: Antenna) {
+  claim identical(@readings, old @readings)
+
+  @open_if_new(id, reference)
+  _ = @observations.update(id, observation => { observation.reference = reference })
+}
+
+pub fn State.forget(edit self, id: ObservationId) {
+  if not @observations.has(id) { fail Rejection.unknown_observation }
+  @observations.remove(id)
+  _ = @readings.remove_range(:under(id))
+}
+
 pub type Recorded = added | replaced | unchanged
 
 pub fn State.record(edit self, id: ObservationId, measured: Measurement) -> Recorded {

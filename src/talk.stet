@@ -20,7 +20,7 @@ pub fn handle_connection(edit connection: listener.Connection, array: Roster) {
   token = protocol.parse_hello(next_line(edit connection))
     else return connection.send("ERR hello_first\n")
   caller = array.sign_in(connection.socket, token) else return connection.send("ERR denied\n")
-  connection.send("OK {caller}\n")
+  connection.send("OK {caller.name()}\n")
 
   loop {
     line = next_line(edit connection)

@@ -5,7 +5,7 @@ import ./protocol { Request }
 import ./rejection { Rejection }
 import ./replies
 import ./roster { Caller, Roster }
-import ./solution { Solution }
+import ./solver { Consensus }
 import ./state { database }
 
 // Returns the reply.
@@ -18,17 +18,14 @@ pub fn run(array: Roster, caller: Caller, request: Request) -> Text {
     :report(id, other, reading) => report(array, id, caller.own_antenna(), other, reading)
     :correction(id) => {
       own = caller.own_antenna()
-      (solved, reference) = look_up(id)
-      replies.correction(solved.correction(own, reference), reference)
+      Consensus { solution, reference } = solver.consensus(id)
+      replies.correction(solution.correction(own, reference), reference)
     }
     :antennas(id) => {
-      (solved, reference) = look_up(id)
-      replies.antennas(solved, reference)
+      Consensus { solution, reference } = solver.consensus(id)
+      replies.antennas(solution, reference)
     }
-    :links(id) => {
-      (solved, _) = look_up(id)
-      replies.links(solved)
-    }
+    :links(id) => replies.links(solver.consensus(id).solution)
     :set_reference(id, reference) => {
       caller.check_is_operator()
       array.check_has(reference)
@@ -41,12 +38,6 @@ pub fn run(array: Roster, caller: Caller, request: Request) -> Text {
       "OK"
     }
   }
-}
-
-// Returns an observation's solution and its reference.
-fn look_up(id: ObservationId) -> (Solution, Antenna) {
-  saved = database.state()
-  (Solution(saved.measurements(id)), saved.observation(id).reference)
 }
 
 fn report(

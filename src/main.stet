@@ -7,6 +7,7 @@ import tasks
 import server/listener
 import server/saved_state
 import ./roster { Roster }
+import ./solver { Solutions }
 import ./state { database }
 import ./talk
 
@@ -33,7 +34,7 @@ fn main() {
   options = cli.read<Options>("delay-consensus")
   array = roster.from_env(options.reference)
   folder: Path = options.data?.path() else "data"
-  with saved_state.Store = database.open_in(folder) {
+  with saved_state.Store = database.open_in(folder), Solutions = solver.Memory() {
     database.upkeep().run(() => serve(options.listen, array))
   }
 }

@@ -155,6 +155,25 @@ test "a restart with another default reference affects only new observations" {
   })
 }
 
+test "agents that report and ask at once each see their own report" {
+  with_server(() => {
+    _ = call("e", "REPORT 7 a 9 1\nCORRECTION 7")
+    replies = simulate(only: [], () => {
+      tasks.map_index(3, i => call(["b", "c", "d"][i], "REPORT 7 a -{i} 1\nCORRECTION 7"))
+    })
+
+    expect replies == List.filled_by(3, i => "OK added\nWARN {i}.000 1.000 a unchecked")
+  })
+}
+
+test "mending a bad measurement ends its dispute" {
+  with_server(() => {
+    _ = call("b", "REPORT 7 a 10 0.1\nREPORT 7 c -5 0.1")
+    expect call("c", "REPORT 7 a 45 0.1\nCORRECTION 7").ends_with("disputed")
+    expect call("c", "REPORT 7 a 15 0.1\nCORRECTION 7") == "OK replaced\nOK -15.000 0.082 a checked"
+  })
+}
+
 test "whatever fails, a confirmed report counts" {
   with_server(() => {
     reply = simulate(() => call("b", "REPORT 7 a 10 1"))

@@ -10,4 +10,5 @@ pub type Rejection =
   | same_antenna         // An antenna can't be measured against itself.
   | agents_only
   | operators_only
+  | busy  // The fit couldn't be started in time.
   | full  // The store has no room for another pair or observation.

@@ -9,11 +9,13 @@ const max_readings = 1_000_000
 
 type PairKey = (ObservationId, Antenna, Antenna)
 
-pub data Observation { reference: Antenna }
+// `revision` goes up whenever the observation's readings change.
+pub data Observation { reference: Antenna, revision: Int }
 
 pub type State {
   observations: store.Table<ObservationId, Observation> = store.Table(max_rows: max_observations),
   readings: store.Table<PairKey, Reading> = store.Table(max_rows: max_readings),
+  last_revision: Int = 0,
 }
 
 pub State is store.Tables
@@ -41,7 +43,14 @@ pub fn State.observation(self, id: ObservationId) -> Observation {
 pub fn State.open_if_new(edit self, id: ObservationId, reference: Antenna) {
   if @observations.has(id) { return }
   if @observations.size() >= @observations.max_rows { fail Rejection.full }
-  @observations.insert(id, Observation { reference })
+  revision = @new_revision()
+  @observations.insert(id, Observation { reference, revision })
+}
+
+// All observations share the counter, so one that's forgotten and opened again repeats no revision.
+fn State.new_revision(edit self) -> Int {
+  @last_revision += 1
+  @last_revision
 }
 
 pub fn State.set_reference(edit self, id: ObservationId, reference: Antenna) {
@@ -60,6 +69,8 @@ pub fn State.forget(edit self, id: ObservationId) {
 pub type Recorded = added | replaced | unchanged
 
 pub fn State.record(edit self, id: ObservationId, measured: Measurement) -> Recorded {
+  require @observations.has(id)
+
   // A pair's latest report takes the place of its earlier ones, and touches no other pair.
   spec pair = (id, measured.first, measured.second)
 
@@ -76,6 +87,8 @@ pub fn State.record(edit self, id: ObservationId, measured: Measurement) -> Reco
   if earlier is none and @readings.size() >= @readings.max_rows { fail Rejection.full }
 
   @readings.put(key, measured.reading)
+  revision = @new_revision()
+  _ = @observations.update(id, observation => { observation.revision = revision })
   if earlier is none { :added } else { :replaced }
 }
 

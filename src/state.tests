@@ -9,6 +9,7 @@ fn measured(reporter: Antenna, other: Antenna, delay: Delay) -> Measurement {
 
 test "each pair is kept once, with its latest reading" (reports: List<(Dish, Dish, Delay)>) {
   var state = State {}, latest = Map<(Text, Text), Delay>()
+  state.open_if_new(7, "a")
   for (reporter, other, delay) in reports {
     if reporter == other { continue }
     _ = state.record(7, measured(reporter.name, other.name, delay))
@@ -27,6 +28,7 @@ test "each pair is kept once, with its latest reading" (reports: List<(Dish, Dis
 
 test "a full store refuses a new pair, and still lets an old one be mended" {
   var state = State { readings: store.Table(max_rows: 1) }
+  state.open_if_new(7, "a")
   expect state.record(7, measured("a", "b", 1)) == :added
   expect state.record(7, measured("a", "c", 1)) fails :full
   expect state.record(7, measured("b", "a", 2)) == :replaced

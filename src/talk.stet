@@ -1,6 +1,7 @@
 // Handles one connection: it signs the caller in, and then answers each line.
 import error
 import net
+import tasks
 import server/listener
 import ./commands
 import ./protocol
@@ -14,6 +15,8 @@ pub const options: listener.Options = listener.Options {
   request_read_timeout: 30s,
   shutdown_timeout: 4s,
   files_per_connection: 0,
+  // A full array that reports only noise is slow to fit.
+  limits: tasks.Limits { cpu: :per_slice(2m) },
 }
 
 pub fn handle_connection(edit connection: listener.Connection, array: Roster) {

@@ -1,0 +1,132 @@
+#!/usr/bin/env python3
+"""Runs the built server with the largest array: 256 agents at once, and all 32,640 pairs."""
+import contextlib
+import itertools
+import os
+import random
+import secrets
+import socket
+import subprocess
+import time
+from concurrent.futures import ThreadPoolExecutor
+
+PORT = int(os.environ["PORT"])
+NAMES = [f"dish-{number:027}" for number in range(256)]
+PAIRS = list(itertools.combinations(NAMES, 2))
+TOKENS = {name: secrets.token_hex(16) for name in NAMES}
+OPERATOR_TOKEN = secrets.token_hex(16)
+
+rng = random.Random(1)
+TRUTH = {name: rng.uniform(-4e8, 4e8) for name in NAMES}
+
+
+class Client:
+    def __init__(self, hello):
+        self.stream = socket.create_connection(("127.0.0.1", PORT), timeout=150).makefile("rw")
+        assert self.ask(hello)[0] == "OK"
+
+    def ask(self, request):
+        print(request, file=self.stream, flush=True)
+        return self.stream.readline().split()
+
+    def listing(self, request):
+        status, count = self.ask(request)
+        assert status == "OK", count
+        return [self.stream.readline().split() for _ in range(int(count))]
+
+
+@contextlib.contextmanager
+def running_server():
+    command = [os.environ["PROGRAM"], "--listen", f"127.0.0.1:{PORT}", "--reference", NAMES[0]]
+    settings = {
+        "ANTENNA_TOKENS": ",".join(f"{name}:{token}" for name, token in TOKENS.items()),
+        "OPERATOR_TOKENS": f"ops:{OPERATOR_TOKEN}",
+    }
+    with subprocess.Popen(command, env=os.environ | settings, stdout=subprocess.PIPE) as server:
+        try:
+            assert server.stdout.readline().startswith(b"listening")
+            yield
+        finally:
+            server.terminate()
+    assert server.returncode == 0
+
+
+@contextlib.contextmanager
+def timed(label):
+    began = time.monotonic()
+    yield
+    print(f"{label}: {time.monotonic() - began:.2f} s")
+
+
+def all_at_once(work):
+    with ThreadPoolExecutor(len(NAMES)) as pool:
+        return dict(zip(NAMES, pool.map(work, NAMES)))
+
+
+def observe(agents, observation, faults):
+    """Reports every pair, with noise and its fault. Returns the corrections and the verdicts."""
+    requests = {name: [] for name in NAMES}
+    for first, second in PAIRS:
+        uncertainty = rng.choice([0.05, 0.1, 0.3])
+        error = rng.gauss(0, uncertainty) + faults.get((first, second), 0)
+        delay = TRUTH[first] - TRUTH[second] + error
+        requests[first].append(f"REPORT {observation} {second} {delay:.3f} {uncertainty}")
+
+    def report(name):
+        for request in requests[name]:
+            assert agents[name].ask(request) == ["OK", "added"]
+
+    with timed(f"reporting {len(PAIRS)} pairs"):
+        all_at_once(report)
+    with timed(f"all corrections, with {len(faults)} faults"):
+        corrections = all_at_once(lambda name: agents[name].ask(f"CORRECTION {observation}"))
+
+    links = agents[NAMES[0]].listing(f"LINKS {observation}")
+    assert len(links) == len(PAIRS)
+    return corrections, {(link[0], link[1]): link[5] for link in links}
+
+
+def check_lined_up(corrections, names, reference):
+    for name in set(names) - {reference}:
+        status, delay, uncertainty, *rest = corrections[name]
+        assert [status, *rest] == ["OK", reference, "checked"], (name, corrections[name])
+        assert abs(TRUTH[name] + float(delay) - TRUTH[reference]) < 5 * float(uncertainty)
+
+
+def check_scattered_faults(agents, operator):
+    faults = {pair: rng.choice([-1, 1]) * 10 ** rng.uniform(1, 8) for pair in rng.sample(PAIRS, 1500)}
+    corrections, verdicts = observe(agents, 1, faults)
+    assert verdicts == {pair: "faulty" if pair in faults else "accepted" for pair in PAIRS}
+    check_lined_up(corrections, NAMES, NAMES[0])
+
+    assert operator.ask(f"REFERENCE 1 {NAMES[99]}") == ["OK"]
+    moved = {name: rest for name, *rest in operator.listing("ANTENNAS 1")}
+    check_lined_up(moved, NAMES, NAMES[99])
+    shifts = {round(float(moved[name][1]) - float(corrections[name][1]), 3) for name in NAMES}
+    assert len(shifts) == 1
+    assert operator.ask("FORGET 1") == ["OK"]
+
+
+def check_dead_receivers(agents):
+    dead = set(NAMES[10::50])
+    faults = {pair: rng.uniform(-500, 500) for pair in PAIRS if dead.intersection(pair)}
+    corrections, _ = observe(agents, 2, faults)
+    assert all(corrections[name][4] == "disputed" for name in dead)
+    check_lined_up(corrections, set(NAMES) - dead, NAMES[0])
+
+
+def check_pure_noise(agents):
+    corrections, _ = observe(agents, 3, {pair: rng.uniform(-1e8, 1e8) for pair in PAIRS})
+    assert all(corrections[name][4] == "disputed" for name in NAMES[1:])
+
+
+def main():
+    with running_server():
+        agents = {name: Client(f"HELLO {token}") for name, token in TOKENS.items()}
+        check_scattered_faults(agents, Client(f"HELLO OPERATOR {OPERATOR_TOKEN}"))
+        check_dead_receivers(agents)
+        check_pure_noise(agents)
+
+
+if __name__ == "__main__":
+    main()

@@ -11,7 +11,9 @@ import ./state { database }
 // The largest solution takes about 7 MB.
 const max_remembered = 16
 
-// The longest that a caller waits for another's fit of the same observation.
+const max_fits_at_once = 4
+
+// The longest that a caller waits for a turn to fit.
 const max_wait = 2m
 
 pub shared port Solutions = Memory { recall, remember }
@@ -42,12 +44,18 @@ pub fn consensus(id: ObservationId) -> Consensus {
 }
 
 fn solve_in_turn(id: ObservationId, revision: Int) -> Frozen<Solution> {
-  solution = slots.run_when_free("observation {id}", () => 1, max_wait, () => {
+  in_turn("observation {id}", 1, () => {
     // The caller ahead of this one may have done the work.
-    Solutions.recall(id, revision) else solve_latest(id)
+    Solutions.recall(id, revision) else in_turn("fits", max_fits_at_once, () => solve_latest(id))
   })
+}
 
-  solution else fail Rejection.busy
+fn in_turn(
+  queue: Str,
+  at_once: Int,
+  solve: fn() -> Frozen<Solution> fails Rejection,
+) -> Frozen<Solution> {
+  slots.run_when_free(queue, () => at_once, max_wait, () => solve()) else fail Rejection.busy
 }
 
 fn solve_latest(id: ObservationId) -> Frozen<Solution> {

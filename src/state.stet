@@ -69,7 +69,7 @@ pub fn State.forget(edit self, id: ObservationId) {
 pub type Recorded = added | replaced | unchanged
 
 pub fn State.record(edit self, id: ObservationId, measured: Measurement) -> Recorded {
-  require @observations.has(id)
+  proved require @observations.has(id)
 
   // A pair's latest report takes the place of its earlier ones, and touches no other pair.
   spec pair = (id, measured.first, measured.second)

@@ -6,9 +6,12 @@ import server/listener
 import ./commands
 import ./protocol
 import ./rejection { Rejection }
-import ./roster { Roster }
+import ./roster { Caller, Roster }
 
 const max_line_size = 1_024
+
+// Enough to list every pair of the largest array.
+const links_reply_memory = 16 << 20
 
 pub const options: listener.Options = listener.Options {
   idle_timeout: 1h,  // An agent may have nothing to say between observations.
@@ -20,26 +23,35 @@ pub const options: listener.Options = listener.Options {
 }
 
 pub fn handle_connection(edit connection: listener.Connection, array: Roster) {
-  token = protocol.parse_hello(next_line(edit connection))
+  hello = protocol.parse_hello(next_line(edit connection))
     else return connection.send("ERR hello_first\n")
-  caller = array.sign_in(connection.socket, token) else return connection.send("ERR denied\n")
+  caller = array.sign_in(connection.socket, hello) else return connection.send("ERR denied\n")
   connection.send("OK {caller.name()}\n")
 
   loop {
     line = next_line(edit connection)
-    reply = commands.run(array, caller, protocol.parse(line)) catch e {
-      match e {
-        // The client may be speaking another protocol, so its later lines mustn't run as commands.
-        Rejection(:unknown_command) => return connection.send("ERR unknown_command\n")
-        Rejection(reason) => "ERR {reason.name}"
-        error.Error(failure) => {
-          Log.line("can't save a change: {failure}")
-          "ERR down"
-        }
-      }
+    request = protocol.parse(line) catch reason {
+      connection.send("ERR {reason.name}\n")
+
+      // The client may be speaking another protocol, so its later lines mustn't run as commands.
+      if reason is :unknown_command { return }
+      continue
     }
 
-    connection.send("{reply}\n")
+    if request is :links(_) { connection.reserve_memory(links_reply_memory) }
+    connection.send("{respond(array, caller, request)}\n")
+  }
+}
+
+fn respond(array: Roster, caller: Caller, request: protocol.Request) -> Text {
+  commands.run(array, caller, request) catch e {
+    match e {
+      Rejection(reason) => "ERR {reason.name}"
+      error.Error(failure) => {
+        Log.line("can't save a change: {failure}")
+        "ERR down"
+      }
+    }
   }
 }
 

@@ -90,3 +90,24 @@ test "wild measurements at every scale still give each joined antenna a correcti
     expect solution.correction(name(link.first), name(link.second)) is not none
   }
 }
+
+// No sum of these faults cancels, so no loop hides one.
+test "several gross faults get no good link set aside, and spoil no checked correction" (
+  drawn: List<Drawn>,
+  picks: [Size; 4],
+  a: Node,
+  b: Node,
+) {
+  var links = links_of(drawn).map(link => Link { ..link, delay: 0 })
+  if links.is_empty() { return }
+  for at, pick in picks { links[pick % links.size].delay = 10_000 * (-3).pow(at) }
+
+  solution = solve_links(links)
+  for found in solution.findings() {
+    if found.verdict is :faulty { expect found.measured.reading.delay != 0 }
+  }
+
+  if solution.correction(name(a), name(b)) is some(given) and given.support is :checked {
+    expect given.delay.abs() <= 0.001  // Disputed links keep a trace of weight.
+  }
+}

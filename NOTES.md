@@ -3,6 +3,7 @@
 ## Open questions
 - **Which report of a pair counts?** The spec says only that one does. The latest is taken, so that an agent can mend a bad measurement. So two ends that disagree aren't compared, and a late retry replaces a newer report from the other end.
 - **When is a link "clearly at fault"?** Here, when it misses what the other links say by over five standard deviations, and they outvote it. A lone loop that fails shows a fault but not where, so its links stay in the fit and the callers are warned.
+- **How good must a cross-check be?** Any loop of accepted links counts. A fault can still hide in a loop that is much coarser than its link, or behind a second fault that cancels it.
 - **Who chooses the reference?** Corrections only line up if all callers share one, so it belongs to the observation, and only an operator may change it.
 
 ## Rules that must always hold
@@ -13,3 +14,13 @@
 5. A correction that has no cross-check always comes with a warning.
 6. A report that was confirmed is never lost, and counts in every answer that's asked for afterwards.
 7. An agent can report only its own antenna's pairs.
+
+## Other rules
+- Links that tell the same wrong story vote together: two against two is a dispute, and three against two sets the two aside. A link that's too coarse to tell the stories apart has only part of a vote.
+- If most of an antenna's links disagree with the fit, all of them are disputed, since the rest may agree by chance.
+- Verdicts aren't stored. They're worked out afresh from the latest readings, whatever order those came in.
+- An observation is opened by its first REPORT or REFERENCE, and lasts until FORGET. It keeps its reference if the server restarts with another `--reference`.
+- The reference's own correction is zero, even if nobody has measured it.
+- The array's antennas are the names in ANTENNA_TOKENS: 1 to 32 letters, digits, `-` or `_`, and case matters. Removing one leaves its stored readings in their observations.
+- A time that's finer than a picosecond is refused, and not rounded.
+- A connection that's silent for an hour is closed.

@@ -1,2 +1,76 @@
 # Antenna Delay Consensus
-A TCP server that turns pairwise timing measurements into one correction for each antenna of a radio telescope.
+A TCP server that turns pairwise timing measurements into one correction for each antenna of a radio telescope. It checks that the delays cancel around loops, sets aside the links that are clearly at fault, fits the rest by weighted least squares, and warns where a correction has no cross-check.
+
+## Running it
+Build it with `stet build`, and give each antenna's agent a token. Real tokens should be random.
+
+```sh
+export ANTENNA_TOKENS=a:demo-token-for-a,b:demo-token-for-b,c:demo-token-for-c,d:demo-token-for-d
+export OPERATOR_TOKENS=ops:demo-token-for-ops   # optional
+tmp/main --listen 127.0.0.1:7400 --reference a --data data
+```
+
+Then, in bash:
+
+```bash
+ask() ( exec 3<>/dev/tcp/127.0.0.1/7400; printf 'HELLO demo-token-for-%s\n%s\n' "$@" >&3; sed -n '2{p;q;}' <&3 )
+
+ask c 'REPORT 7 b 5 0.1'     # OK added
+ask c 'CORRECTION 7'         # NONE a
+ask b 'REPORT 7 a 10 0.1'    # OK added
+ask c 'CORRECTION 7'         # WARN -15.000 0.141 a unchecked
+
+# This is 30 ns out. The loop a-b-c fails, but any of its links could be the cause.
+ask c 'REPORT 7 a 45 0.1'    # OK added
+ask c 'CORRECTION 7'         # WARN -35.000 24.495 a disputed
+
+# A third route, through d, shows which it is.
+ask d 'REPORT 7 a 1 0.1'     # OK added
+ask d 'REPORT 7 c -14 0.1'   # OK added
+ask c 'CORRECTION 7'         # OK -15.000 0.100 a checked
+```
+
+There's no encryption, so keep it on the array's own network.
+
+## The protocol
+A request is one line of words. Times are in nanoseconds, with up to three decimals, and an uncertainty is one standard deviation. `obs` is an observation's number. A connection begins with `HELLO token` or `HELLO OPERATOR token`, which gets `OK name`.
+
+| Request | From | Meaning | Reply |
+|-|-|-|-|
+| `REPORT obs other delay uncertainty` | an agent | My signal arrives `delay` later than `other`'s. This replaces the pair's earlier report, from either end. | `OK added`, `OK replaced` or `OK unchanged`, once it's on disk |
+| `CORRECTION obs` | an agent | What delay should I add, to line up with the reference? | `OK` or `WARN`, and then `delay uncertainty reference support`. With no chain to the reference, `NONE reference` |
+| `ANTENNAS obs` | anyone | List the corrections. | `OK n`, and n lines of a name and its reply to CORRECTION |
+| `LINKS obs` | anyone | List the pairs. | `OK n`, and n lines of `first second delay uncertainty residual verdict` |
+| `REFERENCE obs antenna` | an operator | Use this reference in place of `--reference`. | `OK` |
+| `FORGET obs` | an operator | Delete the observation. | `OK` |
+
+| Verdict | The link |
+|-|-|
+| `accepted` | isn't contradicted, and counts in full. |
+| `faulty` | is contradicted and outvoted, so it's set aside. |
+| `disputed` | is one of several that could be why a loop fails. It stays in the fit, with its uncertainty widened by what the loop fails by, so it hardly moves the sound part of the array. |
+
+| Support | First word | The antenna |
+|-|-|-|
+| `reference` | `OK` | is the reference. |
+| `checked` | `OK` | has two chains of accepted links to the reference, which share no link. |
+| `unchecked` | `WARN` | depends on a link that no loop of accepted links checks. |
+| `disputed` | `WARN` | depends on disputed links. |
+
+A refusal is `ERR word`, and changes nothing. [src/rejection.stet](src/rejection.stet) lists the words. After `ERR down` or no reply, a write may or may not have been saved, and can be sent again. The server closes the connection after `ERR hello_first`, `ERR denied`, `ERR unknown_command` and `ERR too_long`, and turns a connection away with `ERR busy` when it has no room.
+
+**Limits:** 256 antennas, delays within ±1 s, uncertainties from 0.001 to 1,000 ns, and lines of 1,024 bytes. The store holds 100,000 observations and a million pairs in all, and then answers `ERR full` until some are forgotten. All 32,640 pairs of the largest array are fitted in about half a second if 1,500 are faulty, and in ten seconds if all are noise.
+
+## What's proved
+These hold for the calls that return.
+- Either end's report of a pair makes the same measurement. Storing it replaces that pair's reading, and no other.
+- An antenna gets a correction exactly when it's the reference, or a chain in the measurement graph joins it to the reference. Building that graph from the stored reports is only tested.
+- In one fit, two antennas' corrections differ by exactly the same amount under any reference that gives both of them one. Setting the reference changes no reading.
+- A signed-in agent's request reports only as its own antenna, and never runs REFERENCE or FORGET.
+
+The rest is only tested: the fitted values and their uncertainties, the verdicts, the warnings, signing in, the protocol's text, that an answer takes in every confirmed report, and that those survive a crash. That setting links aside never cuts an antenna off is tested, and also checked at run time.
+
+## How it's built
+- **network**, **fit**, **screening**, **verdicts** and **solution** in src/ are the mathematics, in that order, and do no input or output.
+- **measurement** and **state** are what's stored, and **solver** shares each fit among its callers.
+- **talk**, **roster**, **protocol**, **commands** and **replies** serve a connection.

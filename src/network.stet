@@ -45,8 +45,10 @@ pub fn chain_groups(count: Size, links: [Link]) -> List<Int> {
 
   var labels = List.filled_by(count, antenna => Int(antenna))
   for at, link in links {
-    invariant labels.size == count and is_split(links[..at], labels)
-    invariant labels_are_joined(links, labels)
+    // Each link so far has one label at both ends, and labels have only ever merged along a link.
+    invariant labels.size == count
+      and is_split(links[..at], labels)
+      and labels_are_joined(links, labels)
 
     (kept, merged) = (labels[link.first], labels[link.second])
     if kept != merged {

@@ -66,7 +66,7 @@ These hold for the calls that return.
 - Either end's report of a pair makes the same measurement. Storing it replaces that pair's reading, and no other.
 - An antenna gets a correction exactly when it's the reference, or a chain in the measurement graph joins it to the reference. Building that graph from the stored reports is only tested.
 - In one fit, two antennas' corrections differ by exactly the same amount under any reference that gives both of them one. Setting the reference changes no reading.
-- A signed-in agent's request reports only as its own antenna, and never runs REFERENCE or FORGET.
+- An agent's request makes a measurement only as its own antenna, and never runs REFERENCE or FORGET. Passing that measurement to the store is only tested.
 
 The rest is only tested: the fitted values and their uncertainties, the verdicts, the warnings, signing in, the protocol's text, that an answer takes in every confirmed report, and that those survive a crash. That setting links aside never cuts an antenna off is tested, and also checked at run time.
 

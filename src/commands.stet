@@ -12,6 +12,7 @@ import ./state { database }
 pub fn run(array: Roster, caller: Caller, request: Request) -> Text {
   // An agent reports only as its own antenna, and only an operator changes anything else.
   claim before report(_, _, own, _, _) { caller is :agent(antenna) and antenna == own }
+  claim before measurement.from_report(own, _, _) { caller is :agent(antenna) and antenna == own }
   claim if caller is :agent(_) { set_reference never called and forget never called }
 
   match request {

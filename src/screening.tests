@@ -14,6 +14,13 @@ test "one bad link is found, however precise it says that it is" {
   expect find_suspects(4, links) == List.filled_by(6, at => at == bad)
 }
 
+// The two faults pull the same way, so at first a good link looks worse than either of them.
+test "a good link that looked bad beside two faults gets a second chance" {
+  good = [link(0, 1, 0, 5), link(0, 2, 0, 20), link(1, 3, 0, 5), link(2, 3)]
+  is_suspect = find_suspects(4, good + [link(0, 3, -400), link(1, 2, -900, 20)])
+  expect is_suspect == [false, false, false, false, true, true]
+}
+
 test "the links that are left agree, and still join all that were joined" (drawn: List<Drawn>) {
   links = links_of(drawn)
   is_suspect = find_suspects(samples.count, links)

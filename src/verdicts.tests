@@ -48,6 +48,23 @@ test "an antenna that reports noise is disputed, though two of its links agree" 
   expect flagged(6, links) == "5-0? 5-1? 5-2? 5-3? 5-4?"
 }
 
+// The search suspects 0-3 and 1-2 in turn. With both left out, neither is five deviations from what
+// the four others say, though those would outvote it.
+test "a suspect that the remaining links don't contradict isn't set aside" {
+  good = [link(0, 1), link(0, 2, 0, 1), link(1, 3, 0, 5), link(2, 3)]
+  expect flagged(4, good + [link(0, 3, -100, 20), link(1, 2, -60)]) == "0-3? 1-2?"
+  expect flagged(4, good + [link(0, 3, -110, 20), link(1, 2, -65)]) == "0-3! 1-2!"
+}
+
+test "a wild link doesn't widen the dispute between two that are close, wherever it's listed" {
+  delays = each([70_000, 0, 900], [0, 70_000, 900], [0, 900, -70_000])
+  links = List.filled_by(3, other => link(4, other, delays[other])) + all_pairs(0, 4)
+  verdicts = judge(5, links)
+  for at, delay in delays {
+    if delay.abs() <= 900 { expect verdicts[at] == :disputed(900.0) }
+  }
+}
+
 test "one gross fault is set aside exactly when no other link could be it" (
   drawn: List<(Drawn, Exponent)>,
   pick: Size,

@@ -48,3 +48,40 @@ pub fn all_pairs(low: Size, high: Size) -> List<Link> {
 
   links
 }
+
+// The antennas are a, b, c and so on, so their names are in the order of their numbers.
+pub fn name(antenna: Size) -> Text { "abcdefg"[antenna..antenna + 1] }
+
+// ## Arrays with noise
+
+// An honest measurement's uncertainty in picoseconds, and its error in percent of that. Even 21
+// such errors come to under five standard deviations in all, so noise alone makes no loop fail.
+pub data Noise { uncertainty: Int, percent: Int }
+  where 10 <= uncertainty <= 50 and -100 <= percent <= 100
+
+// Each antenna's true offset, and the noise on each of the pairs that were measured.
+pub data Night { truth: [SmallDelay; 7], pairs: [Noise?; 21] }
+
+pub fn honest_link(truth: [SmallDelay], first: Size, second: Size, noise: Noise) -> Link {
+  error = noise.uncertainty * noise.percent / 100
+  link(first, second, truth[first] - truth[second] + error, noise.uncertainty)
+}
+
+pub fn Night.links(self) -> List<Link> {
+  var links = List<Link>()
+  for at, pair in all_pairs(0, count) {
+    if @pairs[at] is some(noise) {
+      links.push(honest_link(@truth, pair.first, pair.second, noise))
+    }
+  }
+
+  links
+}
+
+// From well inside the noise to a thousand times more, with every scale as likely.
+pub data Fault { pick: Size, size: Int, doublings: Int }
+  where -100 <= size <= 100 and 0 <= doublings <= 9
+
+pub fn Fault.spoil(self, edit links: [Link]) {
+  if not links.is_empty() { links[@pick % links.size].delay += @size * 2.pow(@doublings) }
+}

@@ -1,0 +1,173 @@
+// A slow and obvious version of the replies, written from README.md. It calls none of the program's
+// code, and fits by inverting the normal equations, which the program doesn't.
+import ./network { Link }
+import ./samples { are_joined, count, name }
+import ./verdicts { Verdict }
+
+// ## The fit
+
+// An antenna's offset behind the reference, in picoseconds.
+pub data Estimate { offset: F64, variance: F64 }
+
+// Returns none for each antenna that no chain joins to the reference.
+pub fn least_squares(links: [Link], reference: Size) -> List<Estimate?> {
+  is_joined = List.filled_by(count, antenna => are_joined(links, antenna, reference))
+  var normal = List.filled(count, List.filled(count, 0.0)), sums = List.filled(count, 0.0)
+  for link in links {
+    ends = [(link.first, 1.0), (link.second, -1.0)].filter(((end, _)) => {
+      is_joined[end] and end != reference
+    })
+
+    for (row, sign) in ends {
+      sums[row] += sign * F64(link.delay) / link.uncertainty.powi(2)
+      for (column, other_sign) in ends {
+        normal[row][column] += sign * other_sign / link.uncertainty.powi(2)
+      }
+    }
+  }
+
+  for antenna in 0..count {
+    if antenna == reference or not is_joined[antenna] { normal[antenna][antenna] = 1.0 }
+  }
+
+  covariance = inverse(normal)
+  List.filled_by(count, antenna => {
+    if not is_joined[antenna] { return none }
+    offset = List.filled_by(count, other => covariance[antenna][other] * sums[other]).sum()
+    variance = if antenna == reference { 0.0 } else { covariance[antenna][antenna] }
+    some(Estimate { offset, variance })
+  })
+}
+
+// Gauss-Jordan elimination. The matrix is positive definite, so no pivot is zero.
+fn inverse(matrix: [List<F64>]) -> List<List<F64>> {
+  var rows = List.filled_by(count, row => {
+    matrix[row] + List.filled_by(count, column => if row == column { 1.0 } else { 0.0 })
+  })
+
+  for pivot in 0..count {
+    scaled = rows[pivot].map(entry => entry / rows[pivot][pivot])
+    rows = rows.map(row => List.filled_by(2 * count, at => row[at] - row[pivot] * scaled[at]))
+    rows[pivot] = scaled
+  }
+
+  rows.map(row => copy row[count..])
+}
+
+// How far a link is from what some others say, and the standard deviation of that.
+pub data Miss { picoseconds: F64, deviation: F64 }
+
+// Returns none if the others don't join the link's ends.
+pub fn miss(link: Link, others: [Link]) -> Miss? {
+  said = try least_squares(others, link.second)[link.first]
+  Miss {
+    picoseconds: F64(link.delay) - said.offset,
+    deviation: (link.uncertainty.powi(2) + said.variance).sqrt(),
+  }
+}
+
+// ## The replies
+
+pub data Judged { link: Link, verdict: Verdict }
+
+// A fitted time may be `slack` picoseconds from the model's, since the program rounds it.
+pub type Word = exactly(Text) | about(picoseconds: F64, slack: F64)
+pub type Line = List<Word>
+
+// Beyond the program's rounding, the model's own floats may be a hundredth of a picosecond out.
+fn rounded(picoseconds: F64, times: Int = 1) -> Word {
+  :about(picoseconds, 0.5 * F64(times) + 0.01)
+}
+
+fn words(text: Str) -> Line { text.words().map(word => Word.exactly(word)) }
+
+fn fitted_links(judged: [Judged]) -> List<Link> {
+  judged.filter_map(one => match one.verdict {
+    :accepted => some(one.link)
+    :disputed(by) => Link {
+      ..one.link,
+      uncertainty: (one.link.uncertainty.powi(2) + by * by).sqrt(),
+    }
+    :faulty => none
+  })
+}
+
+fn support(judged: [Judged], antenna: Size, reference: Size) -> Text {
+  accepted = judged.filter(one => one.verdict is :accepted).map(one => one.link)
+  if antenna == reference { return "reference" }
+  if not are_joined(accepted, antenna, reference) { return "disputed" }
+  survives =
+    accepted.all(lost => are_joined(accepted.filter(link => link != lost), antenna, reference))
+  if survives { "checked" } else { "unchecked" }
+}
+
+pub fn correction(judged: [Judged], antenna: Size, reference: Size) -> Line {
+  if not are_joined(judged.map(one => one.link), antenna, reference) {
+    return words("NONE {name(reference)}")
+  }
+
+  fitted = least_squares(fitted_links(judged), reference)[antenna] else panic("it was cut off")
+  backing = support(judged, antenna, reference)
+
+  // The antenna's offset and the reference's are each rounded.
+  words(if backing is "reference" | "checked" { "OK" } else { "WARN" })
+    + [rounded(-fitted.offset, times: 2), rounded(fitted.variance.sqrt())]
+    + words("{name(reference)} {backing}")
+}
+
+pub fn antennas(judged: [Judged], reference: Size) -> List<Line> {
+  var lines = List<Line>()
+  for antenna in 0..count {
+    if antenna == reference or judged.any(one => [one.link.first, one.link.second].has(antenna)) {
+      lines.push(words(name(antenna)) + correction(judged, antenna, reference))
+    }
+  }
+
+  [words("OK {lines.size}")] + lines
+}
+
+// Each link has to have its lower antenna first.
+pub fn links(judged: [Judged]) -> List<Line> {
+  lines = judged.sorted_by(one => (one.link.first, one.link.second)).map(one => {
+    Link { first, second, delay, uncertainty } = one.link
+    fitted = least_squares(fitted_links(judged), second)[first] else panic("it was cut off")
+    verdict = match one.verdict {
+      :accepted => "accepted"
+      :disputed(_) => "disputed"
+      :faulty => "faulty"
+    }
+
+    words("{name(first)} {name(second)} {nanoseconds(F64(delay))} {nanoseconds(uncertainty)}")
+      + [rounded(F64(delay) - fitted.offset)]
+      + words(verdict)
+  })
+
+  [words("OK {lines.size}")] + lines
+}
+
+pub fn nanoseconds(picoseconds: F64) -> Text { (picoseconds / 1_000.0).to_fixed(3) }
+
+pub fn says(reply: Str, expected: [Line]) -> Bool {
+  lines = reply.lines().map(line => line.split(' ').list())
+  lines.map(line => line.size) == expected.map(line => line.size) and every row, line in lines {
+    every at, word in line { expected[row][at].fits(word) }
+  }
+}
+
+fn Word.fits(self, given: Str) -> Bool {
+  match self {
+    :exactly(word) => given == word
+    :about(picoseconds, slack) =>
+      given.to_float() is some(time) and (1_000.0 * time - picoseconds).abs() <= slack
+  }
+}
+
+test "the model fits a triangle as it's done by hand" {
+  triangle = [samples.link(0, 1, 100), samples.link(1, 2, 200), samples.link(0, 2, 240, 20)]
+  reply = antennas(triangle.map(link => Judged { link, verdict: :accepted }), 2)
+  right = "OK 3\na OK -0.280 0.012 c checked\nb OK -0.190 0.009 c checked\nc OK 0 0 c reference"
+  expect says(right, reply)
+  for (old_word, new_word) in [("-0.280", "-0.282"), ("0.009", "0.010"), (" reference", "")] {
+    expect not says(right.replace(old_word, new_word), reply)
+  }
+}

@@ -1,0 +1,64 @@
+// Sets whole replies beside the plain model's, for arrays that have noise on every link.
+import ./measurement { Nanoseconds, Reading }
+import ./model { Judged }
+import ./network { Link }
+import ./samples { Fault, Night, Node, are_joined, name }
+
+fn solve(measured: [Link]) -> Solution {
+  Solution(measured.map(link => {
+    uncertainty = Nanoseconds.units(link.uncertainty.to_int() else panic("it's small"))
+    reading = Reading { delay: Nanoseconds.units(link.delay), uncertainty }
+    Measurement { first: name(link.first), second: name(link.second), reading }
+  }))
+}
+
+fn expect_replies(judged: [Judged], reference: Node) {
+  solved = solve(judged.map(one => one.link))
+  expect model.says(antennas(solved, name(reference)), model.antennas(judged, reference))
+  expect model.says(links(solved), model.links(judged))
+}
+
+test "with noise alone, every link is accepted and fitted" (night: Night, reference: Node) {
+  expect_replies(night.links().map(link => Judged { link, verdict: :accepted }), reference)
+}
+
+test "one gross fault in the noise is set aside, or disputed with the links that could be it" (
+  night: Night,
+  pick: Size,
+  is_late: Bool,
+  reference: Node,
+) {
+  var measured = night.links()
+  if measured.is_empty() { return }
+  measured[pick % measured.size].delay += if is_late { 100_000 } else { -100_000 }
+  bad = measured[pick % measured.size]
+  good = measured.filter(link => link != bad)
+
+  var judged = measured.map(link => Judged { link, verdict: :accepted })
+  if model.miss(bad, good) is some(miss) {
+    rivals = good.filter(lost => {
+      not are_joined(good.filter(link => link != lost), bad.first, bad.second)
+    })
+
+    for edit one in judged {
+      if one.link == bad or rivals.has(one.link) {
+        one.verdict = if rivals.is_empty() { :faulty } else { :disputed(miss.picoseconds.abs()) }
+      }
+    }
+  }
+
+  expect_replies(judged, reference)
+}
+
+// No short model gives the verdicts here, so they're the program's own. verdicts.tests checks them.
+test "with several faults of any size, the replies follow from the verdicts" (
+  night: Night,
+  faults: [Fault; 4],
+  reference: Node,
+) {
+  var measured = night.links()
+  for fault in faults { fault.spoil(edit measured) }
+  given = solve(measured).findings().map(finding => finding.verdict)
+  judged = List.filled_by(measured.size, at => Judged { link: measured[at], verdict: given[at] })
+  expect_replies(judged, reference)
+}

@@ -1,5 +1,6 @@
 import random
-import ./samples { Drawn, Exponent, all_pairs, are_joined, link, links_of }
+import ./model
+import ./samples { Drawn, Exponent, Fault, Night, all_pairs, are_joined, link, links_of }
 
 // Lists the links that aren't accepted.
 fn flagged(count: Size, links: [Link]) -> Text {
@@ -100,4 +101,40 @@ test "in a noisy array with a tenth of its links wrong, just those are set aside
   }
 
   expect judge(27, links) == is_wrong.map(flag => if flag { Verdict.faulty } else { :accepted })
+}
+
+// ## Faults of any size, in noise
+
+test "a lone fault gets no good link set aside, and isn't accepted if it's plain to see" (
+  night: Night,
+  fault: Fault,
+) {
+  honest = night.links()
+  var links = copy honest
+  fault.spoil(edit links)
+  for at, verdict in judge(samples.count, links) {
+    if links[at] == honest[at] {
+      expect verdict is not :faulty
+    } else if model.miss(links[at], honest.filter(one => one != honest[at])) is some(miss) {
+      // Noise can hide up to 4.6 deviations, by making another link look the worse.
+      if miss.picoseconds.abs() > 10.0 * miss.deviation { expect verdict is not :accepted }
+    }
+  }
+}
+
+test "a link that's set aside is five deviations from what the unsuspected links say" (
+  night: Night,
+  faults: [Fault; 4],
+) {
+  var links = night.links()
+  for fault in faults { fault.spoil(edit links) }
+  is_suspect = screening.find_suspects(samples.count, links)
+  kept = links.filter(one => not is_suspect[links.find(one) else panic("it's listed")])
+
+  for at, verdict in judge(samples.count, links) {
+    others = kept.filter(one => one != links[at])
+    deviations = model.miss(links[at], others).map(miss => miss.picoseconds.abs() / miss.deviation)
+    if verdict is :faulty { expect (deviations else 0.0) > 5.0 - 1e-9 }
+    if verdict is :accepted { expect (deviations else 0.0) < 5.0 + 1e-9 }
+  }
 }

@@ -1,6 +1,8 @@
 // These tests run the real main on a simulated network, disk and clock.
 import tasks
 import server/scenarios { checkpoint, power_loss, send_sigterm, set_disk_fault, start, write_bytes }
+import ./model
+import ./model_server { Id, Server, Step }
 
 with scenarios
 
@@ -265,6 +267,37 @@ test "agents and operators keep to their own commands" {
     expect call("b", "REFERENCE 7 b\nFORGET 7") == "ERR operators_only\nERR operators_only"
     expect call("ops", "REPORT 7 a 2 1\nCORRECTION 7") == "ERR agents_only\nERR agents_only"
     expect call("b", "CORRECTION 7") == "WARN -1.000 1.000 a unchecked"
+  })
+}
+
+// ## Beside a plain model
+
+fn ask(step: Step) -> Text {
+  (caller, request) = step.request()
+  call(caller, request)
+}
+
+type Steps = List<Step> where it.size <= 12
+
+test "each reply is the model's, and a power failure loses nothing" (before: Steps, after: Steps) {
+  with_server(() => {
+    var server = Server {}
+    for steps in [before, after] {
+      for step in steps {
+        expect model.says(ask(step), server.answer(step))
+
+        // This leaves a fit in memory, for the next step to make stale.
+        for id in Id.all {
+          expect model.says(ask(:antennas(id)), server.answer(:antennas(id)))
+        }
+      }
+
+      power_loss()
+      start([])
+      for id in Id.all {
+        expect model.says(ask(:links(id)), server.answer(:links(id)))
+      }
+    }
   })
 }
 

@@ -79,7 +79,7 @@ fn rounded(picoseconds: F64, times: Int = 1) -> Word {
   :about(picoseconds, 0.5 * F64(times) + 0.01)
 }
 
-fn words(text: Str) -> Line { text.words().map(word => Word.exactly(word)) }
+pub fn words(text: Str) -> Line { text.words().map(word => Word.exactly(word)) }
 
 fn fitted_links(judged: [Judged]) -> List<Link> {
   judged.filter_map(one => match one.verdict {

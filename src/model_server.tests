@@ -1,0 +1,78 @@
+// A slow and obvious version of what the server keeps, for agents that make honest reports.
+import ./model { Judged, Line, words }
+import ./network { Link }
+import ./samples { Noise, name }
+
+// With so few of each, drawn requests often meet.
+pub type Dish = Int where 0 <= it <= 3
+
+pub table Id | number: Int {
+  usual      | 7
+  other      | 70
+}
+
+pub type Step =
+  | report(Id, own: Dish, other: Dish, Noise)
+  | correction(Id, own: Dish)
+  | antennas(Id)
+  | links(Id)
+  | set_reference(Id, Dish)
+  | forget(Id)
+
+const truth: List<samples.SmallDelay> = [0, 1_000, -700, 250]
+
+// Returns who sends the request, and its line.
+pub fn Step.request(self) -> (Text, Text) {
+  match self {
+    :report(id, own, other, noise) => {
+      link = samples.honest_link(truth, own, other, noise)
+      times = "{model.nanoseconds(F64(link.delay))} {model.nanoseconds(link.uncertainty)}"
+      (name(own), "REPORT {id.number} {name(other)} {times}")
+    }
+    :correction(id, own) => (name(own), "CORRECTION {id.number}")
+    :antennas(id) => ("e", "ANTENNAS {id.number}")
+    :links(id) => ("e", "LINKS {id.number}")
+    :set_reference(id, reference) => ("ops", "REFERENCE {id.number} {name(reference)}")
+    :forget(id) => ("ops", "FORGET {id.number}")
+  }
+}
+
+data Observation { reference: Dish = 0, links: Map<(Int, Int), Link> = Map() }
+
+fn Observation.judged(self) -> List<Judged> {
+  @links.values().map(link => Judged { link, verdict: :accepted })
+}
+
+pub data Server { observations: Map<Id, Observation> = Map() }
+
+pub fn Server.answer(edit self, step: Step) -> List<Line> {
+  unknown: List<Line> = [words("ERR unknown_observation")]
+  match step {
+    :report(id, own, other, noise) => {
+      if own == other { return [words("ERR same_antenna")] }
+      [words("OK {@record(id, samples.honest_link(truth, own, other, noise))}")]
+    }
+    :correction(id, own) => {
+      found = @observations.get(id) else return unknown
+      [model.correction(found.judged(), own, found.reference)]
+    }
+    :antennas(id) => {
+      found = @observations.get(id) else return unknown
+      model.antennas(found.judged(), found.reference)
+    }
+    :links(id) => model.links((@observations.get(id) else return unknown).judged())
+    :set_reference(id, reference) => {
+      @observations.get_or_insert(id, Observation {}).reference = reference
+      [words("OK")]
+    }
+    :forget(id) => if @observations.swap_remove(id) is none { unknown } else { [words("OK")] }
+  }
+}
+
+fn Server.record(edit self, id: Id, sent: Link) -> Text {
+  turned = Link { ..sent, first: sent.second, second: sent.first, delay: -sent.delay }
+  link = if sent.first < sent.second { sent } else { turned }
+  edit found = @observations.get_or_insert(id, Observation {})
+  earlier = found.links.put((link.first, link.second), link) else return "added"
+  if earlier == link { "unchanged" } else { "replaced" }
+}

@@ -1,8 +1,10 @@
 // These tests run the real main on a simulated network, disk and clock.
+import concurrency_check { Call, Timing }
 import tasks
 import server/scenarios { checkpoint, power_loss, send_sigterm, set_disk_fault, start, write_bytes }
 import ./model
 import ./model_server { Id, Server, Step }
+import ./samples { Noise }
 
 with scenarios
 
@@ -26,10 +28,12 @@ fn with_server(scenario: fn()) {
 
 // Signs in on a new connection, and sends the requests. Returns the replies to them, which are
 // empty if none came.
-fn call(caller: Str, requests: Str) -> Text {
+fn call(caller: Str, requests: Str) -> Text { call_on(caller, caller, requests) }
+
+fn call_on(connection: Str, caller: Str, requests: Str) -> Text {
   greeting = if caller == "ops" { "HELLO OPERATOR" } else { "HELLO" }
-  reply = write_bytes(caller, "{greeting} {token(caller)}\n{requests}\n", 10s)
-  scenarios.close(caller)
+  reply = write_bytes(connection, "{greeting} {token(caller)}\n{requests}\n", 10s)
+  scenarios.close(connection)
   reply.bytes().utf8_lossy().trim_prefix("OK {caller}\n").trim_end()
 }
 
@@ -298,6 +302,96 @@ test "each reply is the model's, and a power failure loses nothing" (before: Ste
         expect model.says(ask(:links(id)), server.answer(:links(id)))
       }
     }
+  })
+}
+
+// ## Questions that are asked during a change
+
+type Asked = Call<Step, Text>
+
+// Each caller takes its steps in turn. A step that got no reply, or `ERR down`, has no result.
+fn at_once(callers: [List<Step>], pace: Timing = Timing {}) -> List<Asked> {
+  concurrency_check.merge(tasks.map_index(callers.size, number => {
+    callers[number].map(next => {
+      concurrency_check.call_or_unknown(next, pace, step => {
+        (caller, request) = step.request()
+        reply = call_on("caller {number}", caller, request)
+        if reply is "" | "ERR down" { none } else { some(reply) }
+      })
+    })
+  }))
+}
+
+// Whether the model gives the same replies, to some order of the requests that fits their times.
+fn is_explained(asked: [Asked]) -> Bool {
+  violation = concurrency_check.find_violation(Server {}, asked, (edit server, one) => {
+    expected = server.answer(one.request)
+    one.result is some(reply) and model.says(reply, expected)
+  })
+
+  violation is none
+}
+
+fn report_step(own: Int, other: Int, percent: Int) -> Step {
+  :report(:usual, own, other, Noise { uncertainty: 20, percent })
+}
+
+// A triangle, with its fit in memory.
+fn opening() -> List<Asked> {
+  reports = [report_step(1, 0, 100), report_step(2, 1, 50), report_step(2, 0, -100)]
+  at_once([reports + [:set_reference(:usual, 1), :correction(:usual, 2)]])
+}
+
+fn closing() -> List<Asked> {
+  at_once([Id.all.flat_map(id => [Step.antennas(id), :links(id)])])
+}
+
+type FewSteps = List<Step> where it.size <= 3
+
+test "callers who act at once get the replies of some order, however slow the disk" (
+  callers: [FewSteps; 3],
+  is_slow: Bool,
+) {
+  with_server(() => {
+    var asked = opening()
+    if is_slow { set_disk_fault(:slow(300ms), optional: true) }
+    asked += at_once(callers, Timing { gaps: [0s, 1ms, 150ms] })
+    asked += closing()
+    expect asked.all(one => one.result is not none)
+    expect is_explained(asked)
+  })
+}
+
+test "whatever fails during a FORGET, a REFERENCE or a REPORT, no correction is stale" {
+  change: Step = each(:forget(:usual), :set_reference(:usual, 0))
+  questions: List<Step> = List.filled(3, :correction(:usual, 2))
+  with_server(() => {
+    var asked = opening()
+    asked += simulate(() => at_once([[change, report_step(2, 0, 100)], questions]))
+    after = closing()
+    expect after.all(one => one.result is not none)
+    expect is_explained(asked + after)
+  })
+}
+
+test "a write that the disk holds up or refuses shows in no answer before it's saved" {
+  (caller, request) = each(("b", "REPORT 7 a 20 1"), ("ops", "REFERENCE 7 b"), ("ops", "FORGET 7"))
+  (fault, reply): (scenarios.DiskFault, Text) = each((:full, "ERR down"), (:slow(2s), "OK"))
+  with_server(() => {
+    expect call("b", "REPORT 7 a 10 1") == "OK added"
+    set_disk_fault(fault)
+    tasks.all(
+      () => { expect call(caller, request).starts_with(reply) },
+      () => {
+        _ = tasks.sleep(50ms)
+        expect call_on("reader", "b", "CORRECTION 7") == "WARN -10.000 1.000 a unchecked"
+      },
+    )
+
+    // If the write was refused, this one takes the revision that it would have had.
+    set_disk_fault(:ok)
+    expect call("ops", "REFERENCE 7 a") == "OK"
+    expect call("b", "REPORT 7 a 30 1\nCORRECTION 7").ends_with("\nWARN -30.000 1.000 a unchecked")
   })
 }
 

@@ -24,15 +24,50 @@ pub const database = saved_state.Database<State>.new()
 
 pub State is saved_state.Stored {
   fn rules(before: State, after: State, edit tx: saved_state.Tx) {
-    in_order = after.readings.all_changes(before.readings, (key, _, _) => key.1 < key.2)
-    tx.guard_rule("a pair is stored under only one spelling", in_order)
+    in_order = after.readings.all_changes(before.readings, (key, _, reading) => {
+      reading is none or key.1 < key.2
+    })
+
+    kept_in_order = tx.keeps_rule("a pair is stored under only one spelling", in_order)
+    proved require kept_in_order
 
     is_open = after.readings.all_changes(before.readings, (key, _, reading) => {
       reading is none or after.observations.has(key.0)
     })
 
-    tx.guard_rule("a reading is stored only for an observation that exists", is_open)
+    kept_is_open = tx.keeps_rule("a reading is stored only for an observation that exists", is_open)
+    proved require kept_is_open
+
+    // Only the tests that break a rule on purpose skip the proof.
+    if not tx.skips_proof {
+      proved require after.loses_only_whole_observations(before)
+    }
   }
+}
+
+// A reading goes when its observation does, and not before or after.
+spec fn State.loses_only_whole_observations(self, before: State) -> Bool {
+  every key: PairKey {
+    if before.readings.row(key) is not none and before.observations.row(key.0) is not none {
+      (@readings.row(key) is none) == (@observations.row(key.0) is none)
+    }
+  }
+}
+
+spec fn State.keeps_other_observations(self, before: State, id: ObservationId) -> Bool {
+  every other: ObservationId {
+    other == id or @observations.row(other) == before.observations.row(other)
+  }
+}
+
+// The list has each of the observation's stored readings, and nothing else.
+pub spec fn State.lists_readings(self, id: ObservationId, listed: [Measurement]) -> Bool {
+  (every one in listed { @readings.row((id, one.first, one.second)) == one.reading })
+    and every key: PairKey {
+      if key.0 == id and @readings.row(key) is not none {
+        any one in listed { one.first == key.1 and one.second == key.2 }
+      }
+    }
 }
 
 pub fn State.observation(self, id: ObservationId) -> Observation {
@@ -41,6 +76,14 @@ pub fn State.observation(self, id: ObservationId) -> Observation {
 
 // An observation keeps the reference that it was opened with, even if the server's default changes.
 pub fn State.open_if_new(edit self, id: ObservationId, reference: Antenna) {
+  claim identical(@readings, old @readings) and @keeps_other_observations(old self, id)
+  claim if (old @observations).has(id) {
+    succeeds and @observations.row(id) == (old @observations).row(id)
+  } else {
+    succeeds == ((old @observations).size() < old @observations.max_rows)
+      and (fails or @observations.row(id)?.reference == reference)
+  }
+
   if @observations.has(id) { return }
   if @observations.size() >= @observations.max_rows { fail Rejection.full }
   revision = @new_revision()
@@ -54,13 +97,22 @@ fn State.new_revision(edit self) -> Int {
 }
 
 pub fn State.set_reference(edit self, id: ObservationId, reference: Antenna) {
-  claim identical(@readings, old @readings)
+  claim identical(@readings, old @readings) and @keeps_other_observations(old self, id)
+  claim if succeeds { @observations.row(id)?.reference == reference }
+  claim if (old @observations).has(id) { succeeds }
 
   @open_if_new(id, reference)
   _ = @observations.update(id, observation => { observation.reference = reference })
 }
 
 pub fn State.forget(edit self, id: ObservationId) {
+  // All of this observation goes, and nothing of another.
+  claim succeeds == (old @observations).has(id)
+  claim @observations.row(id) is none and @keeps_other_observations(old self, id)
+  claim every key: PairKey {
+    @readings.row(key) == if succeeds and key.0 == id { none } else { (old @readings).row(key) }
+  }
+
   if not @observations.has(id) { fail Rejection.unknown_observation }
   @observations.remove(id)
   _ = @readings.remove_range(:under(id))
@@ -81,6 +133,9 @@ pub fn State.record(edit self, id: ObservationId, measured: Measurement) -> Reco
 
   claim succeeds == ((old @readings).has(pair) or (old @readings).size() < old @readings.max_rows)
 
+  claim @observations.row(id)?.reference == (old @observations).row(id)?.reference
+  claim @keeps_other_observations(old self, id)
+
   key: PairKey = (id, measured.first, measured.second)
   earlier = @readings.get(key)
   if earlier == measured.reading { return :unchanged }
@@ -94,6 +149,8 @@ pub fn State.record(edit self, id: ObservationId, measured: Measurement) -> Reco
 
 // They're in order of their names, whatever order they were reported in.
 pub fn State.measurements(self, id: ObservationId) -> List<Measurement> {
+  claim @lists_readings(id, result)
+
   @readings.all()
     .under(id)
     .to_list()

@@ -1,3 +1,4 @@
+import server/saved_state { fake_tx, run_rules }
 import ./measurement { Delay }
 
 type Dish = a | b | c
@@ -40,4 +41,19 @@ test "a full store opens no new observation" {
   state.open_if_new(7, "b")
   expect state.open_if_new(8, "a") fails :full
   expect state.observation(7).reference == "a"
+}
+
+test "the rules refuse a pair that's spelled backward, or has no observation" {
+  (key, rule): (PairKey, Text) = each(
+    ((7, "b", "a"), "a pair is stored under only one spelling"),
+    ((7, "a", "a"), "a pair is stored under only one spelling"),
+    ((8, "a", "b"), "a reading is stored only for an observation that exists"),
+  )
+  var before = State {}, tx = fake_tx("", Moment.epoch())
+  before.open_if_new(7, "a")
+  var after = copy before
+  after.readings.put(key, Reading { delay: 1, uncertainty: 1 })
+  tx.skip_proof()
+  run_rules(before, after, edit tx)
+  expect tx.broken_rule is some(broken) and "{broken.text()}" == rule
 }

@@ -1,12 +1,13 @@
 // Carries out requests. A write gets its reply only once it's on disk.
 import server/rules
+import server/saved_state
 import ./measurement { Antenna, ObservationId, Reading }
 import ./protocol { Request }
 import ./rejection { Rejection }
 import ./replies
 import ./roster { Caller, Roster }
 import ./solver { Consensus }
-import ./state { database }
+import ./state { State, database }
 
 // Returns the reply.
 pub fn run(array: Roster, caller: Caller, request: Request) -> Text {
@@ -14,6 +15,26 @@ pub fn run(array: Roster, caller: Caller, request: Request) -> Text {
   claim before report(_, _, own, _, _) { caller is :agent(antenna) and antenna == own }
   claim before measurement.from_report(own, _, _) { caller is :agent(antenna) and antenna == own }
   claim if caller is :agent(_) { set_reference never called and forget never called }
+
+  // The store gets just what was asked for, and from someone who may ask.
+  claim before State.record(_, id, measured) {
+    caller is :agent(own)
+      and request is :report(asked, other, reading)
+      and id == asked
+      and measurement.from_report(own, other, reading) == measured
+  }
+
+  claim before State.set_reference(_, id, reference) {
+    caller is :operator(_) and request == :set_reference(id, reference)
+  }
+
+  claim before State.forget(_, id) { caller is :operator(_) and request == :forget(id) }
+
+  // No write is confirmed without being made.
+  claim if succeeds and request is :report(_, _, _) { State.record returned _ }
+  claim if succeeds and request is :set_reference(_, _) { State.set_reference returned _ }
+  claim if succeeds and request is :forget(_) { State.forget returned _ }
+  claim if succeeds { saved_state.Database.change never failed }
 
   match request {
     :report(id, other, reading) => report(array, id, caller.own_antenna(), other, reading)

@@ -6,10 +6,14 @@ import system
 import tasks
 import server/listener
 import server/saved_state
+import ./commands
 import ./roster { Roster }
 import ./solver { Solutions }
 import ./state { database }
 import ./talk
+
+// Every change to the store is made by a request, so the claims on `commands.run` cover them all.
+claim never uses saved_state.Database.change except [commands.run]
 
 data Options is cli.Cli {
   listen: net.Address,  // where agents connect

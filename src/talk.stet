@@ -23,6 +23,11 @@ pub const options: listener.Options = listener.Options {
 }
 
 pub fn handle_connection(edit connection: listener.Connection, array: Roster) {
+  // Each request is run for whoever signed in on this connection.
+  claim before commands.run(_, acting, _) {
+    last Roster.sign_in returned some(found) and found == acting
+  }
+
   hello = protocol.parse_hello(next_line(edit connection))
     else return connection.send("ERR hello_first\n")
   caller = array.sign_in(connection.socket, hello) else return connection.send("ERR denied\n")

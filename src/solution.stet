@@ -20,7 +20,7 @@ pub data Finding { measured: Measurement, residual: Nanoseconds, verdict: Verdic
 
 // `links` and `verdicts` run parallel to `measurements`, and the other lists go by antenna number.
 pub type Solution {
-  measurements: List<Measurement>,
+  pub readonly measurements: List<Measurement>,
   links: List<Link>,
   verdicts: List<Verdict>,
   numbers: Map<Antenna, Size>,
@@ -33,6 +33,8 @@ pub type Solution {
   claim @chains.size == @numbers.size and network.labels_chains(@links, @chains)
 
 pub fn Solution.new(take measurements: List<Measurement>) -> Solution {
+  claim result.measurements == old measurements
+
   var numbers = Map<Antenna, Size>(), links = List<Link>()
   for measured in measurements {
     links.push(Link {

@@ -2,11 +2,12 @@
 // to ask at once, and they share one fit.
 import cores
 import lru { Lru }
+import server/saved_state
 import server/slots
 import ./measurement { Antenna, ObservationId }
 import ./rejection { Rejection }
 import ./solution { Solution }
-import ./state { Observation, database }
+import ./state { Observation, Snapshot, State, database }
 
 // The largest solution takes about 7 MB.
 const max_remembered = 16
@@ -21,14 +22,39 @@ pub shared port Solutions = Memory { recall, remember }
 // An observation's solution and its reference, as they both were at one moment.
 pub data Consensus { solution: Frozen<Solution>, reference: Antenna }
 
-data Remembered { revision: Int, consensus: Consensus }
+// The consensus on an observation, when the store held `source`. By
+// `state.a_fit_never_outlives_its_readings`, it's right for as long as that revision lasts.
+type Remembered { id: ObservationId, revision: Int, consensus: Consensus, source: ProofOnly<State> }
+  claim @source.has_observation(@id, Observation {
+    reference: @consensus.reference,
+    revision: @revision,
+  })
+  claim @source.lists_readings(@id, @consensus.solution.measurements)
+
+fn Remembered.new(snapshot: Snapshot) -> Remembered {
+  claim result.id == snapshot.id and identical(result.source, snapshot.source)
+
+  Observation { reference, revision } = snapshot.observation
+  solved = Consensus { solution: Frozen.of(Solution(snapshot.measurements)), reference }
+  Remembered { id: snapshot.id, revision, consensus: solved, source: snapshot.source }
+}
 
 pub type Memory { latest: Lru<ObservationId, Remembered> }
+  claim lru.is_well_formed(@latest)
+  claim every id: ObservationId {
+    if lru.value_of(@latest, id) is some(held) { held.id == id }
+  }
 
 pub fn Memory.new() -> Memory { Memory { latest: Lru(max_remembered, 0) } }
 
 // Returns a consensus that's at least as new as `wanted`.
 fn Memory.recall(edit self, id: ObservationId, wanted: Observation) -> Consensus? {
+  claim if result is some(given) {
+    lru.value_of(old @latest, id) is some(held)
+      and held.revision >= wanted.revision
+      and identical(given.solution, held.consensus.solution)
+  }
+
   found = try @latest.get(id)
   if found.revision < wanted.revision { return none }
 
@@ -37,12 +63,27 @@ fn Memory.recall(edit self, id: ObservationId, wanted: Observation) -> Consensus
   Consensus { ..found.consensus, reference: wanted.reference }
 }
 
-fn Memory.remember(edit self, id: ObservationId, revision: Int, take consensus: Consensus) {
-  _ = @latest.put(id, Remembered { revision, consensus }, 0)
+fn Memory.remember(edit self, take fit: Remembered) {
+  id = fit.id
+  _ = @latest.put(id, fit, 0)
 }
 
 // The answer takes in every change that was confirmed before this call.
 pub fn consensus(id: ObservationId) -> Consensus {
+  // A fit is looked up by a revision that this very call read from the store.
+  claim before Solutions.recall(asked, wanted) {
+    asked == id and any saved_state.Database<State>.state() returned saved {
+      saved.has_observation(id, wanted)
+    }
+  }
+
+  // A new fit is made from readings that it read there too.
+  claim before Remembered.new(snapshot) {
+    snapshot.id == id and any saved_state.Database<State>.state() returned saved {
+      identical(saved.value, snapshot.source)
+    }
+  }
+
   wanted = database.state().observation(id)
   Solutions.recall(id, wanted) else solve_in_turn(id, wanted)
 }
@@ -59,11 +100,8 @@ fn in_turn(queue: Str, at_once: Int, solve: fn() -> Consensus fails Rejection) -
 }
 
 fn solve_latest(id: ObservationId) -> Consensus {
-  saved = database.state()
-  Observation { reference, revision } = saved.observation(id)
-  measurements = saved.measurements(id)
-  solution = cores.compute(() => Frozen.of(Solution(measurements))) else fail Rejection.busy
-  solved = Consensus { solution, reference }
-  Solutions.remember(id, revision, solved)
-  solved
+  snapshot = database.state().snapshot(id)
+  fit = cores.compute(() => Remembered(snapshot)) else fail Rejection.busy
+  Solutions.remember(fit)
+  fit.consensus
 }

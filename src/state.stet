@@ -41,6 +41,8 @@ pub State is saved_state.Stored {
     // Only the tests that break a rule on purpose skip the proof.
     if not tx.skips_proof {
       proved require after.loses_only_whole_observations(before)
+      proved require after.follows(before)
+      proved require if before.has_counted_revisions() { after.has_counted_revisions() }
     }
   }
 }
@@ -60,6 +62,10 @@ spec fn State.keeps_other_observations(self, before: State, id: ObservationId) -
   }
 }
 
+pub spec fn State.has_observation(self, id: ObservationId, observation: Observation) -> Bool {
+  @observations.row(id) == observation
+}
+
 // The list has each of the observation's stored readings, and nothing else.
 pub spec fn State.lists_readings(self, id: ObservationId, listed: [Measurement]) -> Bool {
   (every one in listed { @readings.row((id, one.first, one.second)) == one.reading })
@@ -71,6 +77,8 @@ pub spec fn State.lists_readings(self, id: ObservationId, listed: [Measurement])
 }
 
 pub fn State.observation(self, id: ObservationId) -> Observation {
+  claim if @observations.row(id) is some(found) { succeeds and result == found } else { fails }
+
   @observations.get(id) else fail Rejection.unknown_observation
 }
 
@@ -155,4 +163,63 @@ pub fn State.measurements(self, id: ObservationId) -> List<Measurement> {
     .under(id)
     .to_list()
     .map((((_, first, second), reading)) => Measurement { first, second, reading })
+}
+
+// One observation as it was in `source`, copied out so that another thread can fit it.
+pub type Snapshot {
+  pub readonly id: ObservationId,
+  pub readonly observation: Observation,
+  pub readonly measurements: List<Measurement>,
+  pub readonly source: ProofOnly<State>,
+}
+  claim @source.has_observation(@id, @observation) and @source.lists_readings(@id, @measurements)
+
+pub fn State.snapshot(self, id: ObservationId) -> Snapshot {
+  observation = @observation(id)
+  Snapshot { id, observation, measurements: @measurements(id), source: proof_only(self) }
+}
+
+// ## Revisions
+//
+// A fit is remembered under its observation's revision. These say why that's enough to tell whether
+// it's stale. `State.rules` proves the first two of every change.
+
+spec fn State.has_counted_revisions(self) -> Bool {
+  every id: ObservationId {
+    if @observations.row(id) is some(observation) { observation.revision <= @last_revision }
+  }
+}
+
+// Each observation has the revision and the readings that it had, or a revision that's new.
+spec fn State.follows(self, earlier: State) -> Bool {
+  @last_revision >= earlier.last_revision and every id: ObservationId {
+    if @observations.row(id) is some(now) and now.revision <= earlier.last_revision {
+      earlier.observations.row(id)?.revision == now.revision and @has_same_readings(earlier, id)
+    }
+  }
+}
+
+spec fn State.has_same_readings(self, other: State, id: ObservationId) -> Bool {
+  every key: PairKey { key.0 != id or @readings.row(key) == other.readings.row(key) }
+}
+
+pub proof fn a_new_store_has_counted_revisions() { claim State {}.has_counted_revisions() }
+
+// So a state follows every earlier one, however many changes came between.
+pub proof fn following_carries_on(first: State, second: State, third: State) {
+  require second.follows(first) and third.follows(second)
+
+  claim third.follows(first)
+}
+
+// If an observation's revision hasn't gone up, none of its readings has changed. That holds even
+// if it was forgotten and opened again.
+pub proof fn a_fit_never_outlives_its_readings(earlier: State, later: State, id: ObservationId) {
+  require earlier.has_counted_revisions() and later.follows(earlier)
+
+  claim if earlier.observations.row(id) is some(fitted)
+      and later.observations.row(id) is some(wanted)
+      and wanted.revision <= fitted.revision {
+    wanted.revision == fitted.revision and later.has_same_readings(earlier, id)
+  }
 }

@@ -51,3 +51,34 @@ pub fn from_report(reporter: Antenna, other: Antenna, reading: Reading) -> Measu
 pub proof fn either_end_reports_the_same(one: Antenna, other: Antenna, reading: Reading) {
   claim from_report(one, other, reading) == from_report(other, one, reading.reversed())
 }
+
+// ## Chains of measurements
+
+pub spec fn is_same_pair(a: Antenna, b: Antenna, c: Antenna, d: Antenna) -> Bool {
+  (a == c and b == d) or (a == d and b == c)
+}
+
+// The antennas along a chain, however many there are.
+pub spec data Route { antennas: List<Antenna> }
+
+// Each antenna on the way was measured against the one before it.
+pub spec fn runs(
+  measurements: [Measurement],
+  route: [Antenna],
+  from: Antenna,
+  to: Antenna,
+) -> Bool {
+  route.size > 0
+    and route[0] == from
+    and route[route.size - 1] == to
+    and every at in 1..route.size {
+      any one in measurements {
+        is_same_pair(one.first, one.second, route[at - 1], route[at])
+      }
+    }
+}
+
+// An antenna is joined to itself by a chain of no measurements.
+pub spec fn has_chain(measurements: [Measurement], from: Antenna, to: Antenna) -> Bool {
+  any route: Route { runs(measurements, route.antennas, from, to) }
+}

@@ -1,4 +1,6 @@
 // The measurement graph. Its antennas are numbered from 0 to `count` - 1.
+part proofs/network
+
 import graph
 
 // The first antenna's signal arrives `delay` later than the second's. Both times are in
@@ -8,14 +10,28 @@ pub data Link { first: Size, second: Size, delay: Int, uncertainty: F64 }
 pub fn Link.ends_at(self, antenna: Size) -> Bool { @first == antenna or @second == antenna }
 pub fn Link.variance(self) -> F64 { @uncertainty * @uncertainty }
 
+pub spec fn is_same_pair(a: Int, b: Int, c: Int, d: Int) -> Bool {
+  (a == c and b == d) or (a == d and b == c)
+}
+
+pub spec fn is_linked(links: [Link], a: Int, b: Int) -> Bool {
+  any link in links { is_same_pair(link.first, link.second, a, b) }
+}
+
 // Each antenna in `path` was measured against the one before it.
 pub spec fn is_chain(links: [Link], path: [Int]) -> Bool {
-  every at in 1..path.size {
-    any link in links {
-      (link.first == path[at - 1] and link.second == path[at])
-        or (link.second == path[at - 1] and link.first == path[at])
-    }
-  }
+  every at in 1..path.size { is_linked(links, path[at - 1], path[at]) }
+}
+
+pub spec fn runs(links: [Link], path: [Int], from: Int, to: Int) -> Bool {
+  path.size > 0 and path[0] == from and path[path.size - 1] == to and is_chain(links, path)
+}
+
+// A path of any length.
+pub spec data Chain { antennas: List<Int> }
+
+pub spec fn has_chain(links: [Link], from: Int, to: Int) -> Bool {
+  any chain: Chain { runs(links, chain.antennas, from, to) }
 }
 
 // No link runs between antennas on different sides. Two antennas have no chain between them exactly
@@ -57,14 +73,6 @@ pub fn chain_groups(count: Size, links: [Link]) -> List<Int> {
   }
 
   labels
-}
-
-pub proof fn chain_stays_on_one_side(links: [Link], sides: [Int], path: [Int]) {
-  require is_split(links, sides) and is_chain(links, path) and path.size > 0
-
-  claim sides.get(path[0]) == sides.get(path[path.size - 1])
-
-  if path.size > 1 { chain_stays_on_one_side(links, sides, path[..path.size - 1]) }
 }
 
 // Labels the antennas, so that two have the same label exactly when they'd still be joined without

@@ -1,7 +1,9 @@
 // The consensus on one observation. It's worked out without a reference, so the choice of one can't
 // affect which links are set aside, or the fit.
+part proofs/solution
+
 import ./fit { Fit }
-import ./measurement { Antenna, Measurement, Nanoseconds }
+import ./measurement { Antenna, Measurement, Nanoseconds, Route }
 import ./network { Link }
 import ./verdicts { Verdict }
 
@@ -30,21 +32,13 @@ pub type Solution {
   accepted_chains: List<Int>,
   accepted_loops: List<Int>,
 }
+  claim is_graph_of(@measurements, @numbers, @links)
   claim @chains.size == @numbers.size and network.labels_chains(@links, @chains)
 
 pub fn Solution.new(take measurements: List<Measurement>) -> Solution {
   claim result.measurements == old measurements
 
-  var numbers = Map<Antenna, Size>(), links = List<Link>()
-  for measured in measurements {
-    links.push(Link {
-      first: numbers.get_or_insert(measured.first, numbers.size),
-      second: numbers.get_or_insert(measured.second, numbers.size),
-      delay: measured.reading.delay.units,
-      uncertainty: F64(measured.reading.uncertainty.units),
-    })
-  }
-
+  (numbers, links) = graph_of(measurements)
   count = numbers.size
   judged = verdicts.judge(count, links)
   var accepted = List<Link>(), weakened = List<Link>()
@@ -71,16 +65,42 @@ pub fn Solution.new(take measurements: List<Measurement>) -> Solution {
   }
 }
 
-spec fn Solution.has_correction(self, antenna: Antenna, reference: Antenna) -> Bool {
-  if antenna == reference { return true }
-  from = @numbers.get(antenna) else return false
-  to = @numbers.get(reference) else return false
-  @chains.get(from) == @chains.get(to)
+// Numbers the antennas, and makes a link of each measurement.
+fn graph_of(measurements: [Measurement]) -> (Map<Antenna, Size>, List<Link>) {
+  claim is_graph_of(measurements, result.0, result.1)
+
+  var numbers = Map<Antenna, Size>(), links = List<Link>()
+  for at, measured in measurements {
+    invariant is_graph_of(measurements[..at], numbers, links)
+
+    links.push(Link {
+      first: numbers.get_or_insert(measured.first, numbers.size),
+      second: numbers.get_or_insert(measured.second, numbers.size),
+      delay: measured.reading.delay.units,
+      uncertainty: F64(measured.reading.uncertainty.units),
+    })
+  }
+
+  (numbers, links)
+}
+
+spec fn is_graph_of(
+  measurements: [Measurement],
+  numbers: Map<Antenna, Size>,
+  links: [Link],
+) -> Bool {
+  is_numbering(numbers) and links.size == measurements.size and every at, measured in measurements {
+    has_ends_of(links[at], measured, numbers)
+      and links[at].delay == measured.reading.delay.units
+      and identical(links[at].uncertainty, F64(measured.reading.uncertainty.units))
+  }
 }
 
 // Returns none if no chain of measurements joins the antenna to the reference.
 pub fn Solution.correction(self, antenna: Antenna, reference: Antenna) -> Correction? {
-  claim (result is not none) == @has_correction(antenna, reference)
+  claim (result is not none) == measurement.has_chain(@measurements, antenna, reference) by {
+    labels_follow_the_measurements(self, antenna, reference)
+  }
 
   if antenna == reference {
     return Correction { delay: 0, uncertainty: 0, support: :reference }
@@ -131,35 +151,5 @@ pub proof fn reference_changes_no_difference(
       and solution.correction(a, after) is some(a_after)
       and solution.correction(b, after) is some(b_after) {
     a_before.delay - b_before.delay == a_after.delay - b_after.delay
-  }
-}
-
-pub proof fn a_chain_gives_a_correction(
-  solution: Solution,
-  antenna: Antenna,
-  reference: Antenna,
-  path: [Int],
-) {
-  require path.size > 0 and network.is_chain(solution.links, path)
-  require solution.numbers.get(antenna) is some(from) and from == path[0]
-  require solution.numbers.get(reference) is some(to) and to == path[path.size - 1]
-
-  claim solution.has_correction(antenna, reference)
-
-  network.chain_stays_on_one_side(solution.links, solution.chains, path)
-}
-
-pub proof fn no_correction_crosses_a_split(
-  solution: Solution,
-  antenna: Antenna,
-  reference: Antenna,
-  sides: [Int],
-) {
-  require sides.size == solution.numbers.size and network.is_split(solution.links, sides)
-
-  claim if antenna != reference and solution.correction(antenna, reference) is not none {
-    solution.numbers.get(antenna) is some(from)
-      and solution.numbers.get(reference) is some(to)
-      and sides[from] == sides[to]
   }
 }

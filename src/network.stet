@@ -34,6 +34,24 @@ pub spec fn has_chain(links: [Link], from: Int, to: Int) -> Bool {
   any chain: Chain { runs(links, chain.antennas, from, to) }
 }
 
+pub spec fn share_no_link(one: [Int], other: [Int]) -> Bool {
+  every i in 1..one.size {
+    every j in 1..other.size { not is_same_pair(one[i - 1], one[i], other[j - 1], other[j]) }
+  }
+}
+
+pub spec fn are_two_chains(links: [Link], one: [Int], other: [Int], from: Int, to: Int) -> Bool {
+  runs(links, one, from, to) and runs(links, other, from, to) and share_no_link(one, other)
+}
+
+pub spec fn has_two_chains(links: [Link], from: Int, to: Int) -> Bool {
+  any one: Chain {
+    any other: Chain {
+      are_two_chains(links, one.antennas, other.antennas, from, to)
+    }
+  }
+}
+
 // No link runs between antennas on different sides. Two antennas have no chain between them exactly
 // when some such split parts them.
 pub spec fn is_split(links: [Link], sides: [Int]) -> Bool {
@@ -75,28 +93,77 @@ pub fn chain_groups(count: Size, links: [Link]) -> List<Int> {
   labels
 }
 
+// Two chains that share no link join any two antennas that have the same label.
+pub spec fn labels_loops(links: [Link], labels: [Int]) -> Bool {
+  every from in 0..labels.size {
+    every to in 0..labels.size {
+      if labels[from] == labels[to] { has_two_chains(links, from, to) }
+    }
+  }
+}
+
 // Labels the antennas, so that two have the same label exactly when they'd still be joined without
 // any one link. Every link between them is then on a loop that checks it.
 pub fn loop_groups(count: Size, links: [Link]) -> List<Int> {
+  require links.all(link => link.first < count and link.second < count)
+
+  claim result.size == count and labels_loops(links, result)
+
   // A second forest covers each gap that any of the other links would, and is much smaller.
   (forest, others) = split_off_forest(links)
   (spares, _) = split_off_forest(others)
   both = forest + spares
 
-  on_loops = forest.filter(link => {
-    var joined = graph.UnionFind()
-    for other in both {
-      if other != link { _ = joined.union(other.first, other.second) }
+  on_loops = forest.filter(link => are_joined_without(link, both))
+  labels = chain_groups(count, on_loops)
+  prove every link in both { is_linked(links, link.first, link.second) }
+  prove every link in on_loops { is_on_loop(both, count, link.first, link.second) }
+  prove every link in on_loops { is_on_loop(links, count, link.first, link.second) }
+  prove every from in 0..count {
+    every to in 0..count {
+      if labels[from] == labels[to] { has_two_chains(links, from, to) }
+    }
+  } by {
+    loops_give_two_chains(links, on_loops, labels, from, to)
+  }
+
+  labels
+}
+
+// Whether the other pairs join a link's ends.
+fn are_joined_without(link: Link, links: [Link]) -> Bool {
+  claim every sides: [Int] {
+    if result
+        and link.first < sides.size
+        and link.second < sides.size
+        and is_split_but_for(links, sides, link.first, link.second) {
+      sides[link.first] == sides[link.second]
+    }
+  }
+
+  var joined = graph.UnionFind()
+  for other in links {
+    invariant every sides: [Int] {
+      if is_split_but_for(links, sides, link.first, link.second) {
+        every antenna in 0..sides.size {
+          sides.get(joined.smallest_in_set(antenna)) == sides[antenna]
+        }
+      }
     }
 
-    joined.find(link.first) == joined.find(link.second)
-  })
+    if not (other.ends_at(link.first) and other.ends_at(link.second)) {
+      _ = joined.union(other.first, other.second)
+    }
+  }
 
-  chain_groups(count, on_loops)
+  joined.find(link.first) == joined.find(link.second)
 }
 
 // Returns a spanning forest, and the other links, each of which closes a loop in it.
 fn split_off_forest(links: [Link]) -> (List<Link>, List<Link>) {
+  claim (every link in result.0 { is_linked(links, link.first, link.second) })
+    and every link in result.1 { is_linked(links, link.first, link.second) }
+
   var joined = graph.UnionFind(), forest = List<Link>(), others = List<Link>()
   for link in links {
     if joined.union(link.first, link.second) { forest.push(link) } else { others.push(link) }

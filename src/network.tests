@@ -25,3 +25,7 @@ test "the forest's offsets leave nothing over when every loop closes" (
     expect offsets[link.first] - offsets[link.second] == link.delay
   }
 }
+
+test "a second link of the same pair closes no loop" {
+  expect loop_groups(2, [samples.link(0, 1, 5), samples.link(1, 0, 7)]) == [0, 1]
+}

@@ -36,6 +36,15 @@ pub fn run(array: Roster, caller: Caller, request: Request) -> Text {
   claim if succeeds and request is :forget(_) { State.forget returned _ }
   claim if succeeds { saved_state.Database.change never failed }
 
+  // An agent gets its own antenna's correction, in the observation that it asked about.
+  claim if succeeds and request is :correction(id) {
+    caller is :agent(own) and any solver.consensus(asked) returned found {
+      asked == id
+        and result
+          == replies.correction(found.solution.correction(own, found.reference), found.reference)
+    }
+  }
+
   match request {
     :report(id, other, reading) => report(array, id, caller.own_antenna(), other, reading)
     :correction(id) => {

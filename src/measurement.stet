@@ -82,3 +82,20 @@ pub spec fn runs(
 pub spec fn has_chain(measurements: [Measurement], from: Antenna, to: Antenna) -> Bool {
   any route: Route { runs(measurements, route.antennas, from, to) }
 }
+
+pub spec fn share_no_pair(one: [Antenna], other: [Antenna]) -> Bool {
+  every i in 1..one.size {
+    every j in 1..other.size { not is_same_pair(one[i - 1], one[i], other[j - 1], other[j]) }
+  }
+}
+
+// Two chains join them, and no pair of antennas is a step in both.
+pub spec fn has_two_chains(measurements: [Measurement], from: Antenna, to: Antenna) -> Bool {
+  any one: Route {
+    any other: Route {
+      runs(measurements, one.antennas, from, to)
+        and runs(measurements, other.antennas, from, to)
+        and share_no_pair(one.antennas, other.antennas)
+    }
+  }
+}

@@ -10,8 +10,34 @@ table first_word(support: Support) -> Str {
 }
 
 pub fn correction(found: Correction?, reference: Antenna) -> Text {
+  claim match found?.support {
+    none => result.starts_with("NONE ")
+    some(:reference | :checked) => result.starts_with("OK ")
+    some(_) => result.starts_with("WARN ")
+  }
+
   Correction { delay, uncertainty, support } = found else return "NONE {reference}"
   "{first_word(support)} {delay} {uncertainty} {reference} {support.name}"
+}
+
+// What an agent can rely on, if it reads only the first word.
+pub proof fn no_cross_check_means_a_warning(
+  solved: Solution,
+  antenna: Antenna,
+  reference: Antenna,
+) {
+  claim if solved.correction(antenna, reference) returns found {
+    reply = correction(found, reference)
+    if not measurement.has_chain(solved.measurements, antenna, reference) {
+      reply.starts_with("NONE ")
+    } else if antenna == reference {
+      reply.starts_with("OK ")
+    } else {
+      reply.starts_with("WARN ")
+        or (reply.starts_with("OK ")
+          and measurement.has_two_chains(solved.accepted(), antenna, reference))
+    }
+  }
 }
 
 // The reference is listed even if nobody has measured it.

@@ -5,7 +5,7 @@ part proofs/solution
 import ./fit { Fit }
 import ./measurement { Antenna, Measurement, Nanoseconds, Route }
 import ./network { Link }
-import ./verdicts { Verdict }
+import ./verdicts { Verdict, accepted_among }
 
 // What stands behind a correction.
 pub type Support =
@@ -34,6 +34,11 @@ pub type Solution {
 }
   claim is_graph_of(@measurements, @numbers, @links)
   claim @chains.size == @numbers.size and network.labels_chains(@links, @chains)
+  claim @verdicts.size == @links.size
+  claim @accepted_chains.size == @numbers.size
+    and network.labels_chains(accepted_among(@links, @verdicts), @accepted_chains)
+  claim @accepted_loops.size == @numbers.size
+    and network.labels_loops(accepted_among(@links, @verdicts), @accepted_loops)
 
 pub fn Solution.new(take measurements: List<Measurement>) -> Solution {
   claim result.measurements == old measurements
@@ -41,13 +46,12 @@ pub fn Solution.new(take measurements: List<Measurement>) -> Solution {
   (numbers, links) = graph_of(measurements)
   count = numbers.size
   judged = verdicts.judge(count, links)
-  var accepted = List<Link>(), weakened = List<Link>()
+  accepted = verdicts.accepted_links(links, judged)
+  var weakened = List<Link>()
   for at, link in links {
-    match judged[at] {
-      :accepted => accepted.push(link)
-      // It still places the antennas that depend on it, but can't bend the sound part of the array.
-      :disputed(miss) => weakened.push(Link { ..link, uncertainty: link.uncertainty.hypot(miss) })
-      :faulty => {}
+    // It still places the antennas that depend on it, but can't bend the sound part of the array.
+    if judged[at] is :disputed(miss) {
+      weakened.push(Link { ..link, uncertainty: link.uncertainty.hypot(miss) })
     }
   }
 
@@ -96,10 +100,31 @@ spec fn is_graph_of(
   }
 }
 
+pub spec fn Solution.accepted(self) -> [Measurement] { accepted_among(@measurements, @verdicts) }
+
+// What each kind of support promises.
+spec fn Solution.stands_behind(
+  self,
+  support: Support,
+  antenna: Antenna,
+  reference: Antenna,
+) -> Bool {
+  (support is :reference) == (antenna == reference) and match support {
+    :reference => true
+    :checked => measurement.has_two_chains(@accepted(), antenna, reference)
+    :unchecked => measurement.has_chain(@accepted(), antenna, reference)
+    :disputed => not measurement.has_chain(@accepted(), antenna, reference)
+  }
+}
+
 // Returns none if no chain of measurements joins the antenna to the reference.
 pub fn Solution.correction(self, antenna: Antenna, reference: Antenna) -> Correction? {
   claim (result is not none) == measurement.has_chain(@measurements, antenna, reference) by {
-    labels_follow_the_measurements(self, antenna, reference)
+    labels_follow_the_measurements(@measurements, @numbers, @links, @chains, antenna, reference)
+  }
+
+  claim if result is some(given) { @stands_behind(given.support, antenna, reference) } by {
+    support_follows_the_labels(self, antenna, reference)
   }
 
   if antenna == reference {
@@ -126,6 +151,10 @@ fn Solution.support(self, from: Size, to: Size) -> Support {
 pub fn Solution.antennas(self) -> List<Antenna> { @numbers.keys() }
 
 pub fn Solution.findings(self) -> List<Finding> {
+  claim result.size == @measurements.size and every at, finding in result {
+    finding.measured == @measurements[at] and identical(finding.verdict, @verdicts[at])
+  }
+
   List.filled_by(@links.size, at => Finding {
     measured: @measurements[at],
     residual: from_picoseconds(@fitted.residual(@links[at])),

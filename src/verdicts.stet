@@ -15,6 +15,8 @@ const min_lead = 0.5
 
 // Returns a verdict for each link.
 pub fn judge(count: Size, links: [Link]) -> List<Verdict> {
+  claim result.size == links.size
+
   trial = Trial(count, links)
   is_erratic = trial.erratic_antennas()
   var verdicts = List.filled(links.size, Verdict.accepted)
@@ -33,6 +35,22 @@ pub fn judge(count: Size, links: [Link]) -> List<Verdict> {
   }
 
   verdicts
+}
+
+// The items that stand beside an `:accepted`.
+pub spec fn accepted_among<T: Exact>(items: [T], verdicts: [Verdict]) -> [T] {
+  range_list(0, items.size).filter(at => verdicts.get(at) is some(:accepted)).map(at => items[at])
+}
+
+pub fn accepted_links(links: [Link], verdicts: [Verdict]) -> List<Link> {
+  claim identical(result, accepted_among(links, verdicts))
+
+  var accepted = List<Link>()
+  for at, link in links {
+    if verdicts[at] is :accepted { accepted.push(link) }
+  }
+
+  accepted
 }
 
 // The smallest miss is kept, so that one wild link can't take all the weight from its rivals.

@@ -40,37 +40,63 @@ proof fn a_chain_has_names(
   }
 }
 
-proof fn a_route_stays_on_one_side(
-  solution: Solution,
+spec fn have_one_label(
+  numbers: Map<Antenna, Size>,
+  labels: [Int],
+  from: Antenna,
+  to: Antenna,
+) -> Bool {
+  if from == to { return true }
+  start = numbers.get(from) else return false
+  end = numbers.get(to) else return false
+  labels.get(start) == labels.get(end)
+}
+
+proof fn a_route_keeps_its_label(
+  measurements: [Measurement],
+  numbers: Map<Antenna, Size>,
+  links: [Link],
+  labels: [Int],
   route: [Antenna],
   from: Antenna,
   to: Antenna,
 ) {
-  require measurement.runs(solution.measurements, route, from, to)
+  require is_graph_of(measurements, numbers, links) and network.is_split(links, labels)
+  require measurement.runs(measurements, route, from, to)
 
-  claim solution.has_correction(from, to)
+  claim have_one_label(numbers, labels, from, to)
 
   if route.size > 1 {
-    a_route_stays_on_one_side(solution, route[..route.size - 1], from, route[route.size - 2])
+    (shorter, last_but_one) = (route[..route.size - 1], route[route.size - 2])
+    a_route_keeps_its_label(measurements, numbers, links, labels, shorter, from, last_but_one)
   }
 }
 
-proof fn labels_follow_the_measurements(solution: Solution, from: Antenna, to: Antenna) {
-  claim solution.has_correction(from, to) == measurement.has_chain(solution.measurements, from, to)
+proof fn labels_follow_the_measurements(
+  measurements: [Measurement],
+  numbers: Map<Antenna, Size>,
+  links: [Link],
+  labels: [Int],
+  from: Antenna,
+  to: Antenna,
+) {
+  require is_graph_of(measurements, numbers, links)
+  require labels.size == numbers.size <= 1 << 48 and network.labels_chains(links, labels)
 
-  Solution { measurements, links, numbers, chains, .. } = solution
+  claim have_one_label(numbers, labels, from, to) == measurement.has_chain(measurements, from, to)
+
   prove every route: Route {
     if measurement.runs(measurements, route.antennas, from, to) {
-      solution.has_correction(from, to)
+      have_one_label(numbers, labels, from, to)
     }
   } by {
-    a_route_stays_on_one_side(solution, route.antennas, from, to)
+    a_route_keeps_its_label(measurements, numbers, links, labels, route.antennas, from, to)
   }
 
   if from == to {
     prove measurement.runs(measurements, Route { antennas: [from] }.antennas, from, to)
   } else if numbers.get(from) is some(start) and numbers.get(to) is some(end) {
-    network.one_label_means_a_chain(links, chains, start, end)
+    network.one_label_means_a_chain(links, labels, start, end)
     prove come_from(links, measurements, numbers)
     prove every chain: network.Chain {
       if network.runs(links, chain.antennas, start, end) {
@@ -84,9 +110,51 @@ proof fn labels_follow_the_measurements(solution: Solution, from: Antenna, to: A
   }
 }
 
-spec fn Solution.has_correction(self, antenna: Antenna, reference: Antenna) -> Bool {
-  if antenna == reference { return true }
-  from = @numbers.get(antenna) else return false
-  to = @numbers.get(reference) else return false
-  @chains.get(from) == @chains.get(to)
+proof fn two_chains_have_names(
+  measurements: [Measurement],
+  numbers: Map<Antenna, Size>,
+  links: [Link],
+  from: Antenna,
+  to: Antenna,
+) {
+  require is_graph_of(measurements, numbers, links)
+
+  claim if numbers.get(from) is some(start)
+      and numbers.get(to) is some(end)
+      and network.has_two_chains(links, start, end) {
+    measurement.has_two_chains(measurements, from, to)
+  }
+
+  if numbers.get(from) is some(start) and numbers.get(to) is some(end) {
+    prove come_from(links, measurements, numbers)
+    prove every one: network.Chain {
+      every other: network.Chain {
+        if network.are_two_chains(links, one.antennas, other.antennas, start, end) {
+          measurement.has_two_chains(measurements, from, to)
+        }
+      }
+    } by {
+      a_chain_has_names(links, measurements, numbers, one.antennas, from, to)
+      a_chain_has_names(links, measurements, numbers, other.antennas, from, to)
+      route = Route { antennas: names_along(one.antennas, numbers) }
+      other_route = Route { antennas: names_along(other.antennas, numbers) }
+      prove measurement.share_no_pair(route.antennas, other_route.antennas)
+      prove measurement.runs(measurements, route.antennas, from, to)
+      prove measurement.runs(measurements, other_route.antennas, from, to)
+    }
+  }
+}
+
+proof fn support_follows_the_labels(solution: Solution, from: Antenna, to: Antenna) {
+  claim have_one_label(solution.numbers, solution.accepted_chains, from, to)
+    == measurement.has_chain(solution.accepted(), from, to)
+  claim if from != to and have_one_label(solution.numbers, solution.accepted_loops, from, to) {
+    measurement.has_two_chains(solution.accepted(), from, to)
+  }
+
+  (accepted, numbers) = (solution.accepted(), solution.numbers)
+  links = accepted_among(solution.links, solution.verdicts)
+  prove is_graph_of(accepted, numbers, links)
+  labels_follow_the_measurements(accepted, numbers, links, solution.accepted_chains, from, to)
+  two_chains_have_names(accepted, numbers, links, from, to)
 }

@@ -20,7 +20,13 @@ pub fn find_suspects(count: Size, links: [Link]) -> List<Bool> {
   is_suspect
 }
 
+spec fn unsuspected(links: [Link], is_suspect: [Bool]) -> [Link] {
+  range_list(0, links.size).filter(at => is_suspect.get(at) == false).map(at => links[at])
+}
+
 pub fn fit_without(count: Size, links: [Link], is_suspect: [Bool]) -> Fit {
+  claim identical(result, Fit(count, unsuspected(links, is_suspect)))
+
   var kept = List<Link>()
   for at, link in links {
     if not is_suspect[at] { kept.push(link) }
@@ -31,6 +37,12 @@ pub fn fit_without(count: Size, links: [Link], is_suspect: [Bool]) -> Fit {
 
 // Whether the loops fail that a link would close, in a fit that was made without it.
 pub fn contradicts(link: Link, others: Fit) -> Bool {
+  // NOTES.md sets the limit at five standard deviations, of the link and the others together.
+  claim result
+    == (others.residual(link).abs()
+      > 5.0
+        * (link.uncertainty * link.uncertainty + others.variance(link.first, link.second)).sqrt())
+
   variance = link.variance() + others.variance(link.first, link.second)
   others.residual(link).abs() > tolerance * variance.sqrt()
 }

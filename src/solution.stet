@@ -34,7 +34,10 @@ pub type Solution {
 }
   claim is_graph_of(@measurements, @numbers, @links)
   claim @chains.size == @numbers.size and network.labels_chains(@links, @chains)
-  claim @verdicts.size == @links.size
+  claim @verdicts.size == @links.size and verdicts.have_grounds(@numbers.size, @links, @verdicts)
+  claim identical(@fitted, Fit(@numbers.size, verdicts.links_to_fit(@links, @verdicts)))
+  claim @offsets.size == @numbers.size
+    and every antenna, offset in @offsets { offset == @fitted.offset(antenna) }
   claim @accepted_chains.size == @numbers.size
     and network.labels_chains(accepted_among(@links, @verdicts), @accepted_chains)
   claim @accepted_loops.size == @numbers.size
@@ -47,15 +50,7 @@ pub fn Solution.new(take measurements: List<Measurement>) -> Solution {
   count = numbers.size
   judged = verdicts.judge(count, links)
   accepted = verdicts.accepted_links(links, judged)
-  var weakened = List<Link>()
-  for at, link in links {
-    // It still places the antennas that depend on it, but can't bend the sound part of the array.
-    if judged[at] is :disputed(miss) {
-      weakened.push(Link { ..link, uncertainty: link.uncertainty.hypot(miss) })
-    }
-  }
-
-  fitted = Fit(count, accepted + weakened)
+  fitted = Fit(count, verdicts.links_to_fit(links, judged))
   Solution {
     offsets: List.filled_by(count, antenna => fitted.offset(antenna)),
     chains: network.chain_groups(count, links),
@@ -125,6 +120,13 @@ pub fn Solution.correction(self, antenna: Antenna, reference: Antenna) -> Correc
 
   claim if result is some(given) { @stands_behind(given.support, antenna, reference) } by {
     support_follows_the_labels(self, antenna, reference)
+  }
+
+  // The delay comes from the fit alone, which has no faulty link in it.
+  claim if result is some(given) and antenna != reference {
+    @numbers.get(antenna) is some(from)
+      and @numbers.get(reference) is some(to)
+      and given.delay.units == @fitted.offset(to) - @fitted.offset(from)
   }
 
   if antenna == reference {

@@ -13,14 +13,42 @@ pub type Verdict = accepted | disputed(miss: F64) | faulty
 // Votes can be fractions, so anything closer than this is a tie.
 const min_lead = 0.5
 
+// A link is set aside only if a fit of other links contradicts it. That fit takes in every accepted
+// link, and no faulty one.
+pub spec fn have_grounds(count: Size, links: [Link], verdicts: [Verdict]) -> Bool {
+  is_suspect = screening.find_suspects(count, links)
+  others = screening.fit_without(count, links, is_suspect)
+  verdicts.size == links.size and every at, verdict in verdicts {
+    match verdict {
+      :accepted => is_suspect.get(at) == false
+      :disputed(_) => true
+      :faulty => is_suspect.get(at) == true and is_contradicted(links[at], others)
+    }
+  }
+}
+
+spec fn is_contradicted(link: Link, others: Fit) -> Bool {
+  screening.contradicts(link, others) returns _ and screening.contradicts(link, others)
+}
+
 // Returns a verdict for each link.
 pub fn judge(count: Size, links: [Link]) -> List<Verdict> {
-  claim result.size == links.size
+  claim have_grounds(count, links, result)
 
   trial = Trial(count, links)
   is_erratic = trial.erratic_antennas()
   var verdicts = List.filled(links.size, Verdict.accepted)
-  for suspect in trial.suspects {
+  spec is_suspect = screening.find_suspects(count, links)
+  for done, suspect in trial.suspects {
+    // Only the suspects so far are faulty, and none of them is accepted.
+    invariant verdicts.size == links.size
+      and (every one in trial.suspects[..done] { verdicts[one.at] is not :accepted })
+      and every at, verdict in verdicts {
+        if verdict is :faulty {
+          is_suspect.get(at) == true and is_contradicted(links[at], trial.fitted)
+        }
+      }
+
     erratic_ends = [suspect.link.first, suspect.link.second].filter(end => is_erratic[end])
     rivals = if erratic_ends.is_empty() {
       trial.rivals(suspect)
@@ -53,6 +81,40 @@ pub fn accepted_links(links: [Link], verdicts: [Verdict]) -> List<Link> {
   accepted
 }
 
+// A disputed link still places the antennas that depend on it, but can't bend the sound part of the
+// array.
+pub fn links_to_fit(links: [Link], verdicts: [Verdict]) -> List<Link> {
+  // The fit takes in each link that isn't faulty, and nothing of one that is.
+  claim result.size == range_list(0, links.size).count(at => verdicts.get(at) is not some(:faulty))
+  claim every fitted in result {
+    any at, link in links {
+      verdicts.get(at) is some(verdict) and counts_as(link, verdict, fitted)
+    }
+  }
+
+  claim every at, link in links {
+    verdicts.get(at) is some(verdict)
+      and (verdict is :faulty or any fitted in result { counts_as(link, verdict, fitted) })
+  }
+
+  var weakened = List<Link>()
+  for at, link in links {
+    if verdicts[at] is :disputed(miss) {
+      weakened.push(Link { ..link, uncertainty: link.uncertainty.hypot(miss) })
+    }
+  }
+
+  accepted_links(links, verdicts) + weakened
+}
+
+spec fn counts_as(link: Link, verdict: Verdict, fitted: Link) -> Bool {
+  match verdict {
+    :accepted => identical(fitted, link)
+    :disputed(miss) => identical(fitted, Link { ..link, uncertainty: link.uncertainty.hypot(miss) })
+    :faulty => false
+  }
+}
+
 // The smallest miss is kept, so that one wild link can't take all the weight from its rivals.
 fn Verdict.with_dispute(self, miss: F64) -> Verdict {
   :disputed(if self is :disputed(earlier) { min(earlier, miss) } else { miss })
@@ -67,6 +129,17 @@ data Suspect { at: Size, link: Link, miss: F64, variance: F64 }
 type Trial { count: Size, fitted: Fit, kept: List<Kept>, suspects: List<Suspect> }
 
 fn Trial.new(count: Size, links: [Link]) -> Trial {
+  spec suspected = screening.find_suspects(count, links)
+
+  claim identical(result.fitted, screening.fit_without(count, links, suspected))
+  claim every one in result.suspects {
+    one.at < links.size and suspected.get(one.at) == true and identical(one.link, links[one.at])
+  }
+
+  claim every at in 0..links.size {
+    suspected.get(at) == false or any one in result.suspects { one.at == at }
+  }
+
   is_suspect = screening.find_suspects(count, links)
   fitted = screening.fit_without(count, links, is_suspect)
   var kept = List<Kept>(), suspects = List<Suspect>()

@@ -66,9 +66,14 @@ pub spec fn State.has_observation(self, id: ObservationId, observation: Observat
   @observations.row(id) == observation
 }
 
-// The list has each of the observation's stored readings, and nothing else.
+// The list has each of the observation's stored readings once, and nothing else.
 pub spec fn State.lists_readings(self, id: ObservationId, listed: [Measurement]) -> Bool {
   (every one in listed { @readings.row((id, one.first, one.second)) == one.reading })
+    and (every j in 0..listed.size {
+      every i in 0..j {
+        listed[i].first != listed[j].first or listed[i].second != listed[j].second
+      }
+    })
     and every key: PairKey {
       if key.0 == id and @readings.row(key) is not none {
         any one in listed { one.first == key.1 and one.second == key.2 }

@@ -21,6 +21,25 @@ test "a good link that looked bad beside two faults gets a second chance" {
   expect is_suspect == [false, false, false, false, true, true]
 }
 
+test "a batch takes no good link that a fault is dragging" {
+  good = [link(0, 2), link(0, 3, 0, 1), link(1, 3), link(1, 4, 0, 20), link(2, 3), link(2, 4)]
+  expect find_suspects(5, [link(0, 1, 100)] + good) == [true] + List.filled(6, false)
+}
+
+test "a batch takes no link that's far less bad than the worst" {
+  good = [
+    link(0, 1),
+    link(0, 2, 0, 20),
+    link(0, 3),
+    link(0, 4, 0, 20),
+    link(1, 2),
+    link(1, 4, 0, 20),
+    link(2, 3),
+  ]
+  is_suspect = find_suspects(5, good + [link(2, 4, 850, 20), link(3, 4, 250)])
+  expect is_suspect == List.filled(7, false) + [true, true]
+}
+
 test "the links that are left agree, and still join all that were joined" (drawn: List<Drawn>) {
   links = links_of(drawn)
   is_suspect = find_suspects(samples.count, links)

@@ -43,6 +43,27 @@ test "a link that's too coarse to tell doesn't break a tie" {
   expect flagged(5, links) == "4-0? 4-1? 4-2?"
 }
 
+test "a coarse link breaks a tie from half a vote on" {
+  // Its vote is (900 / (5 * uncertainty))^2, which is a half at 254.6 ps.
+  links = all_pairs(0, 4) + [link(4, 0), link(4, 1, 900)]
+  expect flagged(5, links + [link(4, 2, 0, 254)]) == "4-1!"
+  expect flagged(5, links + [link(4, 2, 0, 255)]) == "4-0? 4-1? 4-2?"
+}
+
+test "two wrong links vote together if they agree to within five deviations" {
+  // Each miss has a variance of 100 + 80, so they may differ by 5 * sqrt(360) = 94.9 ps.
+  links = all_pairs(0, 5) + [link(5, 0), link(5, 1), link(5, 2, 900)]
+  expect flagged(6, links + [link(5, 3, 994)]) == "5-0? 5-1? 5-2? 5-3?"
+  expect flagged(6, links + [link(5, 3, 995)]) == "5-2! 5-3!"
+}
+
+// Rounding alone could put two such antennas in different layers, with a tie between them.
+test "antennas that would follow a shift equally far vote as one side" {
+  good = [(0, 3), (0, 4), (2, 3), (2, 4)].map(((a, b)) => link(a, b, 0, 5))
+    + [link(1, 3), link(1, 4, 0, 20)]
+  expect flagged(5, [link(0, 2, -50, 5)] + good + [link(3, 4, -100)]) == "0-2! 3-4!"
+}
+
 test "an antenna that reports noise is disputed, though two of its links agree" {
   var links = all_pairs(0, 5)
   for other, delay in [0, 0, 7_000, -3_000, 12_000] { links.push(link(5, other, delay)) }

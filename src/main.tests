@@ -60,6 +60,14 @@ test "a line that isn't a command, or is too long, closes the connection" {
   })
 }
 
+test "a silent connection is closed after an hour, and not before" {
+  with_server(() => {
+    expect write_bytes("a", "HELLO {token("a")}\n", 1s).bytes() == "OK a\n"
+    expect not write_bytes("a", "", 59m).is_closed()
+    expect write_bytes("a", "", 2m).is_closed()
+  })
+}
+
 test "a shutdown doesn't wait for an idle agent" {
   with_server(() => {
     expect write_bytes("a", "HELLO {token("a")}\n", 1s).bytes() == "OK a\n"
@@ -88,6 +96,7 @@ test "a bad report is refused, and the connection stays open" {
       ("-7 b 1 1", "bad_observation"),
       ("9223372036854775808 b 1 1", "bad_observation"),
       ("7 z 1 1", "unknown_antenna"),
+      ("7 not.a.name 1 1", "unknown_antenna"),
       ("7 a 1 1", "same_antenna"),
       ("7 b NaN 1", "bad_delay"),
       ("7 b 0.0001 1", "bad_delay"),
@@ -399,11 +408,20 @@ test "a write that the disk holds up or refuses shows in no answer before it's s
 
 test "the server doesn't start with a bad list of antennas" {
   too_many = List.filled_by(256, number => "n{number}") + ["a"]
-  names: List<Text> = each(["b", "c"], ["a", "not.a.name"], too_many)
+  names: List<Text> = each(["b", "c"], ["a", "not.a.name"], ["a", "x".repeat(33)], too_many)
   with_server(() => {
     send_sigterm()
     since = checkpoint()
     start(["ANTENNA_TOKENS={names.map(name => "{name}:{token(name)}").join(",")}"])
+    expect since.exit_codes() == [2]
+  })
+}
+
+test "the server doesn't start if an agent's token is also an operator's" {
+  with_server(() => {
+    send_sigterm()
+    since = checkpoint()
+    start(["OPERATOR_TOKENS=ops:{token("b")}"])
     expect since.exit_codes() == [2]
   })
 }

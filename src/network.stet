@@ -116,9 +116,6 @@ pub fn loop_groups(count: Size, links: [Link]) -> List<Int> {
 
   on_loops = forest.filter(link => are_joined_without(link, both))
   labels = chain_groups(count, on_loops)
-  prove every link in both { is_linked(links, link.first, link.second) }
-  prove every link in on_loops { is_on_loop(both, count, link.first, link.second) }
-  prove every link in on_loops { is_on_loop(links, count, link.first, link.second) }
   prove every from in 0..count {
     every to in 0..count {
       if labels[from] == labels[to] { has_two_chains(links, from, to) }

@@ -26,14 +26,10 @@ pub proof fn one_label_means_a_chain(links: [Link], labels: [Int], from: Int, to
 
   marks = range_list(0, labels.size).map(end => if has_chain(links, from, end) { 1 } else { 0 })
   prove runs(links, Chain { antennas: [from] }.antennas, from, from)
-  prove marks[from] == 1
   prove every link in links { marks[link.first] == marks[link.second] } by {
     chain_goes_on(links, from, link.first, link.second)
     chain_goes_on(links, from, link.second, link.first)
   }
-
-  prove is_split(links, marks)
-  prove marks[labels[from]] == marks[from] and marks[labels[to]] == marks[to]
 }
 
 proof fn chain_goes_on(links: [Link], from: Int, end: Int, next: Int) {
@@ -86,14 +82,12 @@ proof fn loops_give_two_chains(links: [Link], on_loops: [Link], labels: [Int], f
   marks =
     range_list(0, labels.size).map(end => if has_two_chains(links, from, end) { 1 } else { 0 })
   found_two_chains(links, [from], [from], from, from)
-  prove marks[from] == 1
   prove every link in on_loops { marks[link.first] == marks[link.second] } by {
+    // A mark passes along a link in either direction.
     two_chains_go_on(links, labels.size, from, link.first, link.second)
-    prove is_on_loop(links, labels.size, link.second, link.first)
     two_chains_go_on(links, labels.size, from, link.second, link.first)
   }
 
-  prove is_split(on_loops, marks)
   prove marks[labels[from]] == marks[from] and marks[labels[to]] == marks[to]
 }
 
@@ -101,14 +95,6 @@ proof fn found_two_chains(links: [Link], one: [Int], other: [Int], from: Int, to
   require are_two_chains(links, one, other, from, to)
 
   claim has_two_chains(links, from, to)
-
-  prove are_two_chains(
-    links,
-    Chain { antennas: one }.antennas,
-    Chain { antennas: other }.antennas,
-    from,
-    to,
-  )
 }
 
 // If two chains reach `end`, and its link to `next` is on a loop, then two reach `next`.
@@ -150,15 +136,11 @@ proof fn these_two_go_on(
   claim has_two_chains(links, from, next)
 
   (short, other_short) = (up_to_either(one, end, next), up_to_either(other, end, next))
-  prove avoids(short, end, next) and avoids(other_short, end, next)
-  prove runs(links, short, from, end) or runs(links, short, from, next)
-  prove runs(links, other_short, from, end) or runs(links, other_short, from, next)
   if short[short.size - 1] == next {
     other_takes_the_link(links, short, other, from, end, next)
   } else if other_short[other_short.size - 1] == next {
     other_takes_the_link(links, other_short, one, from, end, next)
   } else {
-    prove are_two_chains(links, short, other_short, from, end)
     one_goes_round_the_loop(links, count, short, other_short, from, end, next)
   }
 }
@@ -178,10 +160,8 @@ proof fn other_takes_the_link(
 
   claim has_two_chains(links, from, next)
 
-  prove runs(links, other + [next], from, next)
-  prove share_no_link(one, other + [next])
-
-  found_two_chains(links, one, other + [next], from, next)
+  // The two chains are `one`, and `other` with the link added.
+  prove runs(links, other + [next], from, next) and share_no_link(one, other + [next])
 }
 
 // A detour leaves one of the two chains free, and the link from `end` to `next`.
@@ -222,8 +202,9 @@ proof fn one_goes_round_the_loop(
 
   marks = range_list(0, count)
     .map(to => if has_detour(links, one, other, from, end, next, to) { 1 } else { 0 })
+
+  // `one` is itself a detour to `end`, so the marks spread from there round the loop to `next`.
   a_start_is_a_detour(links, one, other, from, end, next, one.size - 1)
-  prove marks[end] == 1
   prove every link in links {
     if not is_same_pair(link.first, link.second, end, next) {
       marks[link.first] == marks[link.second]
@@ -234,7 +215,6 @@ proof fn one_goes_round_the_loop(
   }
 
   prove is_split_but_for(links, marks, end, next)
-  prove marks[next] == 1
   prove every path: Chain {
     if runs(links, path.antennas, from, next) and is_detour(path.antennas, one, other, end, next) {
       has_two_chains(links, from, next)

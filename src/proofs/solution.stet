@@ -97,15 +97,12 @@ proof fn labels_follow_the_measurements(
     prove measurement.runs(measurements, Route { antennas: [from] }.antennas, from, to)
   } else if numbers.get(from) is some(start) and numbers.get(to) is some(end) {
     network.one_label_means_a_chain(links, labels, start, end)
-    prove come_from(links, measurements, numbers)
     prove every chain: network.Chain {
       if network.runs(links, chain.antennas, start, end) {
         measurement.has_chain(measurements, from, to)
       }
     } by {
       a_chain_has_names(links, measurements, numbers, chain.antennas, from, to)
-      route = Route { antennas: names_along(chain.antennas, numbers) }
-      prove measurement.runs(measurements, route.antennas, from, to)
     }
   }
 }
@@ -126,7 +123,6 @@ proof fn two_chains_have_names(
   }
 
   if numbers.get(from) is some(start) and numbers.get(to) is some(end) {
-    prove come_from(links, measurements, numbers)
     prove every one: network.Chain {
       every other: network.Chain {
         if network.are_two_chains(links, one.antennas, other.antennas, start, end) {
@@ -139,8 +135,6 @@ proof fn two_chains_have_names(
       route = Route { antennas: names_along(one.antennas, numbers) }
       other_route = Route { antennas: names_along(other.antennas, numbers) }
       prove measurement.share_no_pair(route.antennas, other_route.antennas)
-      prove measurement.runs(measurements, route.antennas, from, to)
-      prove measurement.runs(measurements, other_route.antennas, from, to)
     }
   }
 }
@@ -154,7 +148,6 @@ proof fn support_follows_the_labels(solution: Solution, from: Antenna, to: Anten
 
   (accepted, numbers) = (solution.accepted(), solution.numbers)
   links = accepted_among(solution.links, solution.verdicts)
-  prove is_graph_of(accepted, numbers, links)
   labels_follow_the_measurements(accepted, numbers, links, solution.accepted_chains, from, to)
   two_chains_have_names(accepted, numbers, links, from, to)
 }

@@ -35,6 +35,9 @@ pub fn run(array: Roster, caller: Caller, request: Request) -> Text {
   claim if succeeds and request is :set_reference(_, _) { State.set_reference returned _ }
   claim if succeeds and request is :forget(_) { State.forget returned _ }
   claim if succeeds { saved_state.Database.change never failed }
+  claim if succeeds and request is :report(_, _, _) | :set_reference(_, _) | :forget(_) {
+    saved_state.Database.change returned _
+  }
 
   // An agent gets its own antenna's correction, in the observation that it asked about.
   claim if succeeds and request is :correction(id) {

@@ -17,8 +17,10 @@
 
 ## Other rules
 - Links that tell the same wrong story vote together: two against two is a dispute, and three against two sets the two aside. A link that's too coarse to tell the stories apart has only part of a vote.
+- A link that's caught up in several disputes is widened by the smallest of their misses.
 - If most of an antenna's links disagree with the fit, all of them are disputed, since the rest may agree by chance.
 - Verdicts aren't stored. They're worked out afresh from the latest readings, whatever order those came in.
+- An answer's readings and reference are those of one moment between the request and its reply, even if it had to wait for a fit.
 - An observation is opened by its first REPORT or REFERENCE, and lasts until FORGET. It keeps its reference if the server restarts with another `--reference`.
 - The reference's own correction is zero, even if nobody has measured it.
 - The array's antennas are the names in ANTENNA_TOKENS: 1 to 32 letters, digits, `-` or `_`, and case matters. Removing one leaves its stored readings in their observations.

@@ -62,15 +62,24 @@ A refusal is `ERR word`, and changes nothing. [src/rejection.stet](src/rejection
 **Limits:** 256 antennas, delays within ±1 s, uncertainties from 0.001 to 1,000 ns, and lines of 1,024 bytes. The store holds 100,000 observations and a million pairs in all, and then answers `ERR full` until some are forgotten. All 32,640 pairs of the largest array are fitted in about half a second if 1,500 are faulty, and in ten seconds if all are noise.
 
 ## What's proved
-These hold for the calls that return.
-- Either end's report of a pair makes the same measurement. Storing it replaces that pair's reading, and no other.
-- An antenna gets a correction exactly when it's the reference, or a chain in the measurement graph joins it to the reference. Building that graph from the stored reports is only tested.
-- In one fit, two antennas' corrections differ by exactly the same amount under any reference that gives both of them one. Setting the reference changes no reading.
-- An agent's request makes a measurement only as its own antenna, and never runs REFERENCE or FORGET. Passing that measurement to the store is only tested.
+The numbers are those of the rules in [NOTES.md](NOTES.md). The proofs hold for the calls that return, and take the store's word for what its tables and changes do.
 
-The rest is only tested: the fitted values and their uncertainties, the verdicts, the warnings, signing in, the protocol's text, that an answer takes in every confirmed report, and that those survive a crash. That setting links aside never cuts an antenna off is tested, and also checked at run time.
+| Rule | Proved | Only tested |
+|-|-|-|
+| 1. A pair counts once | Either end's report makes the same measurement. Storing it replaces that pair's reading, and no other. A fit is made from each of the observation's stored readings once, and from nothing else. | Whether the reply says `added`, `replaced` or `unchanged`. |
+| 2. A correction takes a chain | An antenna gets a correction exactly when it's the reference, or a chain of those readings joins it to the reference. Otherwise its reply to CORRECTION begins with `NONE`. | That setting links aside never cuts an antenna off, which is also checked at run time. |
+| 3. The reference doesn't matter | In one fit, two antennas' corrections differ by exactly the same amount under any reference that gives both of them one. Setting the reference changes no reading, and no other observation. | That an answer uses the observation's current reference, and that fitting again gives the same result. |
+| 4. Faults are set aside | The fit that gives the corrections' delays has each accepted link as it was measured, each disputed link widened, and no faulty link. A link is faulty only if it's over five standard deviations from a fit of other links, which has every accepted link and no faulty one. | That faults are found, that a faulty link was outvoted, which links are disputed and by how much, and the arithmetic of both fits. |
+| 5. No cross-check means a warning | `checked` means two chains of accepted links to the reference, which share no link. Any other correction but the reference's own begins with `WARN` in the reply to CORRECTION. It's `disputed` exactly when no chain of accepted links reaches the reference. | That two such chains are enough for `checked`, and that the loops of accepted links close. |
+| 6. A confirmed report counts | A write is confirmed only after the store has made it. No change removes a reading unless it removes its whole observation, and FORGET removes all of one and nothing of another. If an observation's readings change, so does its revision, and it never gets an old one back. A fit is remembered under its readings' revision, and is recalled only if that's at least the revision that the request read from the store. | That the fit which was recalled or made is the one that reaches the reply, and that reports survive crashes, power failures and a failing disk. |
+| 7. An agent speaks for itself | Each request runs for whoever signed in on its connection, and only requests change the store. The store records just the measurement that an agent asked for, with its own antenna at one end. Only an operator's request changes a reference or forgets an observation. | That a token signs in its owner, and nobody else. |
+
+Parsing a request, sending its reply or its refusal, the rest of each reply's text, and the ANTENNAS and LINKS listings are only tested. Two rules of the store are proved of every change and also checked at run time: a pair is stored under one spelling, and only for an observation that exists.
+
+The tests set whole replies, with their uncertainties, beside a plain model (src/model.tests), for arrays of up to seven antennas with noise on every link. The model gives the verdicts for noise alone and for one gross fault. With several faults, it takes the program's verdicts and checks the rest. Drawn requests to the server, one by one and at the same time, are compared with a model of it too (src/model_server.tests).
 
 ## How it's built
 - **network**, **fit**, **screening**, **verdicts** and **solution** in src/ are the mathematics, in that order, and do no input or output.
 - **measurement** and **state** are what's stored, and **solver** shares each fit among its callers.
 - **talk**, **roster**, **protocol**, **commands** and **replies** serve a connection.
+- **proofs/** in src/ has the lemmas about chains.

@@ -38,6 +38,13 @@ test "two against two is a tie, and three against two isn't" {
   expect flagged(6, links + [link(5, 4)]) == "5-2! 3-5!"
 }
 
+// If 2 and 3 were both 900 ps out, the two slipped links would be right, and two others wrong.
+test "two against two is a tie, even if the two share no antenna" {
+  (one, other) = each((900, 0), (0, 900))
+  across = [link(0, 2, one), link(0, 3, other), link(1, 2, other), link(1, 3, one)]
+  expect flagged(4, [link(0, 1)] + across + [link(2, 3)]) == "0-2? 0-3? 1-2? 1-3?"
+}
+
 test "a link that's too coarse to tell doesn't break a tie" {
   links = all_pairs(0, 4) + [link(4, 0), link(4, 1, 900), link(4, 2, 0, 2_000)]
   expect flagged(5, links) == "4-0? 4-1? 4-2?"

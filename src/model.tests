@@ -66,6 +66,39 @@ pub fn miss(link: Link, others: [Link]) -> Miss? {
   }
 }
 
+// ## The vote
+
+// Tries every group of antennas that could shift to clear a suspect. Returns the least by which the
+// votes against the shift exceed those for it.
+pub fn smallest_lead(suspect: Link, kept: [Link], suspects: [Link]) -> F64 {
+  shift = miss(suspect, kept) else panic("it was cut off")
+  misses = suspects.map(link => miss(link, kept) else panic("it was cut off"))
+  var smallest = F64.infinity()
+  for group in 0..2.pow(count) {
+    if direction(suspect, group) != 1.0 { continue }
+
+    var lead = kept.filter(link => direction(link, group) != 0.0).sum(link => {
+      min(1.0, (shift.picoseconds / (5.0 * link.uncertainty)).powi(2))
+    })
+
+    for at, other in misses {
+      sign = direction(suspects[at], group)
+      gap = (sign * other.picoseconds - shift.picoseconds).abs()
+      if sign != 0.0 and gap < 5.0 * other.deviation.hypot(shift.deviation) - 1e-6 { lead -= 1.0 }
+    }
+
+    smallest = min(smallest, lead)
+  }
+
+  smallest
+}
+
+// A group has a bit for each antenna. This is 1 if it has just the link's first end, and -1 if it
+// has just the second.
+fn direction(link: Link, group: Int) -> F64 {
+  F64(((group >> link.first) & 1) - ((group >> link.second) & 1))
+}
+
 // ## The replies
 
 pub data Judged { link: Link, verdict: Verdict }

@@ -1,4 +1,5 @@
 // Small networks for the tests.
+import random
 import ./network { Link }
 
 pub const count = 7
@@ -84,4 +85,20 @@ pub data Fault { pick: Size, size: Int, doublings: Int }
 
 pub fn Fault.spoil(self, edit links: [Link]) {
   if not links.is_empty() { links[@pick % links.size].delay += @size * 2.pow(@doublings) }
+}
+
+// A small array in which about a quarter of the links are out by the same amount, early or late, as
+// when they lock on to the wrong fringe. Such faults agree with each other, so they often tie.
+pub fn slipped_links(edit rng: random.Rng) -> List<Link> {
+  slip = rng.between(50, 100) * 2.pow(rng.below(6))
+  var links = List<Link>()
+  for pair in all_pairs(0, rng.between(4, count)) {
+    if rng.chance(0.25) { continue }
+    noise = Noise { uncertainty: rng.between(10, 50), percent: rng.between(-100, 100) }
+    var one = honest_link([0; 7], pair.first, pair.second, noise)
+    if rng.chance(0.25) { one.delay += if rng.chance(0.5) { slip } else { -slip } }
+    links.push(one)
+  }
+
+  links
 }

@@ -150,19 +150,37 @@ test "a lone fault gets no good link set aside, and isn't accepted if it's plain
   }
 }
 
+fn unsuspected(links: [Link]) -> List<Link> {
+  is_suspect = screening.find_suspects(samples.count, links)
+  links.filter(one => not is_suspect[links.find(one) else panic("it's listed")])
+}
+
 test "a link that's set aside is five deviations from what the unsuspected links say" (
   night: Night,
   faults: [Fault; 4],
 ) {
   var links = night.links()
   for fault in faults { fault.spoil(edit links) }
-  is_suspect = screening.find_suspects(samples.count, links)
-  kept = links.filter(one => not is_suspect[links.find(one) else panic("it's listed")])
+  kept = unsuspected(links)
 
   for at, verdict in judge(samples.count, links) {
     others = kept.filter(one => one != links[at])
     deviations = model.miss(links[at], others).map(miss => miss.picoseconds.abs() / miss.deviation)
     if verdict is :faulty { expect (deviations else 0.0) > 5.0 - 1e-9 }
     if verdict is :accepted { expect (deviations else 0.0) < 5.0 + 1e-9 }
+  }
+}
+
+test "a link that's set aside loses the vote, whichever group of antennas would shift" (seed: Int) {
+  var rng = random.new(seed)
+  for _ in 0..20 {
+    links = samples.slipped_links(edit rng)
+    kept = unsuspected(links)
+    suspects = links.filter(one => not kept.has(one))
+    for at, verdict in judge(samples.count, links) {
+      if verdict is :faulty {
+        expect model.smallest_lead(links[at], kept, suspects) > 0.5 - 1e-9
+      }
+    }
   }
 }

@@ -16,7 +16,8 @@
 7. An agent can report only its own antenna's pairs.
 
 ## Other rules
-- Links that tell the same wrong story vote together: two against two is a dispute, and three against two sets the two aside. A link that's too coarse to tell the stories apart has only part of a vote.
+- Links that tell the same wrong story vote together, wherever they are: two against two is a dispute, and three against two sets the two aside. A link that's too coarse to tell the stories apart has only part of a vote.
+- A vote that's close and hard to count is a dispute. The count takes short cuts if there are thousands of suspect links, or if over 16 that agree have nothing to answer them, and it could then miss a tie.
 - A link that's caught up in several disputes is widened by the smallest of their misses.
 - If most of an antenna's links disagree with the fit, all of them are disputed, since the rest may agree by chance.
 - Verdicts aren't stored. They're worked out afresh from the latest readings, whatever order those came in.

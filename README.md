@@ -79,7 +79,7 @@ Parsing a request, sending its reply or its refusal, the rest of each reply's te
 The tests set whole replies, with their uncertainties, beside a plain model (src/model.tests), for arrays of up to seven antennas with noise on every link. The model gives the verdicts for noise alone and for one gross fault. With several faults, it takes the program's verdicts and checks the rest. Drawn requests to the server, one by one and at the same time, are compared with a model of it too (src/model_server.tests).
 
 ## How it's built
-- **network**, **fit**, **screening**, **verdicts** and **solution** in src/ are the mathematics, in that order, and do no input or output.
+- **network**, **fit**, **screening**, **recount**, **verdicts** and **solution** in src/ are the mathematics, in that order, and do no input or output.
 - **measurement** and **state** are what's stored, and **solver** shares each fit among its callers.
 - **talk**, **roster**, **protocol**, **commands** and **replies** serve a connection.
 - **proofs/** in src/ has the lemmas about chains.

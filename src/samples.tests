@@ -96,7 +96,10 @@ pub fn slipped_links(edit rng: random.Rng) -> List<Link> {
     if rng.chance(0.25) { continue }
     noise = Noise { uncertainty: rng.between(10, 50), percent: rng.between(-100, 100) }
     var one = honest_link([0; 7], pair.first, pair.second, noise)
-    if rng.chance(0.25) { one.delay += if rng.chance(0.5) { slip } else { -slip } }
+    if rng.chance(0.25) {
+      one.delay += if rng.chance(0.5) { slip } else { -slip }
+    }
+
     links.push(one)
   }
 

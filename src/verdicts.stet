@@ -3,15 +3,19 @@
 // If a suspect were right, the antennas on one side of it would all have to shift by what it misses
 // by. So at each boundary between its ends, the links that cross take a vote on that shift. The
 // suspect is at fault only if it loses every vote.
+//
+// A quick poll here tries the likeliest boundaries for each suspect. The recount then covers all
+// the others, for as many suspects as it has time for.
 import ./fit { Fit }
 import ./network { Link }
+import ./recount { Kept, Suspect, min_lead }
 import ./screening { tolerance }
 
 // A disputed link is on a loop that fails by `miss` picoseconds, with no telling where.
 pub type Verdict = accepted | disputed(miss: F64) | faulty
 
-// Votes can be fractions, so anything closer than this is a tie.
-const min_lead = 0.5
+// How many links a recount may look at, which takes a few seconds.
+const max_effort = 1_000_000_000
 
 // A link is set aside only if a fit of other links contradicts it. That fit takes in every accepted
 // link, and no faulty one.
@@ -32,11 +36,12 @@ spec fn is_contradicted(link: Link, others: Fit) -> Bool {
 }
 
 // Returns a verdict for each link.
-pub fn judge(count: Size, links: [Link]) -> List<Verdict> {
+pub fn judge(count: Size, links: [Link], effort: Int = max_effort) -> List<Verdict> {
   claim have_grounds(count, links, result)
 
   trial = Trial(count, links)
   is_erratic = trial.erratic_antennas()
+  recounted = trial.recounted_rivals(is_erratic, effort)
   var verdicts = List.filled(links.size, Verdict.accepted)
   spec is_suspect = screening.find_suspects(count, links)
   for done, suspect in trial.suspects {
@@ -50,12 +55,13 @@ pub fn judge(count: Size, links: [Link]) -> List<Verdict> {
       }
 
     erratic_ends = [suspect.link.first, suspect.link.second].filter(end => is_erratic[end])
-    rivals = if erratic_ends.is_empty() {
+    polled = if erratic_ends.is_empty() {
       trial.rivals(suspect)
     } else {
       trial.kept_at(erratic_ends)
     }
 
+    rivals = polled + (recounted.get(suspect.at) else [])
     miss = suspect.miss.abs()
     is_clear = rivals.is_empty() and screening.contradicts(suspect.link, trial.fitted)
     verdicts[suspect.at] = if is_clear { :faulty } else { :disputed(miss) }
@@ -120,12 +126,6 @@ fn Verdict.with_dispute(self, miss: F64) -> Verdict {
   :disputed(if self is :disputed(earlier) { min(earlier, miss) } else { miss })
 }
 
-// `at` is a link's position in the list that's being judged.
-data Kept { at: Size, link: Link }
-
-// `miss` is its residual in the fit of the kept links, and `variance` is that residual's.
-data Suspect { at: Size, link: Link, miss: F64, variance: F64 }
-
 type Trial { count: Size, fitted: Fit, kept: List<Kept>, suspects: List<Suspect> }
 
 fn Trial.new(count: Size, links: [Link]) -> Trial {
@@ -168,13 +168,17 @@ fn Trial.kept_at(self, antennas: [Size]) -> List<Size> {
   @kept.filter(one => antennas.any(antenna => one.link.ends_at(antenna))).map(one => one.at)
 }
 
+// A suspect between two erratic antennas is taken for noise, and gets no recount of its own.
+fn Trial.recounted_rivals(self, is_erratic: [Bool], effort: Int) -> Map<Size, List<Size>> {
+  accused =
+    @suspects.filter(one => not is_erratic[one.link.first] or not is_erratic[one.link.second])
+  recount.rivals(@count, @kept, @suspects, accused, effort)
+}
+
 // Returns the kept links that could be wrong in the suspect's place.
 fn Trial.rivals(self, suspect: Suspect) -> List<Size> {
   var poll = Poll(@layers(suspect.link))
-  for one in @kept {
-    // A link that's too coarse to rule the shift out has only part of a vote.
-    poll.cast(one.link, min(1.0, (suspect.miss / (tolerance * one.link.uncertainty)).powi(2)))
-  }
+  for one in @kept { poll.cast(one.link, one.vote(suspect.miss)) }
 
   // The suspect votes for itself, and so do the others that the same shift would clear.
   for other in @suspects {

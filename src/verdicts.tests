@@ -3,9 +3,9 @@ import ./model
 import ./samples { Drawn, Exponent, Fault, Night, all_pairs, are_joined, link, links_of }
 
 // Lists the links that aren't accepted.
-fn flagged(count: Size, links: [Link]) -> Text {
+fn flagged_with(effort: Int, count: Size, links: [Link]) -> Text {
   var found = List<Text>()
-  for at, verdict in judge(count, links) {
+  for at, verdict in judge(count, links, effort) {
     match verdict {
       :accepted => {}
       :disputed(_) => found.push("{links[at].first}-{links[at].second}?")
@@ -14,6 +14,13 @@ fn flagged(count: Size, links: [Link]) -> Text {
   }
 
   found.join(" ")
+}
+
+// For the cases that the quick poll has to get right too, since there may be no time for a recount.
+fn flagged(count: Size, links: [Link]) -> Text {
+  found = flagged_with(max_effort, count, links)
+  expect flagged_with(0, count, links) == found
+  found
 }
 
 test "a link that two other routes contradict is at fault" {
@@ -42,7 +49,16 @@ test "two against two is a tie, and three against two isn't" {
 test "two against two is a tie, even if the two share no antenna" {
   (one, other) = each((900, 0), (0, 900))
   across = [link(0, 2, one), link(0, 3, other), link(1, 2, other), link(1, 3, one)]
-  expect flagged(4, [link(0, 1)] + across + [link(2, 3)]) == "0-2? 0-3? 1-2? 1-3?"
+  expect flagged_with(max_effort, 4, [link(0, 1)] + across + [link(2, 3)]) == "0-2? 0-3? 1-2? 1-3?"
+}
+
+test "a tie in one corner spreads to no other, whose faults are of the same size" {
+  var links = all_pairs(0, 4) + all_pairs(3, 9)
+  for edit one in links {
+    if (one.first, one.second) is (0, 3) | (1, 2) | (3, 4) | (4, 8) | (5, 6) { one.delay = 900 }
+  }
+
+  expect flagged_with(max_effort, 9, links) == "0-2? 0-3? 1-2? 1-3? 3-4! 4-8! 5-6!"
 }
 
 test "a link that's too coarse to tell doesn't break a tie" {
@@ -68,7 +84,11 @@ test "two wrong links vote together if they agree to within five deviations" {
 test "antennas that would follow a shift equally far vote as one side" {
   good = [(0, 3), (0, 4), (2, 3), (2, 4)].map(((a, b)) => link(a, b, 0, 5))
     + [link(1, 3), link(1, 4, 0, 20)]
-  expect flagged(5, [link(0, 2, -50, 5)] + good + [link(3, 4, -100)]) == "0-2! 3-4!"
+  links = [link(0, 2, -50, 5)] + good + [link(3, 4, -100)]
+  expect flagged_with(0, 5, links) == "0-2! 3-4!"
+
+  // The two misses agree within their errors, and 1-4 is too coarse to break a tie at 50 ps.
+  expect flagged_with(max_effort, 5, links) == "0-2? 0-4? 2-3? 1-4? 3-4!"
 }
 
 test "an antenna that reports noise is disputed, though two of its links agree" {
@@ -78,11 +98,16 @@ test "an antenna that reports noise is disputed, though two of its links agree" 
 }
 
 // The search suspects 0-3 and 1-2 in turn. With both left out, neither is five deviations from what
-// the four others say, though those would outvote it.
+// the four others say, though those would outvote it in the quick poll.
 test "a suspect that the remaining links don't contradict isn't set aside" {
-  good = [link(0, 1), link(0, 2, 0, 1), link(1, 3, 0, 5), link(2, 3)]
-  expect flagged(4, good + [link(0, 3, -100, 20), link(1, 2, -60)]) == "0-3? 1-2?"
-  expect flagged(4, good + [link(0, 3, -110, 20), link(1, 2, -65)]) == "0-3! 1-2!"
+  good: List<Link> = [link(0, 1), link(0, 2, 0, 1), link(1, 3, 0, 5), link(2, 3)]
+  near = good + [link(0, 3, -100, 20), link(1, 2, -60)]
+  far = good + [link(0, 3, -110, 20), link(1, 2, -65)]
+  expect flagged_with(0, 4, near) == "0-3? 1-2?"
+  expect flagged_with(0, 4, far) == "0-3! 1-2!"
+
+  // The recount finds that they're two against two.
+  expect flagged_with(max_effort, 4, each(near, far)) == "0-2? 1-3? 0-3? 1-2?"
 }
 
 test "a wild link doesn't widen the dispute between two that are close, wherever it's listed" {

@@ -45,6 +45,14 @@ test "two against two is a tie, and three against two isn't" {
   expect flagged(6, links + [link(5, 4)]) == "5-2! 3-5!"
 }
 
+test "two wrong links are outvoted, however precise they say that they are" {
+  last: Size = each(5, 26)
+  precision = each(1, 5)
+  var links = all_pairs(0, last) + [link(last, 0, 900, precision), link(last, 1, 900, precision)]
+  for other in 2..last { links.push(link(last, other)) }
+  expect flagged(last + 1, links) == "{last}-0! {last}-1!"
+}
+
 // If 2 and 3 were both 900 ps out, the two slipped links would be right, and two others wrong.
 test "two against two is a tie, even if the two share no antenna" {
   (one, other) = each((900, 0), (0, 900))

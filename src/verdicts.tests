@@ -217,3 +217,23 @@ test "a link that's set aside loses the vote, whichever group of antennas would 
     }
   }
 }
+
+test "if every pair is measured, a few gross faults at each antenna are all set aside" (seed: Int) {
+  var rng = random.new(seed)
+  count: Size = rng.between(5, 13)
+  var links = all_pairs(0, count), faults = List.filled(count, 0), expected = List<Verdict>()
+  for edit one in links {
+    one.uncertainty = F64(2.pow(rng.below(6)))
+
+    // At most a quarter of an antenna's links are wrong.
+    ends = [one.first, one.second]
+    if ends.all(end => 4 * (faults[end] + 1) < count) and rng.chance(0.3) {
+      for end in ends { faults[end] += 1 }
+      one.delay = [-2_000, -1_000, 1_000, 500_000][rng.below(4)]
+    }
+
+    expected.push(if one.delay == 0 { :accepted } else { :faulty })
+  }
+
+  expect judge(count, links) == expected
+}

@@ -1,5 +1,6 @@
 // Finds suspects: links without which every loop adds up. The search is greedy, and picks one link
 // even where another would do as well, so a suspect isn't yet at fault.
+import graph
 import ./fit { Fit }
 import ./network { Link }
 
@@ -8,7 +9,16 @@ pub const tolerance = 5.0
 
 // Returns whether each link is a suspect. The other links still join all that were joined.
 pub fn find_suspects(count: Size, links: [Link]) -> List<Bool> {
-  var is_suspect = List.filled(links.size, false)
+  first = search_from(count, links, List.filled(links.size, false))
+  if not first.has(true) { return first }
+
+  // Precise faults can drag the fit so far that it's the good links that look bad. They can't close
+  // more triangles that way, so a second search starts from those.
+  second = search_from(count, links, outside_the_best_forest(count, links))
+  if second.count(flag => flag) < first.count(flag => flag) { second } else { first }
+}
+
+fn search_from(count: Size, links: [Link], take is_suspect: List<Bool>) -> List<Bool> {
   fitted = suspect_until_loops_close(count, links, edit is_suspect)
 
   // A good link can look bad beside faults that hadn't been found yet, so it gets a second chance.
@@ -91,4 +101,43 @@ fn worst_batch(take misfits: List<Misfit>) -> List<Size> {
   }
 
   batch
+}
+
+// Returns whether each link is left out of the spanning forest whose links close the most
+// triangles.
+fn outside_the_best_forest(count: Size, links: [Link]) -> List<Bool> {
+  closed = closed_triangles(count, links)
+  var joined = graph.UnionFind(), is_outside = List.filled(links.size, true)
+  for at in List.filled_by(links.size, at => at).sorted_by(at => -closed[at]) {
+    if joined.union(links[at].first, links[at].second) { is_outside[at] = false }
+  }
+
+  is_outside
+}
+
+// Returns how many of the triangles through each link add up.
+fn closed_triangles(count: Size, links: [Link]) -> List<Int> {
+  var between = List.filled(count, List<Link?>.filled(count, none))
+  for link in links {
+    between[link.first][link.second] = link
+    between[link.second][link.first] = Link {
+      ..link,
+      first: link.second,
+      second: link.first,
+      delay: -link.delay,
+    }
+  }
+
+  links.map(link => {
+    var closed = 0
+    for third in 0..count {
+      direct = between[link.first][third] else continue
+      onward = between[link.second][third] else continue
+      variance = link.variance() + onward.variance() + direct.variance()
+      left_over = F64(link.delay + onward.delay - direct.delay)
+      if left_over.abs() <= tolerance * variance.sqrt() { closed += 1 }
+    }
+
+    closed
+  })
 }

@@ -324,7 +324,9 @@ fn at_once(callers: [List<Step>], pace: Timing = Timing {}) -> List<Asked> {
     callers[number].map(next => {
       concurrency_check.call_or_unknown(next, pace, step => {
         (caller, request) = step.request()
-        reply = call_on("caller {number}", caller, request)
+
+        // A simulation may cancel this caller, and a scene can't go on if its own wait is canceled.
+        reply = tasks.uncanceled(forever, () => call_on("caller {number}", caller, request))
         if reply is "" | "ERR down" { none } else { some(reply) }
       })
     })

@@ -60,6 +60,17 @@ test "a line that isn't a command, or is too long, closes the connection" {
   })
 }
 
+test "a reply doesn't wait for a slow request that was sent after it" {
+  with_server(() => {
+    expect write_bytes("a", "HELLO {token("a")}\nREPORT 7 b 1 1\n", 1s).bytes()
+      == "OK a\nOK added\n"
+    set_disk_fault(:slow(2s))
+    reply = write_bytes("a", "CORRECTION 7\nREPORT 8 b 1 1\n", 1s)
+    expect reply.bytes() == "OK 0.000 0.000 a reference\n"
+    expect write_bytes("a", "", 10s).bytes() == "OK added\n"
+  })
+}
+
 test "a silent connection is closed after an hour, and not before" {
   with_server(() => {
     expect write_bytes("a", "HELLO {token("a")}\n", 1s).bytes() == "OK a\n"

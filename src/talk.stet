@@ -28,6 +28,10 @@ pub fn handle_connection(edit connection: listener.Connection, array: Roster) {
     last Roster.sign_in returned some(found) and found == acting
   }
 
+  // A request may wait for memory, the disk or a fit, and no earlier reply waits with it.
+  claim before listener.Connection.reserve_memory(_, _) { has_flushed_every_reply() }
+  claim before commands.run(_, _, _) { has_flushed_every_reply() }
+
   hello = protocol.parse_hello(next_line(edit connection))
     else return connection.send("ERR hello_first\n")
   caller = array.sign_in(connection.socket, hello) else return connection.send("ERR denied\n")
@@ -46,6 +50,10 @@ pub fn handle_connection(edit connection: listener.Connection, array: Roster) {
     if request is :links(_) { connection.reserve_memory(links_reply_memory) }
     connection.send("{respond(array, caller, request)}\n")
   }
+}
+
+spec fn has_flushed_every_reply() -> Bool {
+  after listener.Connection.send(_, _) returned _ { listener.Connection.flush returned _ }
 }
 
 fn respond(array: Roster, caller: Caller, request: protocol.Request) -> Text {

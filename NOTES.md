@@ -26,4 +26,5 @@
 - The reference's own correction is zero, even if nobody has measured it.
 - The array's antennas are the names in ANTENNA_TOKENS: 1 to 32 letters, digits, `-` or `_`, and case matters. Removing one leaves its stored readings in their observations.
 - A time that's finer than a picosecond is refused, and not rounded.
+- Requests may be sent without waiting, and are answered in order. The replies to a run of writes may come together, but no reply waits for a later request's fit.
 - A connection that's silent for an hour is closed.

@@ -10,6 +10,8 @@ pub type Request =
   | set_reference(id: ObservationId, reference: Antenna)
   | forget(id: ObservationId)
 
+pub fn Request.is_question(self) -> Bool { self is :correction(_) | :antennas(_) | :links(_) }
+
 // A connection's first line.
 pub type Hello = agent(token: Text) | operator(token: Text)
 

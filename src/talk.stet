@@ -7,6 +7,7 @@ import ./commands
 import ./protocol
 import ./rejection { Rejection }
 import ./roster { Caller, Roster }
+import ./solver
 
 const max_line_size = 1_024
 
@@ -28,9 +29,9 @@ pub fn handle_connection(edit connection: listener.Connection, array: Roster) {
     last Roster.sign_in returned some(found) and found == acting
   }
 
-  // A request may wait for memory, the disk or a fit, and no earlier reply waits with it.
+  // A question may wait for memory or a fit, and no earlier reply waits with it.
   claim before listener.Connection.reserve_memory(_, _) { has_flushed_every_reply() }
-  claim before commands.run(_, _, _) { has_flushed_every_reply() }
+  claim before solver.consensus(_) { has_flushed_every_reply() }
 
   hello = protocol.parse_hello(next_line(edit connection))
     else return connection.send("ERR hello_first\n")
@@ -47,8 +48,12 @@ pub fn handle_connection(edit connection: listener.Connection, array: Roster) {
       continue
     }
 
+    // Replies are held back only through a run of writes. Flushing there would end the connection
+    // of an agent that has sent its reports and hung up, and lose the rest of them.
+    if request.is_question() { connection.flush() }
     if request is :links(_) { connection.reserve_memory(links_reply_memory) }
     connection.send("{respond(array, caller, request)}\n")
+    if request.is_question() { connection.flush() }
   }
 }
 

@@ -120,12 +120,25 @@ def check_pure_noise(agents):
     assert all(corrections[name][4] == "disputed" for name in NAMES[1:])
 
 
+def check_hanging_up(agents):
+    lines = [f"HELLO {TOKENS[NAMES[0]]}"] + [f"REPORT 4 {name} 1 1" for name in NAMES[2:22]]
+    assert agents[NAMES[0]].ask(f"REPORT 4 {NAMES[1]} 1 1") == ["OK", "added"]
+    with socket.create_connection(("127.0.0.1", PORT)) as hasty:
+        hasty.sendall("".join(f"{line}\n" for line in lines).encode())
+
+    deadline = time.monotonic() + 30
+    while len(agents[NAMES[0]].listing("LINKS 4")) < 21:
+        assert time.monotonic() < deadline, "reports were lost when their agent hung up"
+        time.sleep(0.05)
+
+
 def main():
     with running_server():
         agents = {name: Client(f"HELLO {token}") for name, token in TOKENS.items()}
         check_scattered_faults(agents, Client(f"HELLO OPERATOR {OPERATOR_TOKEN}"))
         check_dead_receivers(agents)
         check_pure_noise(agents)
+        check_hanging_up(agents)
 
 
 if __name__ == "__main__":

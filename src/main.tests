@@ -192,6 +192,14 @@ test "agents that report and ask at once each see their own report" {
   })
 }
 
+test "two slips that two other links could explain as well bring a warning" {
+  with_server(() => {
+    _ = call("a", "REPORT 7 b 0 0.1\nREPORT 7 c 0 0.1\nREPORT 7 d 30 0.1")
+    _ = call("b", "REPORT 7 c 30 0.1\nREPORT 7 d 0 0.1")
+    expect call("c", "REPORT 7 d 0 0.1\nCORRECTION 7") == "OK added\nWARN 15.000 15.000 a disputed"
+  })
+}
+
 test "mending a bad measurement ends its dispute" {
   with_server(() => {
     _ = call("b", "REPORT 7 a 10 0.1\nREPORT 7 c -5 0.1")

@@ -6,6 +6,13 @@ test "a triangle may fail by five standard deviations and no more" {
   expect find_suspects(3, [link(0, 1), link(1, 2), link(2, 0, 87)]).count(flag => flag) == 1
 }
 
+test "a triangle closes for each of its links, whichever way they point" {
+  (error, closed) = each((86, 1), (87, 0))
+  last = each(link(0, 2, 3_000 + error), link(2, 0, -3_000 + error))
+  links = [link(0, 1, 1_000), link(1, 2, 2_000), last, link(2, 3)]
+  expect closed_triangles(4, links) == [closed, closed, closed, 0]
+}
+
 test "one bad link is found, however precise it says that it is" {
   bad = each(0..6)
   var links = all_pairs(0, 4).map(one => Link { ..one, uncertainty: 1e6 })

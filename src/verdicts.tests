@@ -69,6 +69,16 @@ test "a tie in one corner spreads to no other, whose faults are of the same size
   expect flagged_with(max_effort, 9, links) == "0-2? 0-3? 1-2? 1-3? 3-4! 4-8! 5-6!"
 }
 
+test "two slips are set aside, though the chains that answer them cross" {
+  good = [(0, 1), (0, 3), (0, 4), (1, 3), (2, 3), (2, 5), (4, 5)].map(((a, b)) => link(a, b))
+  expect flagged(6, good + [link(1, 2, 900), link(1, 5, -900)]) == "1-2! 1-5!"
+}
+
+test "three routes that all differ are disputed from end to end" {
+  links = [link(0, 1, -900), link(0, 2, 900), link(1, 2, 900), link(1, 3), link(2, 3)]
+  expect flagged_with(max_effort, 4, links) == "0-1? 0-2? 1-2? 1-3? 2-3?"
+}
+
 test "a link that's too coarse to tell doesn't break a tie" {
   links = all_pairs(0, 4) + [link(4, 0), link(4, 1, 900), link(4, 2, 0, 2_000)]
   expect flagged(5, links) == "4-0? 4-1? 4-2?"
@@ -221,18 +231,21 @@ test "a link that's set aside loses the vote, whichever group of antennas would 
 test "if every pair is measured, a few gross faults at each antenna are all set aside" (seed: Int) {
   var rng = random.new(seed)
   count: Size = rng.between(5, 13)
+  truth = List.filled_by(count, _ => rng.between(-9_000, 9_000))
   var links = all_pairs(0, count), faults = List.filled(count, 0), expected = List<Verdict>()
   for edit one in links {
-    one.uncertainty = F64(2.pow(rng.below(6)))
+    one.uncertainty = F64(4 * 2.pow(rng.below(6)))
+    one.delay = truth[one.first] - truth[one.second] + rng.between(-4, 4)
 
     // At most a quarter of an antenna's links are wrong.
     ends = [one.first, one.second]
-    if ends.all(end => 4 * (faults[end] + 1) < count) and rng.chance(0.3) {
+    is_wrong = ends.all(end => 4 * (faults[end] + 1) < count) and rng.chance(0.3)
+    if is_wrong {
       for end in ends { faults[end] += 1 }
-      one.delay = [-2_000, -1_000, 1_000, 500_000][rng.below(4)]
+      one.delay += [-8_000, -4_000, 4_000, 500_000][rng.below(4)]
     }
 
-    expected.push(if one.delay == 0 { :accepted } else { :faulty })
+    expected.push(if is_wrong { :faulty } else { :accepted })
   }
 
   expect judge(count, links) == expected

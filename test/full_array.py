@@ -115,6 +115,14 @@ def check_dead_receivers(agents):
     check_lined_up(corrections, set(NAMES) - dead, NAMES[0])
 
 
+def check_faults_among_noisy_receivers(agents):
+    noisy = set(NAMES[3::13])
+    faults = {pair: rng.uniform(-10, 10) for pair in PAIRS if noisy.intersection(pair)}
+    faults |= {pair: rng.choice([-9.5, 9.5]) for pair in rng.sample(PAIRS, 500)}
+    corrections, _ = observe(agents, 5, faults)
+    check_lined_up(corrections, set(NAMES) - noisy, NAMES[0])
+
+
 def check_pure_noise(agents):
     corrections, _ = observe(agents, 3, {pair: rng.uniform(-1e8, 1e8) for pair in PAIRS})
     assert all(corrections[name][4] == "disputed" for name in NAMES[1:])
@@ -137,6 +145,7 @@ def main():
         agents = {name: Client(f"HELLO {token}") for name, token in TOKENS.items()}
         check_scattered_faults(agents, Client(f"HELLO OPERATOR {OPERATOR_TOKEN}"))
         check_dead_receivers(agents)
+        check_faults_among_noisy_receivers(agents)
         check_pure_noise(agents)
         check_hanging_up(agents)
 

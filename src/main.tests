@@ -11,7 +11,7 @@ with scenarios
 fn token(name: Str) -> Text { "the-test-token-of-{name}" }
 
 fn with_server(scenario: fn()) {
-  agents = ["a", "b", "c", "d", "e"].map(name => "{name}:{token(name)}").join(",")
+  agents = "a b c d e f g h i".words().map(name => "{name}:{token(name)}").join(",")
   scenarios.run(
     main,
     settings: [
@@ -214,6 +214,52 @@ test "whatever fails, a confirmed report counts" {
     answer = call("b", "CORRECTION 7")
     was_dropped = answer == "ERR unknown_observation"
     expect answer == "WARN -10.000 1.000 a unchecked" or (was_dropped and reply != "OK added")
+  })
+}
+
+// ## How far a correction can be trusted
+
+// For the pair "a-b" and the reading "30 0.1", a sends `REPORT 7 b 30 0.1`.
+fn report_each(pairs: Str, reading: Str) {
+  for pair in pairs.words() {
+    expect call(pair[..1], "REPORT 7 {pair[2..]} {reading}") == "OK added"
+  }
+}
+
+test "a loop that's too coarse to show a link's fault is no cross-check" {
+  with_server(() => {
+    report_each("a-b", "30 0.1")
+    report_each("a-c b-c", "0 10")
+    expect call("a", "LINKS 7").count("accepted") == 3
+    expect call("b", "CORRECTION 7") == "WARN 29.999 0.100 a unchecked"
+    expect call("c", "CORRECTION 7") == "OK 14.999 7.071 a checked"
+
+    expect call("ops", "REFERENCE 7 c") == "OK"
+    expect call("a", "CORRECTION 7") == "OK -14.999 7.071 c checked"
+    expect call("b", "CORRECTION 7") == "OK 15.000 7.071 c checked"
+  })
+}
+
+test "a cross-check may be ten times coarser than its correction, and no more" {
+  (coarse, for_b, for_c) = each(
+    ("0.7", "OK 0.000 0.099 a checked", "OK 0.000 0.497 a checked"),
+    ("0.71", "WARN 0.000 0.100 a unchecked", "OK 0.000 0.505 a checked"),
+  )
+  with_server(() => {
+    report_each("a-b", "0 0.1")
+    report_each("a-c b-c", "0 {coarse}")
+    expect call("b", "CORRECTION 7") == for_b
+    expect call("c", "CORRECTION 7") == for_c
+  })
+}
+
+test "a fine link that nothing checks brings no warning to those it hardly matters to" {
+  with_server(() => {
+    report_each("a-b", "0 0.001")
+    report_each("a-c b-c b-d c-d", "0 1000")
+    expect call("b", "CORRECTION 7") == "WARN 0.000 0.001 a unchecked"
+    expect call("c", "CORRECTION 7") == "OK 0.000 632.456 a checked"
+    expect call("d", "CORRECTION 7") == "OK 0.000 774.597 a checked"
   })
 }
 

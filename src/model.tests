@@ -104,7 +104,7 @@ fn direction(link: Link, group: Int) -> F64 {
 pub data Judged { link: Link, verdict: Verdict }
 
 // A fitted time may be `slack` picoseconds from the model's, since the program rounds it.
-pub type Word = exactly(Text) | about(picoseconds: F64, slack: F64)
+pub type Word = exactly(Text) | one_of(List<Text>) | about(picoseconds: F64, slack: F64)
 pub type Line = List<Word>
 
 // Beyond the program's rounding, the model's own floats may be a hundredth of a picosecond out.
@@ -125,13 +125,25 @@ fn fitted_links(judged: [Judged]) -> List<Link> {
   })
 }
 
-fn support(judged: [Judged], antenna: Size, reference: Size) -> Text {
+// Returns each support that would be right. There are two only within 0.1% of the limit.
+fn supports(judged: [Judged], antenna: Size, reference: Size) -> List<Text> {
   accepted = judged.filter(one => one.verdict is :accepted).map(one => one.link)
-  if antenna == reference { return "reference" }
-  if not are_joined(accepted, antenna, reference) { return "disputed" }
-  survives =
-    accepted.all(lost => are_joined(accepted.filter(link => link != lost), antenna, reference))
-  if survives { "checked" } else { "unchecked" }
+  if antenna == reference { return ["reference"] }
+  with_all = least_squares(accepted, reference)[antenna] else return ["disputed"]
+
+  var growth = 1.0
+  for lost in accepted {
+    without = least_squares(accepted.filter(link => link != lost), reference)[antenna]
+      else return ["unchecked"]
+    growth = max(growth, (without.variance / with_all.variance).sqrt())
+  }
+
+  if growth < 9.99 { return ["checked"] }
+  if growth > 10.01 { ["unchecked"] } else { ["checked", "unchecked"] }
+}
+
+fn first_word(support: Str) -> Text {
+  if support is "reference" | "checked" { "OK" } else { "WARN" }
 }
 
 pub fn correction(judged: [Judged], antenna: Size, reference: Size) -> Line {
@@ -140,12 +152,13 @@ pub fn correction(judged: [Judged], antenna: Size, reference: Size) -> Line {
   }
 
   fitted = least_squares(fitted_links(judged), reference)[antenna] else panic("it was cut off")
-  backing = support(judged, antenna, reference)
+  backings = supports(judged, antenna, reference)
+  first_words = backings.map(one => first_word(one))
 
   // The antenna's offset and the reference's are each rounded.
-  words(if backing is "reference" | "checked" { "OK" } else { "WARN" })
-    + [rounded(-fitted.offset, times: 2), rounded(fitted.variance.sqrt())]
-    + words("{name(reference)} {backing}")
+  delay = rounded(-fitted.offset, times: 2)
+  uncertainty = rounded(fitted.variance.sqrt())
+  [:one_of(first_words), delay, uncertainty, :exactly(name(reference)), :one_of(backings)]
 }
 
 pub fn antennas(judged: [Judged], reference: Size) -> List<Line> {
@@ -190,6 +203,7 @@ pub fn says(reply: Str, expected: [Line]) -> Bool {
 fn Word.fits(self, given: Str) -> Bool {
   match self {
     :exactly(word) => given == word
+    :one_of(choices) => choices.has(given)
     :about(picoseconds, slack) =>
       given.to_float() is some(time) and (1_000.0 * time - picoseconds).abs() <= slack
   }

@@ -1,4 +1,5 @@
 // Sets whole replies beside the plain model's, for arrays that have noise on every link.
+import random
 import ./measurement { Nanoseconds, Reading }
 import ./model { Judged }
 import ./network { Link }
@@ -20,6 +21,15 @@ fn expect_replies(judged: [Judged], reference: Node) {
 
 test "with noise alone, every link is accepted and fitted" (night: Night, reference: Node) {
   expect_replies(night.links().map(link => Judged { link, verdict: :accepted }), reference)
+}
+
+test "among fine and coarse links, a correction is checked only if it can spare any one" (
+  seed: Int,
+  reference: Node,
+) {
+  var rng = random.new(seed)
+  measured = samples.uneven_links(edit rng, 3_000.0)
+  expect_replies(measured.map(link => Judged { link, verdict: :accepted }), reference)
 }
 
 test "one gross fault in the noise is set aside, or disputed with the links that could be it" (

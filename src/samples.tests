@@ -79,6 +79,19 @@ pub fn Night.links(self) -> List<Link> {
   links
 }
 
+// A small array, sparse or dense, whose links all read level. Their uncertainties run from a
+// picosecond to `coarsest`, with every scale as likely.
+pub fn uneven_links(edit rng: random.Rng, coarsest: F64) -> List<Link> {
+  density = 0.3 + 0.7 * rng.float()
+  var links = List<Link>()
+  for pair in all_pairs(0, rng.between(3, count)) {
+    uncertainty = coarsest.pow(rng.float()).round()
+    if rng.chance(density) { links.push(Link { ..pair, uncertainty }) }
+  }
+
+  links
+}
+
 // From well inside the noise to a thousand times more, with every scale as likely.
 pub data Fault { pick: Size, size: Int, doublings: Int }
   where -100 <= size <= 100 and 0 <= doublings <= 9

@@ -1,3 +1,4 @@
+import random
 import ./measurement { Delay, Reading }
 import ./samples { Drawn, Exponent, Node, are_joined, links_of }
 
@@ -73,6 +74,23 @@ test "one gross fault never spoils a correction without a warning" (
 
   if solve_links(links).correction(name(a), name(b)) is some(given) and given.support is :checked {
     expect given.delay.units == Int(truth[b]) - truth[a]
+  }
+}
+
+// A fault hides within five deviations of its loops, which may be ten times the correction's own.
+test "one fault of any size never puts a checked correction 50 uncertainties out" (seed: Int) {
+  var rng = random.new(seed), links = samples.uneven_links(edit rng, 1e6)
+  if links.is_empty() { return }
+  links[rng.below(links.size)].delay = 2.pow(rng.below(24))
+
+  solution = solve_links(links)
+  for pair in samples.all_pairs(0, samples.count) {
+    given = solution.correction(name(pair.first), name(pair.second)) else continue
+
+    // Both figures are rounded to a picosecond.
+    if given.support is :checked {
+      expect given.delay.units.abs() - 1 <= 50 * given.uncertainty.units + 25
+    }
   }
 }
 

@@ -3,7 +3,6 @@
 ## Open questions
 - **Which report of a pair counts?** The spec says only that one does. The latest is taken, so that an agent can mend a bad measurement. So two ends that disagree aren't compared, and a late retry replaces a newer report from the other end.
 - **When is a link "clearly at fault"?** Here, when it misses what the other links say by over five standard deviations, and they outvote it. A lone loop that fails shows a fault but not where, so its links stay in the fit and the callers are warned.
-- **How good must a cross-check be?** Any loop of accepted links counts. A fault can still hide in a loop that is much coarser than its link, or behind a second fault that cancels it. With links of 0.001 ns in a loop of 1,000 ns, a correction that's 3,000 ns out is `OK` and `checked`, with an uncertainty of 0.001. The alternative is to warn unless the loop is within some factor of the link's precision.
 - **How hard must the server look for the best explanation?** No fast method is exact. A vote asks whether one group of antennas could shift by one amount. So in a sparse array whose faults are equal or add up, a link can be set aside, with no warning, though two shifts together explain the readings as well. And where few triangles close, several faults can be left in dispute that a full search would set aside. The alternative is to try every explanation, in small arrays.
 - **What should a disputed correction's uncertainty mean?** It's the fit's own, from the widened links, and can be far less than the error: a dead receiver got 0.1 ns and was 386 ns out. The alternative is to give the spread of the rival stories.
 - **Who clears out old observations?** Only FORGET does, and nothing lists their numbers. The store holds 30 observations of the largest array. One agent can also fill it in seconds, under numbers that nobody else knows. The alternatives are a listing, an expiry or a quota for each agent.
@@ -14,7 +13,7 @@
 2. An antenna gets a correction if a chain of measurements joins it to the reference, and never otherwise.
 3. Changing the reference never changes the difference between two antennas' corrections.
 4. A link that's clearly at fault moves nobody's correction, and no link is set aside on a guess.
-5. A correction that has no cross-check always comes with a warning.
+5. A correction always comes with a warning if it has no cross-check, or if its only one is over ten times coarser than it claims to be.
 6. A report that was confirmed is never lost, and counts in every answer that's asked for afterwards.
 7. An agent can report only its own antenna's pairs.
 
@@ -23,6 +22,7 @@
 - A vote that's close and hard to count is a dispute. The count takes short cuts if there are thousands of suspect links, or if over 16 that agree have nothing to answer them, and it could then miss a tie.
 - A link that's caught up in several disputes is widened by the smallest of their misses.
 - If most of an antenna's links disagree with the fit, all of them are disputed, since the rest may agree by chance.
+- The limit on a cross-check compares two unrounded uncertainties, both from accepted links alone. Within 0.1% of it, either answer will do.
 - Verdicts aren't stored. They're worked out afresh from the latest readings, whatever order those came in.
 - An answer's readings and reference are those of one moment between the request and its reply, even if it had to wait for a fit.
 - An observation is opened by its first REPORT or REFERENCE, and lasts until FORGET. It keeps its reference if the server restarts with another `--reference`.

@@ -53,9 +53,11 @@ A request is one line of words. Times are in nanoseconds, with up to three decim
 | Support | First word | The antenna |
 |-|-|-|
 | `reference` | `OK` | is the reference. |
-| `checked` | `OK` | has two chains of accepted links to the reference, which share no link. |
-| `unchecked` | `WARN` | depends on a link that no loop of accepted links checks. |
+| `checked` | `OK` | has two chains of accepted links to the reference, which share no link. Whichever one accepted link is left out, the rest give it an uncertainty at most 10 times what they all do. |
+| `unchecked` | `WARN` | depends on a link that no loop of accepted links checks, or that only far coarser ones do. |
 | `disputed` | `WARN` | depends on disputed links. |
+
+`checked` is no guarantee. A fault that's too small for its loops to show can still hide, and can put a correction up to about 50 of its uncertainties out. Two faults that cancel can hide at any size.
 
 A refusal is `ERR word`, and changes nothing. [src/rejection.stet](src/rejection.stet) lists the words. After `ERR down` or no reply, a write may or may not have been saved, and can be sent again. The server closes the connection after `ERR hello_first`, `ERR denied`, `ERR unknown_command` and `ERR too_long`, and turns a connection away with `ERR busy` when it has no room.
 
@@ -70,16 +72,16 @@ The numbers are those of the rules in [NOTES.md](NOTES.md). The proofs hold for 
 | 2. A correction takes a chain | An antenna gets a correction exactly when it's the reference, or a chain of those readings joins it to the reference. Otherwise its reply to CORRECTION begins with `NONE`. | That setting links aside never cuts an antenna off, which is also checked at run time. |
 | 3. The reference doesn't matter | In one fit, two antennas' corrections differ by exactly the same amount under any reference that gives both of them one. Setting the reference changes no reading, and no other observation. | That an answer uses the observation's current reference, and that fitting again gives the same result. |
 | 4. Faults are set aside | The fit that gives the corrections' delays has each accepted link as it was measured, each disputed link widened, and no faulty link. A link is faulty only if it's over five standard deviations from a fit of other links, which has every accepted link and no faulty one. | That faults are found, that a faulty link was outvoted, which links are disputed and by how much, and the arithmetic of both fits. |
-| 5. No cross-check means a warning | `checked` means two chains of accepted links to the reference, which share no link. Any other correction but the reference's own begins with `WARN` in the reply to CORRECTION. It's `disputed` exactly when no chain of accepted links reaches the reference. | That two such chains are enough for `checked`, and that the loops of accepted links close. |
+| 5. No cross-check means a warning | `checked` means two chains of accepted links to the reference, which share no link, and that the test of the tenfold limit was run on the accepted links and passed. Any other correction but the reference's own begins with `WARN` in the reply to CORRECTION. It's `disputed` exactly when no chain of accepted links reaches the reference. | The arithmetic of the tenfold limit, that meeting both conditions is enough for `checked`, and that the loops of accepted links close. |
 | 6. A confirmed report counts | A write is confirmed only after the store has made it. No change removes a reading unless it removes its whole observation, and FORGET removes all of one and nothing of another. If an observation's readings change, so does its revision, and it never gets an old one back. A fit is remembered under its readings' revision, and is recalled only if that's at least the revision that the request read from the store. | That the fit which was recalled or made is the one that reaches the reply, and that reports survive crashes, power failures and a failing disk. |
 | 7. An agent speaks for itself | Each request runs for whoever signed in on its connection, and only requests change the store. The store records just the measurement that an agent asked for, with its own antenna at one end. Only an operator's request changes a reference or forgets an observation. | That a token signs in its owner, and nobody else. |
 
 It's also proved that a connection's earlier replies are sent before it waits for a fit. Parsing a request, sending its reply or its refusal, the rest of each reply's text, and the ANTENNAS and LINKS listings are only tested. Two rules of the store are proved of every change and also checked at run time: a pair is stored under one spelling, and only for an observation that exists.
 
-The tests set whole replies, with their uncertainties, beside a plain model (src/model.tests), for arrays of up to seven antennas with noise on every link. The model gives the verdicts for noise alone and for one gross fault. With several faults, it takes the program's verdicts and checks the rest, including that each faulty link loses the vote for every group of antennas. In arrays of up to 13 with every pair measured, gross faults on up to a quarter of each antenna's links must all be set aside. Drawn requests to the server, one by one and at the same time, are compared with a model of it too (src/model_server.tests).
+The tests set whole replies, with their uncertainties, beside a plain model (src/model.tests), for arrays of up to seven antennas with noise on every link. The model gives the verdicts for noise alone and for one gross fault. With several faults, it takes the program's verdicts and checks the rest, including that each faulty link loses the vote for every group of antennas. The tenfold limit is also set beside a new fit without each link, over the whole range of uncertainties. In arrays of up to 13 with every pair measured, gross faults on up to a quarter of each antenna's links must all be set aside. Drawn requests to the server, one by one and at the same time, are compared with a model of it too (src/model_server.tests).
 
 ## How it's built
-- **network**, **fit**, **screening**, **recount**, **verdicts** and **solution** in src/ are the mathematics, in that order, and do no input or output.
+- **network**, **fit**, **screening**, **recount**, **verdicts**, **cross_check** and **solution** in src/ are the mathematics, in that order, and do no input or output.
 - **measurement** and **state** are what's stored, and **solver** shares each fit among its callers.
 - **talk**, **roster**, **protocol**, **commands** and **replies** serve a connection.
 - **proofs/** in src/ has the lemmas about chains.

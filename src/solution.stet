@@ -2,6 +2,7 @@
 // affect which links are set aside, or the fit.
 part proofs/solution
 
+import ./cross_check { CrossCheck }
 import ./fit { Fit }
 import ./measurement { Antenna, Measurement, Nanoseconds, Route }
 import ./network { Link }
@@ -10,8 +11,8 @@ import ./verdicts { Verdict, accepted_among }
 // What stands behind a correction.
 pub type Support =
   | reference  // The antenna is the reference.
-  | checked    // It's joined to the reference by links that are all on loops that close.
-  | unchecked  // It depends on a link that no such loop checks.
+  | checked    // Without any one accepted link, it would be at most ten times as uncertain.
+  | unchecked  // It depends on a link that no loop checks, or only a far coarser one.
   | disputed   // It depends on a disputed link.
 
 // Adding `delay` to the antenna's signal lines it up with the reference's.
@@ -31,6 +32,7 @@ pub type Solution {
   chains: List<Int>,
   accepted_chains: List<Int>,
   accepted_loops: List<Int>,
+  cross_check: CrossCheck,
 }
   claim is_graph_of(@measurements, @numbers, @links)
   claim @chains.size == @numbers.size and network.labels_chains(@links, @chains)
@@ -42,6 +44,7 @@ pub type Solution {
     and network.labels_chains(accepted_among(@links, @verdicts), @accepted_chains)
   claim @accepted_loops.size == @numbers.size
     and network.labels_loops(accepted_among(@links, @verdicts), @accepted_loops)
+  claim identical(@cross_check, CrossCheck(accepted_among(@links, @verdicts), @accepted_loops))
 
 pub fn Solution.new(take measurements: List<Measurement>) -> Solution {
   claim result.measurements == old measurements
@@ -51,11 +54,13 @@ pub fn Solution.new(take measurements: List<Measurement>) -> Solution {
   judged = verdicts.judge(count, links)
   accepted = verdicts.accepted_links(links, judged)
   fitted = Fit(count, verdicts.links_to_fit(links, judged))
+  accepted_loops = network.loop_groups(count, accepted)
   Solution {
     offsets: List.filled_by(count, antenna => fitted.offset(antenna)),
     chains: network.chain_groups(count, links),
     accepted_chains: network.chain_groups(count, accepted),
-    accepted_loops: network.loop_groups(count, accepted),
+    cross_check: CrossCheck(accepted, accepted_loops),
+    accepted_loops,
     verdicts: judged,
     measurements,
     numbers,
@@ -122,6 +127,12 @@ pub fn Solution.correction(self, antenna: Antenna, reference: Antenna) -> Correc
     support_follows_the_labels(self, antenna, reference)
   }
 
+  claim if result?.support == :checked {
+    @numbers.get(antenna) is some(from)
+      and @numbers.get(reference) is some(to)
+      and @cross_check.passes(from, to)
+  }
+
   // The delay comes from the fit alone, which has no faulty link in it.
   claim if result is some(given) and antenna != reference {
     @numbers.get(antenna) is some(from)
@@ -146,7 +157,8 @@ pub fn Solution.correction(self, antenna: Antenna, reference: Antenna) -> Correc
 
 fn Solution.support(self, from: Size, to: Size) -> Support {
   if @accepted_chains[from] != @accepted_chains[to] { return :disputed }
-  if @accepted_loops[from] == @accepted_loops[to] { :checked } else { :unchecked }
+  if @accepted_loops[from] != @accepted_loops[to] { return :unchecked }
+  if @cross_check.passes(from, to) { :checked } else { :unchecked }
 }
 
 // The antennas that have been measured.

@@ -63,11 +63,15 @@ def all_at_once(work):
         return dict(zip(NAMES, pool.map(work, NAMES)))
 
 
-def observe(agents, observation, faults):
+def usual_uncertainty(pair):
+    return rng.choice([0.05, 0.1, 0.3])
+
+
+def observe(agents, observation, faults, uncertainty_of=usual_uncertainty):
     """Reports every pair, with noise and its fault. Returns the corrections and the verdicts."""
     requests = {name: [] for name in NAMES}
     for first, second in PAIRS:
-        uncertainty = rng.choice([0.05, 0.1, 0.3])
+        uncertainty = uncertainty_of((first, second))
         error = rng.gauss(0, uncertainty) + faults.get((first, second), 0)
         delay = TRUTH[first] - TRUTH[second] + error
         requests[first].append(f"REPORT {observation} {second} {delay:.3f} {uncertainty}")
@@ -128,6 +132,20 @@ def check_pure_noise(agents):
     assert all(corrections[name][4] == "disputed" for name in NAMES[1:])
 
 
+def check_fine_links_among_coarse(agents):
+    """Each fine link has to be left out in turn, and an array can hardly have more that do."""
+    order = [NAMES[0]] + rng.sample(NAMES[1:], len(NAMES) - 1)
+    fine = {tuple(sorted(pair)) for pair in zip(order, order[1:])}
+    corrections, _ = observe(agents, 6, {}, lambda pair: 0.001 if pair in fine else 1000)
+    assert all(corrections[name][4] == "unchecked" for name in NAMES[1:])
+
+    # With the chain cut in the middle, coarse links place its far half, and check each other.
+    fine.remove(tuple(sorted(order[127:129])))
+    corrections, _ = observe(agents, 7, {}, lambda pair: 0.001 if pair in fine else 1000)
+    assert all(corrections[name][4] == "unchecked" for name in order[1:128])
+    check_lined_up(corrections, order[128:], NAMES[0])
+
+
 def check_hanging_up(agents):
     lines = [f"HELLO {TOKENS[NAMES[0]]}"] + [f"REPORT 4 {name} 1 1" for name in NAMES[2:22]]
     assert agents[NAMES[0]].ask(f"REPORT 4 {NAMES[1]} 1 1") == ["OK", "added"]
@@ -147,6 +165,7 @@ def main():
         check_dead_receivers(agents)
         check_faults_among_noisy_receivers(agents)
         check_pure_noise(agents)
+        check_fine_links_among_coarse(agents)
         check_hanging_up(agents)
 
 

@@ -263,6 +263,38 @@ test "a fine link that nothing checks brings no warning to those it hardly matte
   })
 }
 
+test "a disputed correction is as uncertain as the worst dispute that's joined to it" {
+  with_server(() => {
+    report_each("a-b a-c a-d a-e b-c b-d b-e c-d c-e d-e", "0 0.1")
+    for (pair, delay) in [("a-f", 400), ("b-f", 401), ("c-f", -200), ("d-f", 50), ("e-f", 0)] {
+      report_each(pair, "{delay} 0.1")
+    }
+
+    expect call("a", "LINKS 7").count("disputed") == 5
+    expect call("a", "LINKS 7").contains("\nc f -200.000 0.100 -600.496 disputed\n")
+    expect call("f", "CORRECTION 7") == "WARN 400.495 600.496 a disputed"
+    expect call("b", "CORRECTION 7") == "OK -0.002 0.063 a checked"
+
+    report_each("g-h g-i", "0 0.1")
+    report_each("h-i", "9000 0.1")
+    expect call("a", "LINKS 7").count("3000.000 disputed") == 3
+    expect call("f", "CORRECTION 7") == "WARN 400.495 600.496 a disputed"
+
+    expect call("ops", "REFERENCE 7 f") == "OK"
+    expect call("a", "CORRECTION 7") == "WARN -400.495 600.496 f disputed"
+  })
+}
+
+test "a disputed correction keeps the fit's uncertainty if that's the larger" {
+  with_server(() => {
+    report_each("b-a", "10 0.1")
+    report_each("c-b", "5 0.1")
+    report_each("c-a", "45 0.1")
+    expect call("a", "LINKS 7").count("10.000 disputed") == 3
+    expect call("c", "CORRECTION 7") == "WARN -35.000 24.495 a disputed"
+  })
+}
+
 // ## Listings
 
 // The true delays behind a are 10 for b, 15 for c and 1 for d. c's measurement against a is wrong.

@@ -142,6 +142,22 @@ fn supports(judged: [Judged], antenna: Size, reference: Size) -> List<Text> {
   if growth > 10.01 { ["unchecked"] } else { ["checked", "unchecked"] }
 }
 
+fn residual(link: Link, judged: [Judged]) -> F64 {
+  fitted = least_squares(fitted_links(judged), link.second)[link.first] else panic("it was cut off")
+  F64(link.delay) - fitted.offset
+}
+
+fn worst_dispute(judged: [Judged], reference: Size) -> F64 {
+  measured = judged.map(one => one.link)
+  judged
+      .filter(
+        one => one.verdict is :disputed(_) and are_joined(measured, one.link.first, reference)
+      )
+      .map(one => residual(one.link, judged).abs())
+      .max()
+    else panic("a disputed correction has a disputed link")
+}
+
 fn first_word(support: Str) -> Text {
   if support is "reference" | "checked" { "OK" } else { "WARN" }
 }
@@ -157,7 +173,8 @@ pub fn correction(judged: [Judged], antenna: Size, reference: Size) -> Line {
 
   // The antenna's offset and the reference's are each rounded.
   delay = rounded(-fitted.offset, times: 2)
-  uncertainty = rounded(fitted.variance.sqrt())
+  least = if backings == ["disputed"] { worst_dispute(judged, reference) } else { 0.0 }
+  uncertainty = rounded(max(fitted.variance.sqrt(), least))
   [:one_of(first_words), delay, uncertainty, :exactly(name(reference)), :one_of(backings)]
 }
 
@@ -176,7 +193,6 @@ pub fn antennas(judged: [Judged], reference: Size) -> List<Line> {
 pub fn links(judged: [Judged]) -> List<Line> {
   lines = judged.sorted_by(one => (one.link.first, one.link.second)).map(one => {
     Link { first, second, delay, uncertainty } = one.link
-    fitted = least_squares(fitted_links(judged), second)[first] else panic("it was cut off")
     verdict = match one.verdict {
       :accepted => "accepted"
       :disputed(_) => "disputed"
@@ -184,7 +200,7 @@ pub fn links(judged: [Judged]) -> List<Line> {
     }
 
     words("{name(first)} {name(second)} {nanoseconds(F64(delay))} {nanoseconds(uncertainty)}")
-      + [rounded(F64(delay) - fitted.offset)]
+      + [rounded(residual(one.link, judged))]
       + words(verdict)
   })
 

@@ -60,7 +60,12 @@ test "one gross fault in the noise is set aside, or disputed with the links that
   expect_replies(judged, reference)
 }
 
-// No short model gives the verdicts here, so they're the program's own. verdicts.tests checks them.
+// No short model gives the verdicts for several faults. verdicts.tests checks them.
+fn as_the_program_judges(measured: [Link]) -> List<Judged> {
+  given = solve(measured).findings().map(finding => finding.verdict)
+  List.filled_by(measured.size, at => Judged { link: measured[at], verdict: given[at] })
+}
+
 test "with several faults of any size, the replies follow from the verdicts" (
   night: Night,
   faults: [Fault; 4],
@@ -68,7 +73,23 @@ test "with several faults of any size, the replies follow from the verdicts" (
 ) {
   var measured = night.links()
   for fault in faults { fault.spoil(edit measured) }
-  given = solve(measured).findings().map(finding => finding.verdict)
-  judged = List.filled_by(measured.size, at => Judged { link: measured[at], verdict: given[at] })
-  expect_replies(judged, reference)
+  expect_replies(as_the_program_judges(measured), reference)
+}
+
+// The array is cut in two below `split`, so some disputes are no concern of the reference's.
+test "with dead receivers, a disputed correction's uncertainty covers the disputes joined to it" (
+  seed: Int,
+  split: Node,
+) {
+  var rng = random.new(seed)
+  is_dead = List.filled_by(samples.count, _ => rng.chance(0.3))
+  var measured = samples.all_pairs(0, split) + samples.all_pairs(split, samples.count)
+  for edit link in measured {
+    if is_dead[link.first] or is_dead[link.second] {
+      link.delay = rng.between(-3, 3) * 2.pow(rng.between(6, 12))
+    }
+  }
+
+  judged = as_the_program_judges(measured)
+  for reference in 0..samples.count { expect_replies(judged, reference) }
 }

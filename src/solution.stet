@@ -196,3 +196,18 @@ pub proof fn reference_changes_no_difference(
     a_before.delay - b_before.delay == a_after.delay - b_after.delay
   }
 }
+
+pub proof fn a_dispute_is_never_understated(
+  solution: Solution,
+  antenna: Antenna,
+  reference: Antenna,
+  at: Size,
+) {
+  claim if solution.correction(antenna, reference) is some(given)
+      and given.support is :disputed
+      and solution.findings().get(at) is some(finding)
+      and finding.verdict is :disputed(_)
+      and measurement.has_chain(solution.measurements, finding.measured.first, reference) {
+    -given.uncertainty <= finding.residual <= given.uncertainty
+  }
+}

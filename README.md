@@ -59,6 +59,8 @@ A request is one line of words. Times are in nanoseconds, with up to three decim
 
 `checked` is no guarantee. A fault that's too small for its loops to show can still hide, and can put a correction up to about 50 of its uncertainties out. Two faults that cancel can hide at any size.
 
+A `disputed` correction's uncertainty is the larger of the fit's own and the largest residual, without its sign, of any disputed link that a chain of measurements joins to the reference. That's a guide, and no bound: nobody can know the true error.
+
 A refusal is `ERR word`, and changes nothing. [src/rejection.stet](src/rejection.stet) lists the words. After `ERR down` or no reply, a write may or may not have been saved, and can be sent again. The server closes the connection after `ERR hello_first`, `ERR denied`, `ERR unknown_command` and `ERR too_long`, and turns a connection away with `ERR busy` when it has no room.
 
 **Limits:** 256 antennas, delays within ±1 s, uncertainties from 0.001 to 1,000 ns, and lines of 1,024 bytes. The store holds 100,000 observations and a million pairs in all, and then answers `ERR full` until some are forgotten. All 32,640 pairs of the largest array are fitted in about half a second if 1,500 are faulty, and in 10 to 20 seconds if all are noise.
@@ -75,6 +77,7 @@ The numbers are those of the rules in [NOTES.md](NOTES.md). The proofs hold for 
 | 5. No cross-check means a warning | `checked` means two chains of accepted links to the reference, which share no link, and that the test of the tenfold limit was run on the accepted links and passed. Any other correction but the reference's own begins with `WARN` in the reply to CORRECTION. It's `disputed` exactly when no chain of accepted links reaches the reference. | The arithmetic of the tenfold limit, that meeting both conditions is enough for `checked`, and that the loops of accepted links close. |
 | 6. A confirmed report counts | A write is confirmed only after the store has made it. No change removes a reading unless it removes its whole observation, and FORGET removes all of one and nothing of another. If an observation's readings change, so does its revision, and it never gets an old one back. A fit is remembered under its readings' revision, and is recalled only if that's at least the revision that the request read from the store. | That the fit which was recalled or made is the one that reaches the reply, and that reports survive crashes, power failures and a failing disk. |
 | 7. An agent speaks for itself | Each request runs for whoever signed in on its connection, and only requests change the store. The store records just the measurement that an agent asked for, with its own antenna at one end. Only an operator's request changes a reference or forgets an observation. | That a token signs in its owner, and nobody else. |
+| 8. A dispute isn't understated | A `disputed` correction's uncertainty is at least the residual, early or late, of each disputed link that a chain joins to the reference. | That it's exactly the larger of that and the fit's own, and the arithmetic of the residuals. |
 
 It's also proved that a connection's earlier replies are sent before it waits for a fit. Parsing a request, sending its reply or its refusal, the rest of each reply's text, and the ANTENNAS and LINKS listings are only tested. Two rules of the store are proved of every change and also checked at run time: a pair is stored under one spelling, and only for an observation that exists.
 

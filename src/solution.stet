@@ -21,7 +21,8 @@ pub data Correction { delay: Nanoseconds, uncertainty: Nanoseconds, support: Sup
 // `residual` is the measured delay, less the fitted one.
 pub data Finding { measured: Measurement, residual: Nanoseconds, verdict: Verdict }
 
-// `links` and `verdicts` run parallel to `measurements`, and the other lists go by antenna number.
+// `links` and `verdicts` run parallel to `measurements`, `worst_disputes` goes by the labels in
+// `chains`, and the other lists go by antenna number.
 pub type Solution {
   pub readonly measurements: List<Measurement>,
   links: List<Link>,
@@ -30,6 +31,7 @@ pub type Solution {
   fitted: Fit,
   offsets: List<Int>,
   chains: List<Int>,
+  worst_disputes: List<Nanoseconds>,
   accepted_chains: List<Int>,
   accepted_loops: List<Int>,
   cross_check: CrossCheck,
@@ -40,6 +42,7 @@ pub type Solution {
   claim identical(@fitted, Fit(@numbers.size, verdicts.links_to_fit(@links, @verdicts)))
   claim @offsets.size == @numbers.size
     and every antenna, offset in @offsets { offset == @fitted.offset(antenna) }
+  claim cover_disputes(@worst_disputes, @links, @verdicts, @fitted, @chains)
   claim @accepted_chains.size == @numbers.size
     and network.labels_chains(accepted_among(@links, @verdicts), @accepted_chains)
   claim @accepted_loops.size == @numbers.size
@@ -54,10 +57,12 @@ pub fn Solution.new(take measurements: List<Measurement>) -> Solution {
   judged = verdicts.judge(count, links)
   accepted = verdicts.accepted_links(links, judged)
   fitted = Fit(count, verdicts.links_to_fit(links, judged))
+  chains = network.chain_groups(count, links)
   accepted_loops = network.loop_groups(count, accepted)
   Solution {
     offsets: List.filled_by(count, antenna => fitted.offset(antenna)),
-    chains: network.chain_groups(count, links),
+    worst_disputes: worst_disputes(links, judged, fitted, chains),
+    chains,
     accepted_chains: network.chain_groups(count, accepted),
     cross_check: CrossCheck(accepted, accepted_loops),
     accepted_loops,
@@ -97,6 +102,45 @@ spec fn is_graph_of(
     has_ends_of(links[at], measured, numbers)
       and links[at].delay == measured.reading.delay.units
       and identical(links[at].uncertainty, F64(measured.reading.uncertainty.units))
+  }
+}
+
+// Returns the largest residual of a disputed link, without its sign, for each label in `chains`.
+fn worst_disputes(
+  links: [Link],
+  judged: [Verdict],
+  fitted: Fit,
+  chains: [Int],
+) -> List<Nanoseconds> {
+  claim cover_disputes(result, links, judged, fitted, chains)
+
+  var worst = List<Nanoseconds>.filled(chains.size, 0)
+  for at, link in links {
+    invariant cover_disputes(worst, links[..at], judged, fitted, chains)
+
+    if judged[at] is :disputed(_) {
+      label = chains[link.first]
+      worst[label] = max(worst[label], residual(link, fitted).abs())
+    }
+  }
+
+  worst
+}
+
+spec fn cover_disputes(
+  worst: [Nanoseconds],
+  links: [Link],
+  judged: [Verdict],
+  fitted: Fit,
+  chains: [Int],
+) -> Bool {
+  every at, link in links {
+    if judged.get(at) is some(:disputed(_)) {
+      chains.get(link.first) is some(label)
+        and worst.get(label) is some(limit)
+        and residual(link, fitted) returns _
+        and -limit <= residual(link, fitted) <= limit
+    }
   }
 }
 
@@ -148,11 +192,12 @@ pub fn Solution.correction(self, antenna: Antenna, reference: Antenna) -> Correc
   to = try @numbers.get(reference)
   if @chains[from] != @chains[to] { return none }
 
-  Correction {
-    delay: Nanoseconds.units(@offsets[to] - @offsets[from]),
-    uncertainty: from_picoseconds(@fitted.variance(from, to).sqrt()),
-    support: @support(from, to),
-  }
+  support = @support(from, to)
+  var uncertainty = from_picoseconds(@fitted.variance(from, to).sqrt())
+
+  // The fit can't know which side of a dispute is right, so its own figure may be far too small.
+  if support is :disputed { uncertainty = max(uncertainty, @worst_disputes[@chains[to]]) }
+  Correction { delay: Nanoseconds.units(@offsets[to] - @offsets[from]), uncertainty, support }
 }
 
 fn Solution.support(self, from: Size, to: Size) -> Support {
@@ -171,10 +216,12 @@ pub fn Solution.findings(self) -> List<Finding> {
 
   List.filled_by(@links.size, at => Finding {
     measured: @measurements[at],
-    residual: from_picoseconds(@fitted.residual(@links[at])),
+    residual: residual(@links[at], @fitted),
     verdict: @verdicts[at],
   })
 }
+
+fn residual(link: Link, fitted: Fit) -> Nanoseconds { from_picoseconds(fitted.residual(link)) }
 
 fn from_picoseconds(time: F64) -> Nanoseconds {
   Nanoseconds.units(time.round().to_int() else panic("no time exceeds a chain's sum"))
@@ -209,5 +256,12 @@ pub proof fn a_dispute_is_never_understated(
       and finding.verdict is :disputed(_)
       and measurement.has_chain(solution.measurements, finding.measured.first, reference) {
     -given.uncertainty <= finding.residual <= given.uncertainty
+  }
+
+  if solution.measurements.get(at) is some(measured) {
+    labels_follow_the_measurements(
+      solution.measurements, solution.numbers, solution.links, solution.chains, measured.first,
+      reference,
+    )
   }
 }

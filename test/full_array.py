@@ -116,6 +116,9 @@ def check_dead_receivers(agents):
     faults = {pair: rng.uniform(-500, 500) for pair in PAIRS if dead.intersection(pair)}
     corrections, _ = observe(agents, 2, faults)
     assert all(corrections[name][4] == "disputed" for name in dead)
+    links = agents[NAMES[0]].listing("LINKS 2")
+    worst = max(abs(float(link[4])) for link in links if link[5] == "disputed")
+    assert all(float(corrections[name][2]) == worst for name in dead)
     check_lined_up(corrections, set(NAMES) - dead, NAMES[0])
 
 

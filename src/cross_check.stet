@@ -50,6 +50,8 @@ fn Mainstay.added_variance(self, a: Size, b: Size) -> F64 {
 
 // The mesh has all the links but these.
 fn mainstays(take mesh: Mesh, links: [Link]) -> List<Mainstay> {
+  decreases links.size
+
   if links.is_empty() { return [] }
 
   var stars = List<Star>()

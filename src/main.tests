@@ -371,6 +371,22 @@ test "a forgotten observation starts afresh, and its neighbors stay" {
   })
 }
 
+test "an operator can list the observations, and so learn what to forget" {
+  with_server(() => {
+    expect call("ops", "OBSERVATIONS") == "OK 0"
+    expect call("b", "REPORT 10 a 1 1") == "OK added"
+    expect call("a", "REPORT 10 b 1 1") == "OK replaced"
+    expect call("c", "REPORT 10 a 1 1") == "OK added"
+    expect call("ops", "REFERENCE 9 c\nOBSERVATIONS") == "OK\nOK 2\n9 c 0\n10 a 2"
+
+    start([])
+    expect call("ops", "OBSERVATIONS") == "OK 2\n9 c 0\n10 a 2"
+    expect call("ops", "FORGET 9\nOBSERVATIONS") == "OK\nOK 1\n10 a 2"
+    expect call("b", "OBSERVATIONS") == "ERR operators_only"
+    expect call("ops", "OBSERVATIONS 10\nOBSERVATIONS") == "ERR bad_arguments\nOK 1\n10 a 2"
+  })
+}
+
 test "agents and operators keep to their own commands" {
   with_server(() => {
     _ = call("b", "REPORT 7 a 1 1")

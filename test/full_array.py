@@ -161,15 +161,44 @@ def check_hanging_up(agents):
         time.sleep(0.05)
 
 
+def check_full_store(agents, operator):
+    for number, _, _ in operator.listing("OBSERVATIONS"):
+        assert operator.ask(f"FORGET {number}") == ["OK"]
+
+    # Numbers of every length, which only the agent that opened them knows.
+    numbers = {0, 2**63 - 1}
+    while len(numbers) < 100_000:
+        numbers.add(rng.getrandbits(rng.randint(8, 63)))
+    requests = [f"REPORT {number} {NAMES[0]} 1 1" for number in numbers]
+    connections = {name: Client(f"HELLO {TOKENS[NAMES[1]]}") for name in NAMES}
+
+    def report(name):
+        for request in requests[NAMES.index(name) :: len(NAMES)]:
+            assert connections[name].ask(request) == ["OK", "added"]
+
+    with timed(f"opening {len(numbers)} observations"):
+        all_at_once(report)
+    refused = f"REPORT {2**63 - 2} {NAMES[0]} 1 1"
+    assert agents[NAMES[2]].ask(refused) == ["ERR", "full"]
+
+    with timed("listing them"):
+        listed = operator.listing("OBSERVATIONS")
+    assert listed == [[str(number), NAMES[0], "1"] for number in sorted(numbers)]
+    assert operator.ask(f"FORGET {listed[50_000][0]}") == ["OK"]
+    assert agents[NAMES[2]].ask(refused) == ["OK", "added"]
+
+
 def main():
     with running_server():
         agents = {name: Client(f"HELLO {token}") for name, token in TOKENS.items()}
-        check_scattered_faults(agents, Client(f"HELLO OPERATOR {OPERATOR_TOKEN}"))
+        operator = Client(f"HELLO OPERATOR {OPERATOR_TOKEN}")
+        check_scattered_faults(agents, operator)
         check_dead_receivers(agents)
         check_faults_among_noisy_receivers(agents)
         check_pure_noise(agents)
         check_fine_links_among_coarse(agents)
         check_hanging_up(agents)
+        check_full_store(agents, operator)
 
 
 if __name__ == "__main__":

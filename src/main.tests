@@ -411,6 +411,7 @@ test "each reply is the model's, and a power failure loses nothing" (before: Ste
     for steps in [before, after] {
       for step in steps {
         expect model.says(ask(step), server.answer(step))
+        expect model.says(ask(:observations), server.answer(:observations))
 
         // This leaves a fit in memory, for the next step to make stale.
         for id in Id.all {
@@ -420,6 +421,7 @@ test "each reply is the model's, and a power failure loses nothing" (before: Ste
 
       power_loss()
       start([])
+      expect model.says(ask(:observations), server.answer(:observations))
       for id in Id.all {
         expect model.says(ask(:links(id)), server.answer(:links(id)))
       }
@@ -467,7 +469,7 @@ fn opening() -> List<Asked> {
 }
 
 fn closing() -> List<Asked> {
-  at_once([Id.all.flat_map(id => [Step.antennas(id), :links(id)])])
+  at_once([Id.all.flat_map(id => [Step.antennas(id), :links(id)]) + [:observations]])
 }
 
 type FewSteps = List<Step> where it.size <= 3

@@ -18,6 +18,7 @@ pub type Step =
   | links(Id)
   | set_reference(Id, Dish)
   | forget(Id)
+  | observations
 
 const truth: List<samples.SmallDelay> = [0, 1_000, -700, 250]
 
@@ -34,6 +35,7 @@ pub fn Step.request(self) -> (Text, Text) {
     :links(id) => ("e", "LINKS {id.number}")
     :set_reference(id, reference) => ("ops", "REFERENCE {id.number} {name(reference)}")
     :forget(id) => ("ops", "FORGET {id.number}")
+    :observations => ("ops", "OBSERVATIONS")
   }
 }
 
@@ -66,6 +68,14 @@ pub fn Server.answer(edit self, step: Step) -> List<Line> {
       [words("OK")]
     }
     :forget(id) => if @observations.swap_remove(id) is none { unknown } else { [words("OK")] }
+    :observations => {
+      lines = Id.all.sorted_by(id => id.number).filter_map(id => {
+        found = try @observations.get(id)
+        some(words("{id.number} {name(found.reference)} {found.links.size}"))
+      })
+
+      [words("OK {lines.size}")] + lines
+    }
   }
 }
 

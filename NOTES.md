@@ -4,7 +4,6 @@
 - **Which report of a pair counts?** The spec says only that one does. The latest is taken, so that an agent can mend a bad measurement. So two ends that disagree aren't compared, and a late retry replaces a newer report from the other end.
 - **When is a link "clearly at fault"?** Here, when it misses what the other links say by over five standard deviations, and they outvote it. A lone loop that fails shows a fault but not where, so its links stay in the fit and the callers are warned.
 - **How hard must the server look for the best explanation?** No fast method is exact. A vote asks whether one group of antennas could shift by one amount. So in a sparse array whose faults are equal or add up, a link can be set aside, with no warning, though two shifts together explain the readings as well. And where few triangles close, several faults can be left in dispute that a full search would set aside. The alternative is to try every explanation, in small arrays.
-- **Who clears out old observations?** Only FORGET does, and nothing lists their numbers. The store holds 30 observations of the largest array. One agent can also fill it in seconds, under numbers that nobody else knows. The alternatives are a listing, an expiry or a quota for each agent.
 - **Who chooses the reference?** Corrections only line up if all callers share one, so it belongs to the observation, and only an operator may change it.
 
 ## Rules that must always hold
@@ -16,6 +15,7 @@
 6. A report that was confirmed is never lost, and counts in every answer that's asked for afterwards.
 7. An agent can report only its own antenna's pairs.
 8. A disputed correction's uncertainty is never less than the residual of a disputed link that's joined to it.
+9. An operator can always find every stored observation.
 
 ## Other rules
 - Links that tell the same wrong story vote together, wherever they are: two against two is a dispute, and three against two sets the two aside. A link that's too coarse to tell the stories apart has only part of a vote.

@@ -42,6 +42,7 @@ A request is one line of words. Times are in nanoseconds, with up to three decim
 | `ANTENNAS obs` | anyone | List the corrections. | `OK n`, and n lines of a name and its reply to CORRECTION |
 | `LINKS obs` | anyone | List the pairs. | `OK n`, and n lines of `first second delay uncertainty residual verdict` |
 | `REFERENCE obs antenna` | an operator | Use this reference in place of `--reference`. | `OK` |
+| `OBSERVATIONS` | an operator | List what's stored, without waiting for any fit. | `OK n`, and n lines of `obs reference pairs`, in rising order of number. `pairs` counts the stored pairs, whatever their verdicts |
 | `FORGET obs` | an operator | Delete the observation. | `OK` |
 
 | Verdict | The link |
@@ -63,7 +64,7 @@ A `disputed` correction's uncertainty is the larger of the fit's own and the lar
 
 A refusal is `ERR word`, and changes nothing. [src/rejection.stet](src/rejection.stet) lists the words. After `ERR down` or no reply, a write may or may not have been saved, and can be sent again. The server closes the connection after `ERR hello_first`, `ERR denied`, `ERR unknown_command` and `ERR too_long`, and turns a connection away with `ERR busy` when it has no room.
 
-**Limits:** 256 antennas, delays within ±1 s, uncertainties from 0.001 to 1,000 ns, and lines of 1,024 bytes. The store holds 100,000 observations and a million pairs in all, and then answers `ERR full` until some are forgotten. All 32,640 pairs of the largest array are fitted in about half a second if 1,500 are faulty, and in 10 to 20 seconds if all are noise.
+**Limits:** 256 antennas, delays within ±1 s, uncertainties from 0.001 to 1,000 ns, and lines of 1,024 bytes. The store holds 100,000 observations and a million pairs in all, and then answers `ERR full` until some are forgotten. There's no quota or expiry, so one agent can fill it, and an operator then finds what to forget by OBSERVATIONS. All 32,640 pairs of the largest array are fitted in about half a second if 1,500 are faulty, and in 10 to 20 seconds if all are noise.
 
 ## What's proved
 The numbers are those of the rules in [NOTES.md](NOTES.md). The proofs hold for the calls that return, and take the store's word for what its tables and changes do.
@@ -78,6 +79,7 @@ The numbers are those of the rules in [NOTES.md](NOTES.md). The proofs hold for 
 | 6. A confirmed report counts | A write is confirmed only after the store has made it. No change removes a reading unless it removes its whole observation, and FORGET removes all of one and nothing of another. If an observation's readings change, so does its revision, and it never gets an old one back. A fit is remembered under its readings' revision, and is recalled only if that's at least the revision that the request read from the store. | That the fit which was recalled or made is the one that reaches the reply, and that reports survive crashes, power failures and a failing disk. |
 | 7. An agent speaks for itself | Each request runs for whoever signed in on its connection, and only requests change the store. The store records just the measurement that an agent asked for, with its own antenna at one end. Only an operator's request changes a reference or forgets an observation. | That a token signs in its owner, and nobody else. |
 | 8. A dispute isn't understated | A `disputed` correction's uncertainty is at least the residual, early or late, of each disputed link that a chain joins to the reference. | That it's exactly the larger of that and the fit's own, and the arithmetic of the residuals. |
+| 9. Every observation can be found | An operator's OBSERVATIONS is never refused and asks for no fit, and an agent's is always refused. The reply is made from a list that has every stored observation and no other, each with its reference and its number of pairs. | That each is listed once and in order, the reply's text, and that it's quick on a full store. |
 
 It's also proved that a connection's earlier replies are sent before it waits for a fit. Parsing a request, sending its reply or its refusal, the rest of each reply's text, and the ANTENNAS and LINKS listings are only tested. Two rules of the store are proved of every change and also checked at run time: a pair is stored under one spelling, and only for an observation that exists.
 

@@ -48,6 +48,17 @@ pub fn run(array: Roster, caller: Caller, request: Request) -> Text {
     }
   }
 
+  // An operator always gets the list of what's stored, without a fit, and an agent never does.
+  claim if request is :observations {
+    succeeds == (caller is :operator(_)) and solver.consensus never called
+  }
+
+  claim if succeeds and request is :observations {
+    any saved_state.Database<State>.state() returned saved {
+      result == replies.observations(saved.summaries())
+    }
+  }
+
   match request {
     :report(id, other, reading) => report(array, id, caller.own_antenna(), other, reading)
     :correction(id) => {
@@ -70,6 +81,10 @@ pub fn run(array: Roster, caller: Caller, request: Request) -> Text {
       caller.check_is_operator()
       forget(id)
       "OK"
+    }
+    :observations => {
+      caller.check_is_operator()
+      replies.observations(database.state().summaries())
     }
   }
 }

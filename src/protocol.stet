@@ -9,8 +9,11 @@ pub type Request =
   | links(id: ObservationId)
   | set_reference(id: ObservationId, reference: Antenna)
   | forget(id: ObservationId)
+  | observations
 
-pub fn Request.is_question(self) -> Bool { self is :correction(_) | :antennas(_) | :links(_) }
+pub fn Request.is_question(self) -> Bool {
+  self is :correction(_) | :antennas(_) | :links(_) | :observations
+}
 
 // A connection's first line.
 pub type Hello = agent(token: Text) | operator(token: Text)
@@ -33,8 +36,11 @@ pub fn parse(line: [u8]) -> Request {
     ["LINKS", id] => :links(parse_id(id))
     ["REFERENCE", id, antenna] => :set_reference(parse_id(id), parse_antenna(antenna))
     ["FORGET", id] => :forget(parse_id(id))
-    ["REPORT" | "CORRECTION" | "ANTENNAS" | "LINKS" | "REFERENCE" | "FORGET", ..] =>
-      fail Rejection.bad_arguments
+    ["OBSERVATIONS"] => :observations
+    [
+      "REPORT" | "CORRECTION" | "ANTENNAS" | "LINKS" | "REFERENCE" | "FORGET" | "OBSERVATIONS",
+      ..,
+    ] => fail Rejection.bad_arguments
     else => fail Rejection.unknown_command
   }
 }

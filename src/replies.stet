@@ -1,6 +1,7 @@
 // Writes results as the protocol's lines.
 import ./measurement { Antenna, Measurement }
 import ./solution { Correction, Finding, Solution, Support }
+import ./state { Summary }
 import ./verdicts { Verdict }
 
 // A warning changes the first word, so that an agent can't overlook it.
@@ -60,6 +61,10 @@ table verdict_word(verdict: Verdict) -> Str {
   :accepted    => "accepted"
   :disputed(_) => "disputed"
   :faulty      => "faulty"
+}
+
+pub fn observations(summaries: [Summary]) -> Text {
+  listing(summaries.map(one => "{one.id} {one.reference} {one.pairs}"))
 }
 
 fn listing(lines: [Text]) -> Text {

@@ -170,6 +170,24 @@ pub fn State.measurements(self, id: ObservationId) -> List<Measurement> {
     .map((((_, first, second), reading)) => Measurement { first, second, reading })
 }
 
+pub data Summary { id: ObservationId, reference: Antenna, pairs: Int }
+
+// They're in rising order of number.
+pub fn State.summaries(self) -> List<Summary> {
+  claim every id: ObservationId {
+    (@observations.row(id) is not none) == any one in result { one.id == id }
+  }
+
+  claim every one in result {
+    @observations.row(one.id)?.reference == one.reference
+      and one.pairs == @readings.count_in(:under(one.id))
+  }
+
+  @observations.all().to_list().map(((id, observation)) => {
+    Summary { id, reference: observation.reference, pairs: @readings.count_under(id) }
+  })
+}
+
 // One observation as it was in `source`, copied out so that another thread can fit it.
 pub type Snapshot {
   pub readonly id: ObservationId,

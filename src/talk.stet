@@ -11,7 +11,8 @@ import ./solver
 
 const max_line_size = 1_024
 
-// Enough to list every pair of the largest array.
+// Enough to list every pair of the largest array. It's held while LINKS waits for its fit, so
+// OBSERVATIONS reserves none, or it could wait for a fit too.
 const links_reply_memory = 16 << 20
 
 pub const options: listener.Options = listener.Options {

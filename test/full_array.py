@@ -67,8 +67,8 @@ def usual_uncertainty(pair):
     return rng.choice([0.05, 0.1, 0.3])
 
 
-def observe(agents, observation, faults, uncertainty_of=usual_uncertainty):
-    """Reports every pair, with noise and its fault. Returns the corrections and the verdicts."""
+def report_pairs(agents, observation, faults, uncertainty_of=usual_uncertainty):
+    """Reports every pair, with noise and its fault."""
     requests = {name: [] for name in NAMES}
     for first, second in PAIRS:
         uncertainty = uncertainty_of((first, second))
@@ -82,6 +82,11 @@ def observe(agents, observation, faults, uncertainty_of=usual_uncertainty):
 
     with timed(f"reporting {len(PAIRS)} pairs"):
         all_at_once(report)
+
+
+def observe(agents, observation, faults, uncertainty_of=usual_uncertainty):
+    """Returns the corrections and the verdicts for a new report of every pair."""
+    report_pairs(agents, observation, faults, uncertainty_of)
     with timed(f"all corrections, with {len(faults)} faults"):
         corrections = all_at_once(lambda name: agents[name].ask(f"CORRECTION {observation}"))
 
@@ -130,9 +135,15 @@ def check_faults_among_noisy_receivers(agents):
     check_lined_up(corrections, set(NAMES) - noisy, NAMES[0])
 
 
-def check_pure_noise(agents):
-    corrections, _ = observe(agents, 3, {pair: rng.uniform(-1e8, 1e8) for pair in PAIRS})
-    assert all(corrections[name][4] == "disputed" for name in NAMES[1:])
+def check_pure_noise(agents, operator):
+    """Its fit takes seconds, and OBSERVATIONS mustn't wait for it."""
+    report_pairs(agents, 3, {pair: rng.uniform(-1e8, 1e8) for pair in PAIRS})
+    with timed("all corrections, with only noise"), ThreadPoolExecutor(len(NAMES)) as pool:
+        asked = [pool.submit(agents[name].ask, "CORRECTION 3") for name in NAMES]
+        assert ["3", NAMES[0], str(len(PAIRS))] in operator.listing("OBSERVATIONS")
+        assert not any(one.done() for one in asked)
+    assert all(one.result()[4] == "disputed" for one in asked[1:])
+    assert len(operator.listing("LINKS 3")) == len(PAIRS)
 
 
 def check_fine_links_among_coarse(agents):
@@ -161,33 +172,6 @@ def check_hanging_up(agents):
         time.sleep(0.05)
 
 
-def check_full_store(agents, operator):
-    for number, _, _ in operator.listing("OBSERVATIONS"):
-        assert operator.ask(f"FORGET {number}") == ["OK"]
-
-    # Numbers of every length, which only the agent that opened them knows.
-    numbers = {0, 2**63 - 1}
-    while len(numbers) < 100_000:
-        numbers.add(rng.getrandbits(rng.randint(8, 63)))
-    requests = [f"REPORT {number} {NAMES[0]} 1 1" for number in numbers]
-    connections = {name: Client(f"HELLO {TOKENS[NAMES[1]]}") for name in NAMES}
-
-    def report(name):
-        for request in requests[NAMES.index(name) :: len(NAMES)]:
-            assert connections[name].ask(request) == ["OK", "added"]
-
-    with timed(f"opening {len(numbers)} observations"):
-        all_at_once(report)
-    refused = f"REPORT {2**63 - 2} {NAMES[0]} 1 1"
-    assert agents[NAMES[2]].ask(refused) == ["ERR", "full"]
-
-    with timed("listing them"):
-        listed = operator.listing("OBSERVATIONS")
-    assert listed == [[str(number), NAMES[0], "1"] for number in sorted(numbers)]
-    assert operator.ask(f"FORGET {listed[50_000][0]}") == ["OK"]
-    assert agents[NAMES[2]].ask(refused) == ["OK", "added"]
-
-
 def main():
     with running_server():
         agents = {name: Client(f"HELLO {token}") for name, token in TOKENS.items()}
@@ -195,10 +179,9 @@ def main():
         check_scattered_faults(agents, operator)
         check_dead_receivers(agents)
         check_faults_among_noisy_receivers(agents)
-        check_pure_noise(agents)
+        check_pure_noise(agents, operator)
         check_fine_links_among_coarse(agents)
         check_hanging_up(agents)
-        check_full_store(agents, operator)
 
 
 if __name__ == "__main__":

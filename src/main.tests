@@ -200,6 +200,24 @@ test "two slips that two other links could explain as well bring a warning" {
   })
 }
 
+// c-e would have over half a vote against a shift of 38 ns, but has less against one of 34.
+test "two slips of nearly the same size are a tie if the smaller shift is" {
+  with_server(() => {
+    report_each("a-d", "34 1")
+    report_each("b-c", "38 1")
+    report_each("c-e", "0 10")
+    report_each("a-b a-c a-e b-d c-d", "0 1")
+    listed = call("a", "LINKS 7")
+    with_verdict = ["disputed", "accepted"].map(verdict => {
+      listed.lines().filter(line => line.ends_with(verdict)).map(line => line[..3]).join(", ")
+    })
+
+    expect with_verdict == ["a c, a d, b c, b d, c e", "a b, a e, c d"]
+    expect call("c", "CORRECTION 7") == "WARN 13.642 24.353 a disputed"
+    expect call("b", "CORRECTION 7") == "WARN -0.005 1.000 a unchecked"
+  })
+}
+
 test "mending a bad measurement ends its dispute" {
   with_server(() => {
     _ = call("b", "REPORT 7 a 10 0.1\nREPORT 7 c -5 0.1")

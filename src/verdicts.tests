@@ -214,17 +214,30 @@ test "a link that's set aside is five deviations from what the unsuspected links
   }
 }
 
+fn expect_faulty_links_to_lose(links: [Link]) {
+  kept = unsuspected(links)
+  suspects = links.filter(one => not kept.has(one))
+  for at, verdict in judge(samples.count, links) {
+    if verdict is :faulty {
+      expect model.smallest_lead(links[at], kept, suspects) > 0.5 - 1e-9
+    }
+  }
+}
+
 test "a link that's set aside loses the vote, whichever group of antennas would shift" (seed: Int) {
   var rng = random.new(seed)
-  for _ in 0..20 {
-    links = samples.slipped_links(edit rng)
-    kept = unsuspected(links)
-    suspects = links.filter(one => not kept.has(one))
-    for at, verdict in judge(samples.count, links) {
-      if verdict is :faulty {
-        expect model.smallest_lead(links[at], kept, suspects) > 0.5 - 1e-9
-      }
-    }
+  for _ in 0..20 { expect_faulty_links_to_lose(samples.slipped_links(edit rng)) }
+}
+
+// It's two against two but for 2-4, which has about half a vote against either miss.
+test "a link that's set aside loses the vote on its own miss, and not just on a larger one" (
+  seed: Int,
+) {
+  var rng = random.new(seed)
+  level = [(0, 1), (0, 2), (0, 4), (1, 3), (2, 3)].map(((a, b)) => link(a, b))
+  for _ in 0..10 {
+    slipped: List<Link> = [link(0, 3, rng.between(300, 400)), link(1, 2, rng.between(300, 400))]
+    expect_faulty_links_to_lose(level + slipped + [link(2, 4, 0, rng.between(80, 120))])
   }
 }
 

@@ -1,16 +1,13 @@
 # Notes
 
 ## Open questions
-- **Which report of a pair counts?** The spec says only that one does. The latest is taken, so that an agent can mend a bad measurement. So two ends that disagree aren't compared, and a late retry replaces a newer report from the other end.
-- **When is a link "clearly at fault"?** Here, when it misses what the other links say by over five standard deviations, and they outvote it. A lone loop that fails shows a fault but not where, so its links stay in the fit and the callers are warned.
-- **How hard must the server look for the best explanation?** No fast method is exact. A vote asks whether one group of antennas could shift by one amount. So in a sparse array whose faults are equal or add up, a link can be set aside, with no warning, though two shifts together explain the readings as well. And where few triangles close, several faults can be left in dispute that a full search would set aside. The alternative is to try every explanation, in small arrays.
-- **Who chooses the reference?** Corrections only line up if all callers share one, so it belongs to the observation, and only an operator may change it.
+None.
 
 ## Rules that must always hold
 1. A pair counts once in an observation, whichever end reports it and however often.
 2. An antenna gets a correction if a chain of measurements joins it to the reference, and never otherwise.
 3. Changing the reference never changes the difference between two antennas' corrections.
-4. A link that's clearly at fault moves nobody's correction, and no link is set aside on a guess.
+4. A link that's clearly at fault moves nobody's correction, and no link is set aside on a guess. A link is clearly at fault when it's over five standard deviations out and loses the vote, which weighs one shift of one group of antennas at a time. The server searches no harder, and README.md gives the limit of that.
 5. A correction always comes with a warning if it has no cross-check, or if its only one is over ten times coarser than it claims to be.
 6. A report that was confirmed is never lost, and counts in every answer that's asked for afterwards.
 7. An agent can report only its own antenna's pairs.
@@ -18,6 +15,9 @@
 9. An operator can always find every stored observation.
 
 ## Other rules
+- A pair's latest report counts, from either end. So two ends that disagree aren't compared, and a late retry replaces a newer report from the other end.
+- The reference belongs to the observation, and only an operator changes it.
+- A lone loop that fails shows a fault but not where, so its links are disputed.
 - Links that tell the same wrong story vote together, wherever they are: two against two is a dispute, and three against two sets the two aside. A link that's too coarse to tell the stories apart has only part of a vote.
 - A vote that's close and hard to count is a dispute. The count takes short cuts if there are thousands of suspect links, or if over 16 that agree have nothing to answer them, and it could then miss a tie.
 - A link that's caught up in several disputes is widened by the smallest of their misses.

@@ -64,7 +64,14 @@ A `disputed` correction's uncertainty is the larger of the fit's own and the lar
 
 A refusal is `ERR word`, and changes nothing. [src/rejection.stet](src/rejection.stet) lists the words. After `ERR down` or no reply, a write may or may not have been saved, and can be sent again. The server closes the connection after `ERR hello_first`, `ERR denied`, `ERR unknown_command` and `ERR too_long`, and turns a connection away with `ERR busy` when it has no room.
 
-**Limits:** 256 antennas, delays within ±1 s, uncertainties from 0.001 to 1,000 ns, and lines of 1,024 bytes. The store holds 100,000 observations and a million pairs in all, and then answers `ERR full` until some are forgotten. There's no quota or expiry, so one agent can fill it, and an operator then finds what to forget by OBSERVATIONS. All 32,640 pairs of the largest array are fitted in about half a second if 1,500 are faulty, and in 10 to 20 seconds if all are noise.
+## Limits
+**Sizes:** 256 antennas, delays within ±1 s, uncertainties from 0.001 to 1,000 ns, and lines of 1,024 bytes. The store holds 100,000 observations and a million pairs in all, and then answers `ERR full` until some are forgotten. There's no quota or expiry, so one agent can fill it, and an operator then finds what to forget by OBSERVATIONS. All 32,640 pairs of the largest array are fitted in about half a second if 1,500 are faulty, and in 10 to 20 seconds if all are noise.
+
+**The vote** weighs one shift of one group of antennas at a time, and doesn't try every explanation. So in a sparse array whose faults are equal or add up, a good link can be set aside with no warning, and clear faults can stay in dispute. In these examples a is the reference, every true delay is 0, and uncertainties are 0.1 unless given.
+- a-f and c-e read -30, b-c reads 30 with an uncertainty of 0.05, and a-c, a-d, a-e, a-g, b-e, b-g, c-f, d-e and e-f read 0. The good link a-c is set aside, and c gets `OK 30.000 0.092 a checked`.
+- a-c and b-e read -30, d-g reads 30, and a-b, a-d, a-e, b-f, b-g, c-f, c-g, d-e, d-f and e-f read 0. No other three faults would explain that, yet those three stay in dispute, with four good links.
+
+**Callers** who have signed in are trusted to read their replies, and can slow the others if they don't.
 
 ## What's proved
 The numbers are those of the rules in [NOTES.md](NOTES.md). The proofs hold for the calls that return, and take the store's word for what its tables and changes do.

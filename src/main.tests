@@ -207,12 +207,8 @@ test "two slips of nearly the same size are a tie if the smaller shift is" {
     report_each("b-c", "38 1")
     report_each("c-e", "0 10")
     report_each("a-b a-c a-e b-d c-d", "0 1")
-    listed = call("a", "LINKS 7")
-    with_verdict = ["disputed", "accepted"].map(verdict => {
-      listed.lines().filter(line => line.ends_with(verdict)).map(line => line[..3]).join(", ")
-    })
-
-    expect with_verdict == ["a c, a d, b c, b d, c e", "a b, a e, c d"]
+    expect pairs_that_are("disputed") == "a-c a-d b-c b-d c-e"
+    expect pairs_that_are("accepted") == "a-b a-e c-d"
     expect call("c", "CORRECTION 7") == "WARN 13.642 24.353 a disputed"
     expect call("b", "CORRECTION 7") == "WARN -0.005 1.000 a unchecked"
   })
@@ -242,6 +238,14 @@ fn report_each(pairs: Str, reading: Str) {
   for pair in pairs.words() {
     expect call(pair[..1], "REPORT 7 {pair[2..]} {reading}") == "OK added"
   }
+}
+
+fn pairs_that_are(verdict: Str) -> Text {
+  listed = call("a", "LINKS 7")
+  listed.lines()
+    .filter(line => line.ends_with(verdict))
+    .map(line => line[..3].replace(" ", "-"))
+    .join(" ")
 }
 
 test "a loop that's too coarse to show a link's fault is no cross-check" {
@@ -310,6 +314,26 @@ test "a disputed correction keeps the fit's uncertainty if that's the larger" {
     report_each("c-a", "45 0.1")
     expect call("a", "LINKS 7").count("10.000 disputed") == 3
     expect call("c", "CORRECTION 7") == "WARN -35.000 24.495 a disputed"
+  })
+}
+
+// README.md gives these two as the limit of the vote, so change it if they change.
+test "equal faults in a sparse array can get a good link set aside" {
+  with_server(() => {
+    report_each("a-f c-e", "-30 0.1")
+    report_each("b-c", "30 0.05")
+    report_each("a-c a-d a-e a-g b-e b-g c-f d-e e-f", "0 0.1")
+    expect pairs_that_are("faulty") == "a-c"
+    expect call("c", "CORRECTION 7") == "OK 30.000 0.092 a checked"
+  })
+}
+
+test "equal faults in a sparse array can stay in dispute" {
+  with_server(() => {
+    report_each("a-c b-e", "-30 0.1")
+    report_each("d-g", "30 0.1")
+    report_each("a-b a-d a-e b-f b-g c-f c-g d-e d-f e-f", "0 0.1")
+    expect pairs_that_are("disputed") == "a-b a-c b-e b-f c-f c-g d-g"
   })
 }
 

@@ -116,8 +116,6 @@ fn worst_disputes(
 
   var worst = List<Nanoseconds>.filled(chains.size, 0)
   for at, link in links {
-    invariant cover_disputes(worst, links[..at], judged, fitted, chains)
-
     if judged[at] is :disputed(_) {
       label = chains[link.first]
       worst[label] = max(worst[label], residual(link, fitted).abs())

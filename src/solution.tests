@@ -47,6 +47,19 @@ test "a dispute is split down the middle, and leaves the rest of the array as it
     == Correction { delay: -80, uncertainty: 70.711, support: :disputed }
 }
 
+test "a link that's set aside adds nothing to a disputed correction's uncertainty" {
+  level: List<(Antenna, Antenna, Delay)> = [
+    ("c", "a", 0),
+    ("c", "b", 0),
+    ("d", "a", 0),
+    ("d", "b", 0),
+  ]
+  solution = solve(level + [("b", "a", 9_000), ("e", "a", 30), ("e", "c", 130)])
+  expect solution.findings().count(found => found.verdict is :faulty) == 1
+  expect solution.correction("e", "a")
+    == Correction { delay: -80, uncertainty: 70.711, support: :disputed }
+}
+
 test "a correction takes a chain, and one that hangs on a single link is never called checked" (
   drawn: List<Drawn>,
   a: Node,

@@ -10,7 +10,7 @@ import ./network { Link }
 // How many times as large an uncertainty may be without one link.
 const max_growth = 10.0
 
-pub type CrossCheck { fitted: Fit, mainstays: List<Mainstay> }
+pub type CrossCheck { pub readonly fitted: Fit, mainstays: List<Mainstay> }
 
 // `loops` has the links' labels from `network.loop_groups`.
 pub fn CrossCheck.new(links: [Link], loops: [Int]) -> CrossCheck {

@@ -337,6 +337,39 @@ test "equal faults in a sparse array can stay in dispute" {
   })
 }
 
+// ## Understated uncertainties
+
+// Each is a pair and its delay, as in "a-b 0.3, a-c -0.3", with an uncertainty of 0.1.
+fn report_delays(readings: Str) {
+  for reading in readings.split_text(", ") { report_each(reading[..3], "{reading[4..]} 0.1") }
+}
+
+// All the pairs of a to e but d-e.
+const nine_noisy_links =
+  "a-b 0.3, a-c -0.3, a-d 0.2, a-e -0.2, b-c 0.5, b-d -0.3, b-e 0.1, c-d 0.3, c-e -0.1"
+
+test "too much noise turns checked into noisy, and leaves the other supports" {
+  with_server(() => {
+    report_delays("{nine_noisy_links}, d-e 0.2, g-e 7")
+    expect pairs_that_are("faulty") == "b-c"
+    expect call("b", "CORRECTION 7") == "WARN 0.167 0.068 a noisy"
+    expect call("g", "CORRECTION 7") == "WARN -7.000 0.118 a unchecked"
+    expect call("a", "CORRECTION 7") == "OK 0.000 0.000 a reference"
+  })
+}
+
+test "noise counts even where no chain joins it to the reference" {
+  with_server(() => {
+    report_delays("a-b 0, a-c 0, b-c 0, g-h 0, g-i 0, h-i 0.84")
+    expect call("a", "LINKS 7").count("accepted") == 6
+    expect call("b", "CORRECTION 7") == "WARN 0.000 0.082 a noisy"
+    expect call("g", "CORRECTION 7") == "NONE a"
+
+    expect call("h", "REPORT 7 i 0.75 0.1") == "OK replaced"
+    expect call("b", "CORRECTION 7") == "OK 0.000 0.082 a checked"
+  })
+}
+
 // ## Listings
 
 // The true delays behind a are 10 for b, 15 for c and 1 for d. c's measurement against a is wrong.

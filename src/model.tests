@@ -66,6 +66,33 @@ pub fn miss(link: Link, others: [Link]) -> Miss? {
   }
 }
 
+// ## The misfit
+
+// Each link whose ends the earlier ones join closes one more loop.
+fn loops(links: [Link]) -> Int {
+  List
+    .filled_by(links.size, at => are_joined(links[..at], links[at].first, links[at].second))
+    .count(closes => closes)
+}
+
+fn misfit(links: [Link]) -> F64? {
+  if loops(links) == 0 { return none }
+  squares = links.sum(link => {
+    off = miss(link, links) else panic("a link joins its own ends")
+    (off.picoseconds / link.uncertainty).powi(2)
+  })
+
+  (squares / F64(loops(links))).sqrt()
+}
+
+// Returns both only within a millionth of the limit.
+fn checked_or_noisy(accepted: [Link]) -> List<Text> {
+  found = misfit(accepted) else return ["checked"]
+  excess = found - max(1.5, 1.0 + 3.0 / F64(loops(accepted)).sqrt())
+  if excess.abs() <= 1e-6 { return ["checked", "noisy"] }
+  if excess > 0.0 { ["noisy"] } else { ["checked"] }
+}
+
 // ## The vote
 
 // Tries every group of antennas that could shift to clear a suspect. Returns the least by which the
@@ -125,7 +152,8 @@ fn fitted_links(judged: [Judged]) -> List<Link> {
   })
 }
 
-// Returns each support that would be right. There are two only within 0.1% of the limit.
+// Returns each support that would be right. Within 0.1% of the tenfold limit, either side's will
+// do.
 fn supports(judged: [Judged], antenna: Size, reference: Size) -> List<Text> {
   accepted = judged.filter(one => one.verdict is :accepted).map(one => one.link)
   if antenna == reference { return ["reference"] }
@@ -138,8 +166,8 @@ fn supports(judged: [Judged], antenna: Size, reference: Size) -> List<Text> {
     growth = max(growth, (without.variance / with_all.variance).sqrt())
   }
 
-  if growth < 9.99 { return ["checked"] }
-  if growth > 10.01 { ["unchecked"] } else { ["checked", "unchecked"] }
+  if growth < 9.99 { return checked_or_noisy(accepted) }
+  if growth > 10.01 { ["unchecked"] } else { checked_or_noisy(accepted) + ["unchecked"] }
 }
 
 fn residual(link: Link, judged: [Judged]) -> F64 {

@@ -6,8 +6,8 @@ import ./verdicts { Verdict }
 
 // A warning changes the first word, so that an agent can't overlook it.
 table first_word(support: Support) -> Str {
-  :reference or :checked  => "OK"
-  :unchecked or :disputed => "WARN"
+  :reference or :checked            => "OK"
+  :noisy or :unchecked or :disputed => "WARN"
 }
 
 pub fn correction(found: Correction?, reference: Antenna) -> Text {

@@ -93,3 +93,11 @@ test "with dead receivers, a disputed correction's uncertainty covers the disput
   judged = as_the_program_judges(measured)
   for reference in 0..samples.count { expect_replies(judged, reference) }
 }
+
+test "with more noise than the links say, the replies follow from the verdicts" (
+  seed: Int,
+  reference: Node,
+) {
+  var rng = random.new(seed)
+  expect_replies(as_the_program_judges(samples.understated_links(edit rng, 6.0)), reference)
+}

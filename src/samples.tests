@@ -92,6 +92,22 @@ pub fn uneven_links(edit rng: random.Rng, coarsest: F64) -> List<Link> {
   links
 }
 
+// A small array, sparse or dense, whose noise is up to `worst` times what its links say.
+pub fn understated_links(edit rng: random.Rng, worst: F64) -> List<Link> {
+  (density, times) = (0.4 + rng.float(), worst.pow(rng.float()))
+  truth = List.filled_by(count, _ => rng.between(-1_000, 1_000))
+  var links = List<Link>()
+  for pair in all_pairs(0, rng.between(4, count)) {
+    if rng.float() > density { continue }
+    uncertainty = rng.between(1, 50)
+    error = (rng.normal() * times * F64(uncertainty)).round().to_int() else panic("noise is small")
+    delay = truth[pair.first] - truth[pair.second] + error
+    links.push(link(pair.first, pair.second, delay, uncertainty))
+  }
+
+  links
+}
+
 // From well inside the noise to a thousand times more, with every scale as likely.
 pub data Fault { pick: Size, size: Int, doublings: Int }
   where -100 <= size <= 100 and 0 <= doublings <= 9

@@ -6,12 +6,14 @@ import ./cross_check { CrossCheck }
 import ./fit { Fit }
 import ./measurement { Antenna, Measurement, Nanoseconds, Route }
 import ./network { Link }
+import ./scatter { Scatter }
 import ./verdicts { Verdict, accepted_among }
 
 // What stands behind a correction.
 pub type Support =
   | reference  // The antenna is the reference.
   | checked    // Without any one accepted link, it would be at most ten times as uncertain.
+  | noisy      // It would be checked, but the accepted links' misfit is over its limit.
   | unchecked  // It depends on a link that no loop checks, or only a far coarser one.
   | disputed   // It depends on a disputed link.
 
@@ -35,6 +37,7 @@ pub type Solution {
   accepted_chains: List<Int>,
   accepted_loops: List<Int>,
   cross_check: CrossCheck,
+  pub readonly scatter: Scatter,
 }
   claim is_graph_of(@measurements, @numbers, @links)
   claim @chains.size == @numbers.size and network.labels_chains(@links, @chains)
@@ -58,13 +61,16 @@ pub fn Solution.new(take measurements: List<Measurement>) -> Solution {
   accepted = verdicts.accepted_links(links, judged)
   fitted = Fit(count, verdicts.links_to_fit(links, judged))
   chains = network.chain_groups(count, links)
+  accepted_chains = network.chain_groups(count, accepted)
   accepted_loops = network.loop_groups(count, accepted)
+  cross_check = CrossCheck(accepted, accepted_loops)
   Solution {
     offsets: List.filled_by(count, antenna => fitted.offset(antenna)),
     worst_disputes: worst_disputes(links, judged, fitted, chains),
     chains,
-    accepted_chains: network.chain_groups(count, accepted),
-    cross_check: CrossCheck(accepted, accepted_loops),
+    scatter: Scatter(accepted, cross_check.fitted, accepted_chains),
+    accepted_chains,
+    cross_check,
     accepted_loops,
     verdicts: judged,
     measurements,
@@ -153,7 +159,7 @@ spec fn Solution.stands_behind(
 ) -> Bool {
   (support is :reference) == (antenna == reference) and match support {
     :reference => true
-    :checked => measurement.has_two_chains(@accepted(), antenna, reference)
+    :checked | :noisy => measurement.has_two_chains(@accepted(), antenna, reference)
     :unchecked => measurement.has_chain(@accepted(), antenna, reference)
     :disputed => not measurement.has_chain(@accepted(), antenna, reference)
   }
@@ -169,7 +175,7 @@ pub fn Solution.correction(self, antenna: Antenna, reference: Antenna) -> Correc
     support_follows_the_labels(self, antenna, reference)
   }
 
-  claim if result?.support == :checked {
+  claim if result?.support is some(:checked | :noisy) {
     @numbers.get(antenna) is some(from)
       and @numbers.get(reference) is some(to)
       and @cross_check.passes(from, to)
@@ -201,7 +207,8 @@ pub fn Solution.correction(self, antenna: Antenna, reference: Antenna) -> Correc
 fn Solution.support(self, from: Size, to: Size) -> Support {
   if @accepted_chains[from] != @accepted_chains[to] { return :disputed }
   if @accepted_loops[from] != @accepted_loops[to] { return :unchecked }
-  if @cross_check.passes(from, to) { :checked } else { :unchecked }
+  if not @cross_check.passes(from, to) { return :unchecked }
+  if @scatter.is_noisy() { :noisy } else { :checked }
 }
 
 // The antennas that have been measured.

@@ -68,7 +68,7 @@ test "a correction takes a chain, and one that hangs on a single link is never c
   links = links_of(drawn)
   correction = solve_links(links).correction(name(a), name(b))
   expect (correction is not none) == are_joined(links, a, b)
-  if correction?.support == :checked {
+  if correction?.support is some(:checked | :noisy) {
     expect links.all(lost => are_joined(links.filter(link => link != lost), a, b))
   }
 }
@@ -85,7 +85,8 @@ test "one gross fault never spoils a correction without a warning" (
   for edit link in links { link.delay = Int(truth[link.first]) - truth[link.second] }
   links[pick % links.size].delay += 50_000
 
-  if solve_links(links).correction(name(a), name(b)) is some(given) and given.support is :checked {
+  if solve_links(links).correction(name(a), name(b)) is some(given)
+      and given.support is :checked | :noisy {
     expect given.delay.units == Int(truth[b]) - truth[a]
   }
 }
@@ -101,7 +102,7 @@ test "one fault of any size never puts a checked correction 50 uncertainties out
     given = solution.correction(name(pair.first), name(pair.second)) else continue
 
     // Both figures are rounded to a picosecond.
-    if given.support is :checked {
+    if given.support is :checked | :noisy {
       expect given.delay.units.abs() - 1 <= 50 * given.uncertainty.units + 25
     }
   }
@@ -138,7 +139,7 @@ test "several gross faults get no good link set aside, and spoil no checked corr
     if found.verdict is :faulty { expect found.measured.reading.delay != 0 }
   }
 
-  if solution.correction(name(a), name(b)) is some(given) and given.support is :checked {
+  if solution.correction(name(a), name(b)) is some(given) and given.support is :checked | :noisy {
     expect given.delay.abs() <= 0.001  // Disputed links keep a trace of weight.
   }
 }

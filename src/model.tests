@@ -2,6 +2,7 @@
 // code, and fits by inverting the normal equations, which the program doesn't.
 import ./network { Link }
 import ./samples { are_joined, count, name }
+import ./scaling { Scale }
 import ./verdicts { Verdict }
 
 // ## The fit
@@ -63,6 +64,15 @@ pub fn miss(link: Link, others: [Link]) -> Miss? {
   Miss {
     picoseconds: F64(link.delay) - said.offset,
     deviation: (link.uncertainty.powi(2) + said.variance).sqrt(),
+  }
+}
+
+// ## The scale
+
+// Returns each factor that would be right.
+pub fn factors(scale: Scale, _links: [Link]) -> List<F64> {
+  match scale {
+    :fixed(factor) => [F64(factor.units) / 10.0]
   }
 }
 
@@ -129,6 +139,12 @@ fn direction(link: Link, group: Int) -> F64 {
 // ## The replies
 
 pub data Judged { link: Link, verdict: Verdict }
+
+pub fn scaled(judged: [Judged], factor: F64) -> List<Judged> {
+  judged.map(one => {
+    Judged { ..one, link: Link { ..one.link, uncertainty: factor * one.link.uncertainty } }
+  })
+}
 
 // A fitted time may be `slack` picoseconds from the model's, since the program rounds it.
 pub type Word = exactly(Text) | one_of(List<Text>) | about(picoseconds: F64, slack: F64)
@@ -217,8 +233,8 @@ pub fn antennas(judged: [Judged], reference: Size) -> List<Line> {
   [words("OK {lines.size}")] + lines
 }
 
-// Each link has to have its lower antenna first.
-pub fn links(judged: [Judged]) -> List<Line> {
+// Each link has to have its lower antenna first, and its uncertainty as reported.
+pub fn links(judged: [Judged], factor: F64) -> List<Line> {
   lines = judged.sorted_by(one => (one.link.first, one.link.second)).map(one => {
     Link { first, second, delay, uncertainty } = one.link
     verdict = match one.verdict {
@@ -228,7 +244,7 @@ pub fn links(judged: [Judged]) -> List<Line> {
     }
 
     words("{name(first)} {name(second)} {nanoseconds(F64(delay))} {nanoseconds(uncertainty)}")
-      + [rounded(residual(one.link, judged))]
+      + [rounded(residual(one.link, scaled(judged, factor)))]
       + words(verdict)
   })
 

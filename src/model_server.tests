@@ -62,7 +62,7 @@ pub fn Server.answer(edit self, step: Step) -> List<Line> {
       found = @observations.get(id) else return unknown
       model.antennas(found.judged(), found.reference)
     }
-    :links(id) => model.links((@observations.get(id) else return unknown).judged())
+    :links(id) => model.links((@observations.get(id) else return unknown).judged(), 1.0)
     :set_reference(id, reference) => {
       @observations.get_or_insert(id, Observation {}).reference = reference
       [words("OK")]

@@ -4,19 +4,27 @@ import ./measurement { Nanoseconds, Reading }
 import ./model { Judged }
 import ./network { Link }
 import ./samples { Fault, Night, Node, are_joined, name }
+import ./scaling { Scale }
 
-fn solve(measured: [Link]) -> Solution {
-  Solution(measured.map(link => {
+fn solve(measured: [Link], scale: Scale) -> Solution {
+  measurements = measured.map(link => {
     uncertainty = Nanoseconds.units(link.uncertainty.to_int() else panic("it's small"))
     reading = Reading { delay: Nanoseconds.units(link.delay), uncertainty }
     Measurement { first: name(link.first), second: name(link.second), reading }
-  }))
+  })
+
+  Solution(measurements, scale)
 }
 
-fn expect_replies(judged: [Judged], reference: Node) {
-  solved = solve(judged.map(one => one.link))
-  expect model.says(antennas(solved, name(reference)), model.antennas(judged, reference))
-  expect model.says(links(solved), model.links(judged))
+fn expect_replies(judged: [Judged], reference: Node, scale: Scale = :fixed(1)) {
+  measured = judged.map(one => one.link)
+  solved = solve(measured, scale)
+  factor = F64(solved.factor.units) / 10.0
+  expect model.factors(scale, measured).has(factor)
+
+  scaled = model.scaled(judged, factor)
+  expect model.says(antennas(solved, name(reference)), model.antennas(scaled, reference))
+  expect model.says(links(solved), model.links(judged, factor))
 }
 
 test "with noise alone, every link is accepted and fitted" (night: Night, reference: Node) {
@@ -61,8 +69,8 @@ test "one gross fault in the noise is set aside, or disputed with the links that
 }
 
 // No short model gives the verdicts for several faults. verdicts.tests checks them.
-fn as_the_program_judges(measured: [Link]) -> List<Judged> {
-  given = solve(measured).findings().map(finding => finding.verdict)
+fn as_the_program_judges(measured: [Link], scale: Scale = :fixed(1)) -> List<Judged> {
+  given = solve(measured, scale).findings().map(finding => finding.verdict)
   List.filled_by(measured.size, at => Judged { link: measured[at], verdict: given[at] })
 }
 
@@ -100,4 +108,29 @@ test "with more noise than the links say, the replies follow from the verdicts" 
 ) {
   var rng = random.new(seed)
   expect_replies(as_the_program_judges(samples.understated_links(edit rng, 6.0)), reference)
+}
+
+test "under any scale, the replies follow from the verdicts" (
+  seed: Int,
+  faults: [Fault?; 2],
+  reference: Node,
+  scale: Scale,
+) {
+  var rng = random.new(seed), measured = samples.understated_links(edit rng, 40.0)
+  for fault in faults.filter_map(one => one) { fault.spoil(edit measured) }
+  expect_replies(as_the_program_judges(measured, scale), reference, scale)
+}
+
+test "a scale gives the verdicts and corrections that larger uncertainties would" (
+  seed: Int,
+  factor: scaling.Factor,
+) {
+  var rng = random.new(seed)
+  drawn = samples.slipped_links(edit rng).map(link => Link { ..link, delay: 30 * link.delay })
+  stated = drawn.map(link => Link { ..link, uncertainty: 10.0 * link.uncertainty })
+  larger = drawn.map(link => Link { ..link, uncertainty: F64(factor.units) * link.uncertainty })
+  (scaled, plain) = (solve(stated, :fixed(factor)), solve(larger, :fixed(1)))
+  expect antennas(scaled, "a") == antennas(plain, "a")
+  expect scaled.findings().map(one => (one.residual, one.verdict))
+    == plain.findings().map(one => (one.residual, one.verdict))
 }

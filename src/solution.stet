@@ -6,6 +6,7 @@ import ./cross_check { CrossCheck }
 import ./fit { Fit }
 import ./measurement { Antenna, Measurement, Nanoseconds, Route }
 import ./network { Link }
+import ./scaling { Factor, Scale }
 import ./scatter { Scatter }
 import ./verdicts { Verdict, accepted_among }
 
@@ -24,9 +25,12 @@ pub data Correction { delay: Nanoseconds, uncertainty: Nanoseconds, support: Sup
 pub data Finding { measured: Measurement, residual: Nanoseconds, verdict: Verdict }
 
 // `links` and `verdicts` run parallel to `measurements`, `worst_disputes` goes by the labels in
-// `chains`, and the other lists go by antenna number.
+// `chains`, and the other lists go by antenna number. Only `measurements` has the uncertainties as
+// reported: all the rest goes by the scaled ones in `links`.
 pub type Solution {
   pub readonly measurements: List<Measurement>,
+  pub readonly scale: Scale,
+  pub readonly factor: Factor,
   links: List<Link>,
   verdicts: List<Verdict>,
   numbers: Map<Antenna, Size>,
@@ -39,7 +43,8 @@ pub type Solution {
   cross_check: CrossCheck,
   pub readonly scatter: Scatter,
 }
-  claim is_graph_of(@measurements, @numbers, @links)
+  claim is_graph_of(@measurements, @numbers, @links) and are_scaled(@links, @measurements, @factor)
+  claim if @scale is :fixed(chosen) { @factor == chosen }
   claim @chains.size == @numbers.size and network.labels_chains(@links, @chains)
   claim @verdicts.size == @links.size and verdicts.have_grounds(@numbers.size, @links, @verdicts)
   claim identical(@fitted, Fit(@numbers.size, verdicts.links_to_fit(@links, @verdicts)))
@@ -52,11 +57,13 @@ pub type Solution {
     and network.labels_loops(accepted_among(@links, @verdicts), @accepted_loops)
   claim identical(@cross_check, CrossCheck(accepted_among(@links, @verdicts), @accepted_loops))
 
-pub fn Solution.new(take measurements: List<Measurement>) -> Solution {
-  claim result.measurements == old measurements
+pub fn Solution.new(take measurements: List<Measurement>, scale: Scale) -> Solution {
+  claim result.measurements == old measurements and result.scale == scale
 
-  (numbers, links) = graph_of(measurements)
+  (numbers, reported) = graph_of(measurements)
   count = numbers.size
+  factor = scale.factor(count, reported)
+  links = reported.map(link => scaling.scaled(link, factor))
   judged = verdicts.judge(count, links)
   accepted = verdicts.accepted_links(links, judged)
   fitted = Fit(count, verdicts.links_to_fit(links, judged))
@@ -74,6 +81,8 @@ pub fn Solution.new(take measurements: List<Measurement>) -> Solution {
     accepted_loops,
     verdicts: judged,
     measurements,
+    scale,
+    factor,
     numbers,
     links,
     fitted,
@@ -82,11 +91,12 @@ pub fn Solution.new(take measurements: List<Measurement>) -> Solution {
 
 // Numbers the antennas, and makes a link of each measurement.
 fn graph_of(measurements: [Measurement]) -> (Map<Antenna, Size>, List<Link>) {
-  claim is_graph_of(measurements, result.0, result.1)
+  claim is_graph_of(measurements, result.0, result.1) and are_as_reported(result.1, measurements)
 
   var numbers = Map<Antenna, Size>(), links = List<Link>()
   for at, measured in measurements {
     invariant is_graph_of(measurements[..at], numbers, links)
+      and are_as_reported(links, measurements[..at])
 
     links.push(Link {
       first: numbers.get_or_insert(measured.first, numbers.size),
@@ -105,9 +115,20 @@ spec fn is_graph_of(
   links: [Link],
 ) -> Bool {
   is_numbering(numbers) and links.size == measurements.size and every at, measured in measurements {
-    has_ends_of(links[at], measured, numbers)
-      and links[at].delay == measured.reading.delay.units
-      and identical(links[at].uncertainty, F64(measured.reading.uncertainty.units))
+    has_ends_of(links[at], measured, numbers) and links[at].delay == measured.reading.delay.units
+  }
+}
+
+spec fn are_as_reported(links: [Link], measurements: [Measurement]) -> Bool {
+  links.size == measurements.size and every at, measured in measurements {
+    identical(links[at].uncertainty, F64(measured.reading.uncertainty.units))
+  }
+}
+
+spec fn are_scaled(links: [Link], measurements: [Measurement], factor: Factor) -> Bool {
+  links.size == measurements.size and every at, measured in measurements {
+    reported = F64(measured.reading.uncertainty.units)
+    identical(links[at].uncertainty, reported * F64(factor.units) / 10.0)
   }
 }
 

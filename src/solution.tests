@@ -7,17 +7,20 @@ fn measured(reporter: Antenna, other: Antenna, reading: Reading) -> Measurement 
 }
 
 fn solve(reports: [(Antenna, Antenna, Delay)]) -> Solution {
-  Solution(reports.map(((a, b, delay)) => measured(a, b, Reading { delay, uncertainty: 0.1 })))
+  measurements = reports.map(((a, b, delay)) => measured(a, b, Reading { delay, uncertainty: 0.1 }))
+  Solution(measurements, :fixed(1))
 }
 
 fn name(number: Int) -> Antenna { "dish{number}" }
 
-fn solve_links(links: [Link]) -> Solution {
-  Solution(links.map(link => {
+fn solve_links(links: [Link], scale: Scale = :fixed(1)) -> Solution {
+  measurements = links.map(link => {
     delay = Nanoseconds.units(link.delay)
     uncertainty = from_picoseconds(link.uncertainty)
     measured(name(link.first), name(link.second), Reading { delay, uncertainty })
-  }))
+  })
+
+  Solution(measurements, scale)
 }
 
 test "a late antenna gets a negative correction, whose uncertainty grows along a chain" {
@@ -92,12 +95,15 @@ test "one gross fault never spoils a correction without a warning" (
 }
 
 // A fault hides within five deviations of its loops, which may be ten times the correction's own.
-test "one fault of any size never puts a checked correction 50 uncertainties out" (seed: Int) {
+test "one fault of any size never puts a checked correction 50 uncertainties out" (
+  seed: Int,
+  scale: Scale,
+) {
   var rng = random.new(seed), links = samples.uneven_links(edit rng, 1e6)
   if links.is_empty() { return }
   links[rng.below(links.size)].delay = 2.pow(rng.below(24))
 
-  solution = solve_links(links)
+  solution = solve_links(links, each(Scale.fixed(1), scale))
   for pair in samples.all_pairs(0, samples.count) {
     given = solution.correction(name(pair.first), name(pair.second)) else continue
 
@@ -110,6 +116,7 @@ test "one fault of any size never puts a checked correction 50 uncertainties out
 
 test "wild measurements at every scale still give each joined antenna a correction" (
   drawn: List<(Drawn, Exponent, Exponent)>,
+  scale: Scale,
 ) {
   var links = links_of(drawn.map(one => one.0))
   for at in 0..links.size {
@@ -117,7 +124,7 @@ test "wild measurements at every scale still give each joined antenna a correcti
     links[at].uncertainty = F64(10.pow(drawn[at].2))
   }
 
-  solution = solve_links(links)
+  solution = solve_links(links, each(Scale.fixed(1), scale))
   for link in links {
     expect solution.correction(name(link.first), name(link.second)) is not none
   }

@@ -35,7 +35,7 @@ fn Remembered.new(snapshot: Snapshot) -> Remembered {
   claim result.id == snapshot.id and identical(result.source, snapshot.source)
 
   Observation { reference, revision } = snapshot.observation
-  solved = Consensus { solution: Frozen.of(Solution(snapshot.measurements)), reference }
+  solved = Consensus { solution: Frozen.of(Solution(snapshot.measurements, :fixed(1))), reference }
   Remembered { id: snapshot.id, revision, consensus: solved, source: snapshot.source }
 }
 

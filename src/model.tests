@@ -69,11 +69,34 @@ pub fn miss(link: Link, others: [Link]) -> Miss? {
 
 // ## The scale
 
-// Returns each factor that would be right.
-pub fn factors(scale: Scale, _links: [Link]) -> List<F64> {
+// Returns each factor that would be right. They differ only within a millionth of a limit or a tie.
+pub fn factors(scale: Scale, links: [Link]) -> List<F64> {
   match scale {
     :fixed(factor) => [F64(factor.units) / 10.0]
+    :auto => [50.0 - 1e-6, 50.0 + 1e-6].flat_map(limit => {
+      factors_for(triangle_misses(links).filter(one => one <= limit))
+    })
   }
+}
+
+fn factors_for(misses: [F64]) -> List<F64> {
+  if misses.size < 10 { return [1.0] }
+  median = misses.sorted_by(one => one)[(misses.size - 1) / 2]
+  [-1e-6, 1e-6].map(nudge => (((1.5 * median + nudge) * 10.0).round() / 10.0).clamp(1.0, 20.0))
+}
+
+fn triangle_misses(links: [Link]) -> List<F64> {
+  var misses = List<F64>()
+  for group in 0..2.pow(count) {
+    members = List.filled_by(count, antenna => antenna).filter(one => ((group >> one) & 1) == 1)
+    sides = links.filter(link => members.has(link.first) and members.has(link.second))
+    if members.size == 3 and sides.size == 3 {
+      off = miss(sides[0], sides[1..]) else panic("two sides join the third's ends")
+      misses.push(off.picoseconds.abs() / off.deviation)
+    }
+  }
+
+  misses
 }
 
 // ## The misfit

@@ -117,17 +117,7 @@ fn outside_the_best_forest(count: Size, links: [Link]) -> List<Bool> {
 
 // Returns how many of the triangles through each link add up.
 fn closed_triangles(count: Size, links: [Link]) -> List<Int> {
-  var between = List.filled(count, List<Link?>.filled(count, none))
-  for link in links {
-    between[link.first][link.second] = link
-    between[link.second][link.first] = Link {
-      ..link,
-      first: link.second,
-      second: link.first,
-      delay: -link.delay,
-    }
-  }
-
+  between = network.by_ends(count, links)
   links.map(link => {
     var closed = 0
     for third in 0..count {

@@ -150,3 +150,20 @@ test "several gross faults get no good link set aside, and spoil no checked corr
     expect given.delay.abs() <= 0.001  // Disputed links keep a trace of weight.
   }
 }
+
+// Every true delay is 0, so a correction's delay is its error.
+test "with three times the stated noise, 27 antennas are warned, and auto makes them right" {
+  var rng = random.new(each(0..10)), links = samples.all_pairs(0, 27)
+  for edit link in links {
+    link.uncertainty = 100.0
+    link.delay = (300.0 * rng.normal()).round().to_int() else panic("noise is small")
+  }
+
+  (stated, scaled) = (solve_links(links), solve_links(links, :auto))
+  expect scaled.findings().all(found => found.verdict is :accepted)
+  for antenna in 1..27 {
+    expect stated.correction(name(antenna), name(0))?.support == :noisy
+    given = scaled.correction(name(antenna), name(0)) else panic("it's joined")
+    expect given.support is :checked and given.delay.abs() <= 5 * given.uncertainty
+  }
+}

@@ -6,15 +6,18 @@ import ./protocol { Request }
 import ./rejection { Rejection }
 import ./replies
 import ./roster { Caller, Roster }
+import ./scaling { Scale }
 import ./solver { Consensus }
-import ./state { State, database }
+import ./state { Defaults, State, database }
 
 // Returns the reply.
 pub fn run(array: Roster, caller: Caller, request: Request) -> Text {
   // An agent reports only as its own antenna, and only an operator changes anything else.
   claim before report(_, _, own, _, _) { caller is :agent(antenna) and antenna == own }
   claim before measurement.from_report(own, _, _) { caller is :agent(antenna) and antenna == own }
-  claim if caller is :agent(_) { set_reference never called and forget never called }
+  claim if caller is :agent(_) {
+    set_reference never called and set_scale never called and forget never called
+  }
 
   // The store gets just what was asked for, and from someone who may ask.
   claim before State.record(_, id, measured) {
@@ -24,8 +27,12 @@ pub fn run(array: Roster, caller: Caller, request: Request) -> Text {
       and measurement.from_report(own, other, reading) == measured
   }
 
-  claim before State.set_reference(_, id, reference) {
+  claim before State.set_reference(_, id, reference, _) {
     caller is :operator(_) and request == :set_reference(id, reference)
+  }
+
+  claim before State.set_scale(_, id, scale, _) {
+    caller is :operator(_) and request == :set_scale(id, scale)
   }
 
   claim before State.forget(_, id) { caller is :operator(_) and request == :forget(id) }
@@ -33,9 +40,11 @@ pub fn run(array: Roster, caller: Caller, request: Request) -> Text {
   // No write is confirmed without being made.
   claim if succeeds and request is :report(_, _, _) { State.record returned _ }
   claim if succeeds and request is :set_reference(_, _) { State.set_reference returned _ }
+  claim if succeeds and request is :set_scale(_, _) { State.set_scale returned _ }
   claim if succeeds and request is :forget(_) { State.forget returned _ }
   claim if succeeds { saved_state.Database.change never failed }
-  claim if succeeds and request is :report(_, _, _) | :set_reference(_, _) | :forget(_) {
+  claim if succeeds
+      and request is :report(_, _, _) | :set_reference(_, _) | :set_scale(_, _) | :forget(_) {
     saved_state.Database.change returned _
   }
 
@@ -74,7 +83,12 @@ pub fn run(array: Roster, caller: Caller, request: Request) -> Text {
     :set_reference(id, reference) => {
       caller.check_is_operator()
       array.check_has(reference)
-      set_reference(id, reference)
+      set_reference(id, reference, array.defaults)
+      "OK"
+    }
+    :set_scale(id, scale) => {
+      caller.check_is_operator()
+      set_scale(id, scale, array.defaults)
       "OK"
     }
     :forget(id) => {
@@ -98,17 +112,21 @@ fn report(
 ) -> Text {
   array.check_has(other)
   measured = measurement.from_report(own, other, reading) else fail Rejection.same_antenna
-  reference = array.default_reference
+  defaults = array.defaults
   recorded = database.change(rules.no_caller(), (state, _) => {
-    state.open_if_new(id, reference)
+    state.open_if_new(id, defaults)
     state.record(id, measured)
   })
 
   "OK {recorded.name}"
 }
 
-fn set_reference(id: ObservationId, reference: Antenna) {
-  database.change(rules.no_caller(), (state, _) => state.set_reference(id, reference))
+fn set_reference(id: ObservationId, reference: Antenna, defaults: Defaults) {
+  database.change(rules.no_caller(), (state, _) => state.set_reference(id, reference, defaults))
+}
+
+fn set_scale(id: ObservationId, scale: Scale, defaults: Defaults) {
+  database.change(rules.no_caller(), (state, _) => state.set_scale(id, scale, defaults))
 }
 
 fn forget(id: ObservationId) {

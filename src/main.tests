@@ -370,6 +370,55 @@ test "noise counts even where no chain joins it to the reference" {
   })
 }
 
+test "a scale changes the answers and no reading, so setting it back restores them" {
+  with_server(() => {
+    report_delays("b-a 10, c-b 5, c-a 16.2")
+    expect call("c", "CORRECTION 7") == "WARN -15.800 0.983 a disputed"
+    questions = "CORRECTION 7\nANTENNAS 7\nLINKS 7"
+    at_first = call("c", questions)
+
+    expect call("ops", "SCALE 7 1.5") == "OK"
+    expect call("c", "CORRECTION 7") == "WARN -15.800 0.122 a noisy"
+
+    expect call("ops", "SCALE 7 2") == "OK"
+    expect call("c", "CORRECTION 7") == "OK -15.800 0.163 a checked"
+    expect call("c", "LINKS 7").contains("\na b -10.000 0.100 0.400 accepted\n")
+    expect call("b", "REPORT 7 a 10 0.1") == "OK unchanged"
+
+    expect call("ops", "SCALE 7 auto") == "OK"
+    expect call("ops", "SCALE 7 1") == "OK"
+    expect call("c", questions) == at_first
+  })
+}
+
+test "a SCALE that's refused opens nothing" {
+  with_server(() => {
+    for value in "0.9 20.1 1.25 -2 AUTO 0 NaN 1e99 fixed".words() {
+      expect call("ops", "SCALE 7 {value}") == "ERR bad_scale"
+    }
+
+    expect call("b", "SCALE 7 2") == "ERR operators_only"
+    expect call("ops", "SCALE 7\nSCALE x 2") == "ERR bad_arguments\nERR bad_observation"
+    expect call("ops", "OBSERVATIONS") == "OK 0"
+  })
+}
+
+// The last release without scales wrote these, for b's `REPORT 7 a 10 0.1` and for `REFERENCE 8 c`.
+// The log's padding is cut off.
+const store_before_scales = embed "../test/store_before_scales/"
+
+test "an observation that was stored before there were scales has a scale of 1" {
+  with_server(() => {
+    send_sigterm()
+    for (name, contents) in store_before_scales { scenarios.write_file("data/{name}", contents) }
+    start([])
+    expect call("ops", "OBSERVATIONS") == "OK 2\n7 a 1\n8 c 0"
+    expect call("b", "CORRECTION 7") == "WARN -10.000 0.100 a unchecked"
+    expect call("ops", "SCALE 7 2") == "OK"
+    expect call("b", "CORRECTION 7") == "WARN -10.000 0.200 a unchecked"
+  })
+}
+
 // ## Listings
 
 // The true delays behind a are 10 for b, 15 for c and 1 for d. c's measurement against a is wrong.
@@ -563,8 +612,8 @@ test "callers who act at once get the replies of some order, however slow the di
   })
 }
 
-test "whatever fails during a FORGET, a REFERENCE or a REPORT, no correction is stale" {
-  change: Step = each(:forget(:usual), :set_reference(:usual, 0))
+test "whatever fails during a FORGET, a REFERENCE, a SCALE or a REPORT, no correction is stale" {
+  change: Step = each(:forget(:usual), :set_reference(:usual, 0), :set_scale(:usual, :fixed(3)))
   questions: List<Step> = List.filled(3, :correction(:usual, 2))
   with_server(() => {
     var asked = opening()
@@ -576,7 +625,12 @@ test "whatever fails during a FORGET, a REFERENCE or a REPORT, no correction is 
 }
 
 test "a write that the disk holds up or refuses shows in no answer before it's saved" {
-  (caller, request) = each(("b", "REPORT 7 a 20 1"), ("ops", "REFERENCE 7 b"), ("ops", "FORGET 7"))
+  (caller, request) = each(
+    ("b", "REPORT 7 a 20 1"),
+    ("ops", "REFERENCE 7 b"),
+    ("ops", "SCALE 7 2"),
+    ("ops", "FORGET 7"),
+  )
   (fault, reply): (scenarios.DiskFault, Text) = each((:full, "ERR down"), (:slow(2s), "OK"))
   with_server(() => {
     expect call("b", "REPORT 7 a 10 1") == "OK added"
@@ -591,7 +645,7 @@ test "a write that the disk holds up or refuses shows in no answer before it's s
 
     // If the write was refused, this one takes the revision that it would have had.
     set_disk_fault(:ok)
-    expect call("ops", "REFERENCE 7 a") == "OK"
+    expect call("ops", "REFERENCE 7 a\nSCALE 7 1") == "OK\nOK"
     expect call("b", "REPORT 7 a 30 1\nCORRECTION 7").ends_with("\nWARN -30.000 1.000 a unchecked")
   })
 }

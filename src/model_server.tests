@@ -2,6 +2,7 @@
 import ./model { Judged, Line, words }
 import ./network { Link }
 import ./samples { Noise, name }
+import ./scaling { Scale }
 
 // With so few of each, drawn requests often meet.
 pub type Dish = Int where 0 <= it <= 3
@@ -17,6 +18,7 @@ pub type Step =
   | antennas(Id)
   | links(Id)
   | set_reference(Id, Dish)
+  | set_scale(Id, Scale)
   | forget(Id)
   | observations
 
@@ -34,16 +36,27 @@ pub fn Step.request(self) -> (Text, Text) {
     :antennas(id) => ("e", "ANTENNAS {id.number}")
     :links(id) => ("e", "LINKS {id.number}")
     :set_reference(id, reference) => ("ops", "REFERENCE {id.number} {name(reference)}")
+    :set_scale(id, :auto) => ("ops", "SCALE {id.number} auto")
+    :set_scale(id, :fixed(factor)) => ("ops", "SCALE {id.number} {factor}")
     :forget(id) => ("ops", "FORGET {id.number}")
     :observations => ("ops", "OBSERVATIONS")
   }
 }
 
-data Observation { reference: Dish = 0, links: Map<(Int, Int), Link> = Map() }
+data Observation {
+  reference: Dish = 0,
+  scale: Scale = :fixed(1),
+  links: Map<(Int, Int), Link> = Map(),
+}
 
 fn Observation.judged(self) -> List<Judged> {
   @links.values().map(link => Judged { link, verdict: :accepted })
 }
+
+// Four dishes make too few triangles for there to be a choice.
+fn Observation.factor(self) -> F64 { model.factors(@scale, @links.values())[0] }
+
+fn Observation.scaled(self) -> List<Judged> { model.scaled(@judged(), @factor()) }
 
 pub data Server { observations: Map<Id, Observation> = Map() }
 
@@ -56,15 +69,22 @@ pub fn Server.answer(edit self, step: Step) -> List<Line> {
     }
     :correction(id, own) => {
       found = @observations.get(id) else return unknown
-      [model.correction(found.judged(), own, found.reference)]
+      [model.correction(found.scaled(), own, found.reference)]
     }
     :antennas(id) => {
       found = @observations.get(id) else return unknown
-      model.antennas(found.judged(), found.reference)
+      model.antennas(found.scaled(), found.reference)
     }
-    :links(id) => model.links((@observations.get(id) else return unknown).judged(), 1.0)
+    :links(id) => {
+      found = @observations.get(id) else return unknown
+      model.links(found.judged(), found.factor())
+    }
     :set_reference(id, reference) => {
       @observations.get_or_insert(id, Observation {}).reference = reference
+      [words("OK")]
+    }
+    :set_scale(id, scale) => {
+      @observations.get_or_insert(id, Observation {}).scale = scale
       [words("OK")]
     }
     :forget(id) => if @observations.swap_remove(id) is none { unknown } else { [words("OK")] }

@@ -1,6 +1,7 @@
 // Parses a line into a request. README.md lists the commands.
 import ./measurement { Antenna, Delay, Nanoseconds, ObservationId, Reading, Uncertainty }
 import ./rejection { Rejection }
+import ./scaling { Scale }
 
 pub type Request =
   | report(id: ObservationId, other: Antenna, reading: Reading)
@@ -8,6 +9,7 @@ pub type Request =
   | antennas(id: ObservationId)
   | links(id: ObservationId)
   | set_reference(id: ObservationId, reference: Antenna)
+  | set_scale(id: ObservationId, scale: Scale)
   | forget(id: ObservationId)
   | observations
 
@@ -35,10 +37,12 @@ pub fn parse(line: [u8]) -> Request {
     ["ANTENNAS", id] => :antennas(parse_id(id))
     ["LINKS", id] => :links(parse_id(id))
     ["REFERENCE", id, antenna] => :set_reference(parse_id(id), parse_antenna(antenna))
+    ["SCALE", id, scale] => :set_scale(parse_id(id), parse_scale(scale))
     ["FORGET", id] => :forget(parse_id(id))
     ["OBSERVATIONS"] => :observations
     [
-      "REPORT" | "CORRECTION" | "ANTENNAS" | "LINKS" | "REFERENCE" | "FORGET" | "OBSERVATIONS",
+      "REPORT" | "CORRECTION" | "ANTENNAS" | "LINKS" | "REFERENCE" | "SCALE" | "FORGET"
+        | "OBSERVATIONS",
       ..,
     ] => fail Rejection.bad_arguments
     else => fail Rejection.unknown_command
@@ -50,6 +54,8 @@ fn parse_id(word: Str) -> ObservationId {
 }
 
 fn parse_antenna(word: Str) -> Antenna { Antenna.of(word) else fail Rejection.unknown_antenna }
+
+fn parse_scale(word: Str) -> Scale { scaling.parse(word) else fail Rejection.bad_scale }
 
 fn parse_reading(delay: Str, uncertainty: Str) -> Reading {
   Reading {

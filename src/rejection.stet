@@ -5,6 +5,7 @@ pub type Rejection =
   | bad_observation
   | bad_delay
   | bad_uncertainty
+  | bad_scale
   | unknown_observation  // Nothing is stored under that number.
   | unknown_antenna      // The array has no antenna of that name.
   | same_antenna         // An antenna can't be measured against itself.

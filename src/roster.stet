@@ -6,6 +6,7 @@ import server/config
 import ./measurement { Antenna }
 import ./protocol { Hello }
 import ./rejection { Rejection }
+import ./state { Defaults }
 
 // A fit's time grows with the cube of the number of antennas.
 const max_antennas = 256
@@ -29,11 +30,7 @@ pub fn Caller.check_is_operator(self) {
   if self is not :operator(_) { fail Rejection.operators_only }
 }
 
-pub type Roster {
-  pub readonly default_reference: Antenna,
-  agents: config.Tokens,
-  operators: config.Tokens,
-}
+pub type Roster { pub readonly defaults: Defaults, agents: config.Tokens, operators: config.Tokens }
 
 pub fn from_env(reference: Str) -> Roster {
   agents = config.tokens_from_env("ANTENNA_TOKENS")
@@ -60,7 +57,7 @@ pub fn from_env(reference: Str) -> Roster {
     fail config.exit_error(2, "OPERATOR_TOKENS and ANTENNA_TOKENS share a token")
   }
 
-  Roster { default_reference: reference, agents, operators }
+  Roster { defaults: Defaults { reference, scale: :fixed(1) }, agents, operators }
 }
 
 pub fn Roster.check_has(self, antenna: Antenna) {

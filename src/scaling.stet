@@ -12,6 +12,11 @@ const max_miss = 50.0
 
 const min_triangles = 10
 
+pub fn parse(word: Str) -> Scale? {
+  if word == "auto" { return :auto }
+  :fixed(try Factor.of(try Tenths.read(word)))
+}
+
 // The links have their uncertainties as reported.
 pub fn Scale.factor(self, count: Size, links: [Link]) -> Factor {
   match self {

@@ -28,14 +28,15 @@ type Remembered { id: ObservationId, revision: Int, consensus: Consensus, source
   claim @source.has_observation(@id, Observation {
     reference: @consensus.reference,
     revision: @revision,
+    scale: @consensus.solution.scale,
   })
   claim @source.lists_readings(@id, @consensus.solution.measurements)
 
 fn Remembered.new(snapshot: Snapshot) -> Remembered {
   claim result.id == snapshot.id and identical(result.source, snapshot.source)
 
-  Observation { reference, revision } = snapshot.observation
-  solved = Consensus { solution: Frozen.of(Solution(snapshot.measurements, :fixed(1))), reference }
+  Observation { reference, revision, scale } = snapshot.observation
+  solved = Consensus { solution: Frozen.of(Solution(snapshot.measurements, scale)), reference }
   Remembered { id: snapshot.id, revision, consensus: solved, source: snapshot.source }
 }
 

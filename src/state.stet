@@ -3,14 +3,18 @@ import server/saved_state
 import server/store
 import ./measurement { Antenna, Measurement, ObservationId, Reading }
 import ./rejection { Rejection }
+import ./scaling { Scale }
 
 const max_observations = 100_000
 const max_readings = 1_000_000
 
 type PairKey = (ObservationId, Antenna, Antenna)
 
-// `revision` goes up whenever the observation's readings change.
-pub data Observation { reference: Antenna, revision: Int }
+// `revision` goes up whenever the observation's readings or its scale change.
+pub data Observation { reference: Antenna, revision: Int, scale: Scale = :fixed(1) }
+
+// What a new observation starts with.
+pub data Defaults { reference: Antenna, scale: Scale }
 
 pub type State {
   observations: store.Table<ObservationId, Observation> = store.Table(max_rows: max_observations),
@@ -87,20 +91,22 @@ pub fn State.observation(self, id: ObservationId) -> Observation {
   @observations.get(id) else fail Rejection.unknown_observation
 }
 
-// An observation keeps the reference that it was opened with, even if the server's default changes.
-pub fn State.open_if_new(edit self, id: ObservationId, reference: Antenna) {
+// An observation keeps what it was opened with, even if the server's defaults change.
+pub fn State.open_if_new(edit self, id: ObservationId, defaults: Defaults) {
   claim identical(@readings, old @readings) and @keeps_other_observations(old self, id)
   claim if (old @observations).has(id) {
     succeeds and @observations.row(id) == (old @observations).row(id)
   } else {
     succeeds == ((old @observations).size() < old @observations.max_rows)
-      and (fails or @observations.row(id)?.reference == reference)
+      and (fails or @observations.row(id)?.reference == defaults.reference)
+      and (fails or @observations.row(id)?.scale == defaults.scale)
   }
 
   if @observations.has(id) { return }
   if @observations.size() >= @observations.max_rows { fail Rejection.full }
   revision = @new_revision()
-  @observations.insert(id, Observation { reference, revision })
+  Defaults { reference, scale } = defaults
+  @observations.insert(id, Observation { reference, revision, scale })
 }
 
 // All observations share the counter, so one that's forgotten and opened again repeats no revision.
@@ -109,13 +115,35 @@ fn State.new_revision(edit self) -> Int {
   @last_revision
 }
 
-pub fn State.set_reference(edit self, id: ObservationId, reference: Antenna) {
+pub fn State.set_reference(edit self, id: ObservationId, reference: Antenna, defaults: Defaults) {
   claim identical(@readings, old @readings) and @keeps_other_observations(old self, id)
   claim if succeeds { @observations.row(id)?.reference == reference }
   claim if (old @observations).has(id) { succeeds }
+  claim if succeeds {
+    @observations.row(id)?.scale == ((old @observations).row(id)?.scale else defaults.scale)
+  }
 
-  @open_if_new(id, reference)
+  @open_if_new(id, defaults)
   _ = @observations.update(id, observation => { observation.reference = reference })
+}
+
+pub fn State.set_scale(edit self, id: ObservationId, scale: Scale, defaults: Defaults) {
+  claim identical(@readings, old @readings) and @keeps_other_observations(old self, id)
+  claim if succeeds { @observations.row(id)?.scale == scale }
+  claim if (old @observations).has(id) { succeeds }
+  claim if succeeds {
+    @observations.row(id)?.reference
+      == ((old @observations).row(id)?.reference else defaults.reference)
+  }
+
+  @open_if_new(id, defaults)
+  if @observation(id).scale == scale { return }
+
+  revision = @new_revision()
+  _ = @observations.update(id, observation => {
+    observation.scale = scale
+    observation.revision = revision
+  })
 }
 
 pub fn State.forget(edit self, id: ObservationId) {
@@ -147,6 +175,7 @@ pub fn State.record(edit self, id: ObservationId, measured: Measurement) -> Reco
   claim succeeds == ((old @readings).has(pair) or (old @readings).size() < old @readings.max_rows)
 
   claim @observations.row(id)?.reference == (old @observations).row(id)?.reference
+  claim @observations.row(id)?.scale == (old @observations).row(id)?.scale
   claim @keeps_other_observations(old self, id)
 
   key: PairKey = (id, measured.first, measured.second)
@@ -213,11 +242,14 @@ spec fn State.has_counted_revisions(self) -> Bool {
   }
 }
 
-// Each observation has the revision and the readings that it had, or a revision that's new.
+// Each observation has the revision, the scale and the readings that it had, or a revision that's
+// new.
 spec fn State.follows(self, earlier: State) -> Bool {
   @last_revision >= earlier.last_revision and every id: ObservationId {
     if @observations.row(id) is some(now) and now.revision <= earlier.last_revision {
-      earlier.observations.row(id)?.revision == now.revision and @has_same_readings(earlier, id)
+      earlier.observations.row(id)?.revision == now.revision
+        and earlier.observations.row(id)?.scale == now.scale
+        and @has_same_readings(earlier, id)
     }
   }
 }
@@ -235,14 +267,16 @@ pub proof fn following_carries_on(first: State, second: State, third: State) {
   claim third.follows(first)
 }
 
-// If an observation's revision hasn't gone up, none of its readings has changed. That holds even
-// if it was forgotten and opened again.
+// If an observation's revision hasn't gone up, neither its scale nor any of its readings has
+// changed. That holds even if it was forgotten and opened again.
 pub proof fn a_fit_never_outlives_its_readings(earlier: State, later: State, id: ObservationId) {
   require earlier.has_counted_revisions() and later.follows(earlier)
 
   claim if earlier.observations.row(id) is some(fitted)
       and later.observations.row(id) is some(wanted)
       and wanted.revision <= fitted.revision {
-    wanted.revision == fitted.revision and later.has_same_readings(earlier, id)
+    wanted.revision == fitted.revision
+      and wanted.scale == fitted.scale
+      and later.has_same_readings(earlier, id)
   }
 }

@@ -1,6 +1,8 @@
 import server/saved_state { fake_tx, run_rules }
 import ./measurement { Delay }
 
+const defaults = Defaults { reference: "a", scale: :fixed(1) }
+
 type Dish = a | b | c
 
 fn measured(reporter: Antenna, other: Antenna, delay: Delay) -> Measurement {
@@ -10,7 +12,7 @@ fn measured(reporter: Antenna, other: Antenna, delay: Delay) -> Measurement {
 
 test "each pair is kept once, with its latest reading" (reports: List<(Dish, Dish, Delay)>) {
   var state = State {}, latest = Map<(Text, Text), Delay>()
-  state.open_if_new(7, "a")
+  state.open_if_new(7, defaults)
   for (reporter, other, delay) in reports {
     if reporter == other { continue }
     _ = state.record(7, measured(reporter.name, other.name, delay))
@@ -29,7 +31,7 @@ test "each pair is kept once, with its latest reading" (reports: List<(Dish, Dis
 
 test "a full store refuses a new pair, and still lets an old one be mended" {
   var state = State { readings: store.Table(max_rows: 1) }
-  state.open_if_new(7, "a")
+  state.open_if_new(7, defaults)
   expect state.record(7, measured("a", "b", 1)) == :added
   expect state.record(7, measured("a", "c", 1)) fails :full
   expect state.record(7, measured("b", "a", 2)) == :replaced
@@ -37,10 +39,12 @@ test "a full store refuses a new pair, and still lets an old one be mended" {
 
 test "a full store opens no new observation" {
   var state = State { observations: store.Table(max_rows: 1) }
-  state.open_if_new(7, "a")
-  state.open_if_new(7, "b")
-  expect state.open_if_new(8, "a") fails :full
+  state.open_if_new(7, defaults)
+  state.open_if_new(7, Defaults { reference: "b", scale: :auto })
+  expect state.open_if_new(8, defaults) fails :full
+  expect state.set_scale(8, :auto, defaults) fails :full
   expect state.observation(7).reference == "a"
+  expect state.observation(7).scale == :fixed(1)
 }
 
 test "the rules refuse a pair that's spelled backward, or has no observation" {
@@ -50,7 +54,7 @@ test "the rules refuse a pair that's spelled backward, or has no observation" {
     ((8, "a", "b"), "a reading is stored only for an observation that exists"),
   )
   var before = State {}, tx = fake_tx("", Moment.epoch())
-  before.open_if_new(7, "a")
+  before.open_if_new(7, defaults)
   var after = copy before
   after.readings.put(key, Reading { delay: 1, uncertainty: 1 })
   tx.skip_proof()

@@ -1,0 +1,2 @@
+
+2375397098 1697 6 2 1487

@@ -80,6 +80,7 @@ pub fn run(array: Roster, caller: Caller, request: Request) -> Text {
       replies.antennas(solution, reference)
     }
     :links(id) => replies.links(solver.consensus(id).solution)
+    :quality(id) => replies.quality(solver.consensus(id).solution)
     :set_reference(id, reference) => {
       caller.check_is_operator()
       array.check_has(reference)

@@ -61,12 +61,16 @@ test "a line that isn't a command, or is too long, closes the connection" {
 }
 
 test "a reply doesn't wait for a slow request that was sent after it" {
+  (question, answer) = each(
+    ("CORRECTION 7", "OK 0.000 0.000 a reference\n"),
+    ("QUALITY 7", "OK 2 fixed 1.0 0 -\na 1 0 0\nb 1 0 0\n"),
+  )
   with_server(() => {
     expect write_bytes("a", "HELLO {token("a")}\nREPORT 7 b 1 1\n", 1s).bytes()
       == "OK a\nOK added\n"
     set_disk_fault(:slow(2s))
-    reply = write_bytes("a", "CORRECTION 7\nREPORT 8 b 1 1\n", 1s)
-    expect reply.bytes() == "OK 0.000 0.000 a reference\n"
+    reply = write_bytes("a", "{question}\nREPORT 8 b 1 1\n", 1s)
+    expect reply.bytes() == answer
     expect write_bytes("a", "", 10s).bytes() == "OK added\n"
   })
 }
@@ -344,6 +348,8 @@ fn report_delays(readings: Str) {
   for reading in readings.split_text(", ") { report_each(reading[..3], "{reading[4..]} 0.1") }
 }
 
+fn quality_line(id: Int = 7) -> Text { call("ops", "QUALITY {id}").lines()[0] }
+
 // All the pairs of a to e but d-e.
 const nine_noisy_links =
   "a-b 0.3, a-c -0.3, a-d 0.2, a-e -0.2, b-c 0.5, b-d -0.3, b-e 0.1, c-d 0.3, c-e -0.1"
@@ -355,6 +361,63 @@ test "too much noise turns checked into noisy, and leaves the other supports" {
     expect call("b", "CORRECTION 7") == "WARN 0.167 0.068 a noisy"
     expect call("g", "CORRECTION 7") == "WARN -7.000 0.118 a unchecked"
     expect call("a", "CORRECTION 7") == "OK 0.000 0.000 a reference"
+    expect call("b", "QUALITY 7")
+      == "OK 6 fixed 1.0 5 2.58\na 4 0 0\nb 3 0 1\nc 3 0 1\nd 4 0 0\ne 5 0 0\ng 1 0 0"
+  })
+}
+
+test "auto ends the warning and takes the link back, whichever antenna is the reference" {
+  with_server(() => {
+    report_delays("{nine_noisy_links}, d-e 0.2, g-e 7")
+    expect call("ops", "SCALE 7 auto") == "OK"
+    expect quality_line() == "OK 6 auto 2.6 6 1.36"
+    expect call("a", "LINKS 7").count("accepted") == 11
+    expect call("b", "CORRECTION 7") == "OK 0.000 0.164 a checked"
+
+    before = call("ops", "QUALITY 7")
+    expect call("ops", "REFERENCE 7 c\nQUALITY 7") == "OK\n{before}"
+
+    // Nobody has measured i, and a restart makes the server fit again.
+    start([])
+    expect call("ops", "REFERENCE 7 i\nQUALITY 7") == "OK\n{before}"
+  })
+}
+
+test "auto follows the latest readings, and leaves out the triangles that have a fault" {
+  with_server(() => {
+    expect call("ops", "SCALE 7 auto\nQUALITY 7") == "OK\nOK 0 auto 1.0 0 -"
+    expect call("ops", "OBSERVATIONS") == "OK 1\n7 a 0"
+    report_delays(nine_noisy_links)
+    expect quality_line() == "OK 5 auto 1.0 4 2.58"
+    report_delays("d-e 0.2")
+    expect quality_line() == "OK 5 auto 2.6 6 1.36"
+
+    report_delays("a-f 0.1, b-f -0.2, c-f 30, d-f 0.2, e-f -0.1")
+    expect quality_line() == "OK 6 auto 1.7 9 1.79"
+    expect pairs_that_are("faulty") == "c-f"
+    expect call("f", "CORRECTION 7") == "OK 0.017 0.104 a checked"
+  })
+}
+
+test "the factor stops at 20, and may take an uncertainty past 1,000 ns" {
+  with_server(() => {
+    report_each("a-b a-c a-d a-e b-c b-d b-e c-d c-e d-e", "3 0.1")
+    expect call("ops", "SCALE 7 auto") == "OK"
+    expect quality_line() == "OK 5 auto 20.0 6 0.87"
+    expect call("e", "CORRECTION 7") == "OK 4.800 1.265 a checked"
+    report_each("g-a", "0 1000")
+    expect call("g", "CORRECTION 7") == "WARN 0.000 20000.000 a unchecked"
+  })
+}
+
+test "a dead receiver stands out in QUALITY, and isn't taken for noise" {
+  with_server(() => {
+    report_each("a-b a-c a-d a-e b-c b-d b-e c-d c-e d-e", "0 0.1")
+    report_delays("a-f 400, b-f 401, c-f -200, d-f 50, e-f 0")
+    expect call("ops", "REFERENCE 7 f\nSCALE 7 auto") == "OK\nOK"
+    expect call("a", "CORRECTION 7") == "WARN -400.495 600.496 f disputed"
+    expect call("a", "QUALITY 7")
+      == "OK 6 auto 1.0 6 0.00\na 4 1 0\nb 4 1 0\nc 4 1 0\nd 4 1 0\ne 4 1 0\nf 0 5 0"
   })
 }
 
@@ -362,10 +425,12 @@ test "noise counts even where no chain joins it to the reference" {
   with_server(() => {
     report_delays("a-b 0, a-c 0, b-c 0, g-h 0, g-i 0, h-i 0.84")
     expect call("a", "LINKS 7").count("accepted") == 6
+    expect quality_line() == "OK 6 fixed 1.0 2 3.43"
     expect call("b", "CORRECTION 7") == "WARN 0.000 0.082 a noisy"
     expect call("g", "CORRECTION 7") == "NONE a"
 
     expect call("h", "REPORT 7 i 0.75 0.1") == "OK replaced"
+    expect quality_line() == "OK 6 fixed 1.0 2 3.06"
     expect call("b", "CORRECTION 7") == "OK 0.000 0.082 a checked"
   })
 }
@@ -374,11 +439,13 @@ test "a scale changes the answers and no reading, so setting it back restores th
   with_server(() => {
     report_delays("b-a 10, c-b 5, c-a 16.2")
     expect call("c", "CORRECTION 7") == "WARN -15.800 0.983 a disputed"
-    questions = "CORRECTION 7\nANTENNAS 7\nLINKS 7"
+    expect call("c", "QUALITY 7") == "OK 3 fixed 1.0 0 -\na 0 2 0\nb 0 2 0\nc 0 2 0"
+    questions = "CORRECTION 7\nANTENNAS 7\nLINKS 7\nQUALITY 7"
     at_first = call("c", questions)
 
     expect call("ops", "SCALE 7 1.5") == "OK"
     expect call("c", "CORRECTION 7") == "WARN -15.800 0.122 a noisy"
+    expect quality_line() == "OK 3 fixed 1.5 1 4.62"
 
     expect call("ops", "SCALE 7 2") == "OK"
     expect call("c", "CORRECTION 7") == "OK -15.800 0.163 a checked"
@@ -386,6 +453,8 @@ test "a scale changes the answers and no reading, so setting it back restores th
     expect call("b", "REPORT 7 a 10 0.1") == "OK unchanged"
 
     expect call("ops", "SCALE 7 auto") == "OK"
+    expect quality_line() == "OK 3 auto 1.0 0 -"
+
     expect call("ops", "SCALE 7 1") == "OK"
     expect call("c", questions) == at_first
   })
@@ -400,6 +469,8 @@ test "a SCALE that's refused opens nothing" {
     expect call("b", "SCALE 7 2") == "ERR operators_only"
     expect call("ops", "SCALE 7\nSCALE x 2") == "ERR bad_arguments\nERR bad_observation"
     expect call("ops", "OBSERVATIONS") == "OK 0"
+    expect call("b", "QUALITY\nQUALITY x\nQUALITY 7")
+      == "ERR bad_arguments\nERR bad_observation\nERR unknown_observation"
   })
 }
 
@@ -548,6 +619,7 @@ test "each reply is the model's, and a power failure loses nothing" (before: Ste
       expect model.says(ask(:observations), server.answer(:observations))
       for id in Id.all {
         expect model.says(ask(:links(id)), server.answer(:links(id)))
+        expect model.says(ask(:quality(id)), server.answer(:quality(id)))
       }
     }
   })
@@ -593,7 +665,7 @@ fn opening() -> List<Asked> {
 }
 
 fn closing() -> List<Asked> {
-  at_once([Id.all.flat_map(id => [Step.antennas(id), :links(id)]) + [:observations]])
+  at_once([Id.all.flat_map(id => [Step.antennas(id), :links(id), :quality(id)]) + [:observations]])
 }
 
 type FewSteps = List<Step> where it.size <= 3

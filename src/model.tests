@@ -274,6 +274,28 @@ pub fn links(judged: [Judged], factor: F64) -> List<Line> {
   [words("OK {lines.size}")] + lines
 }
 
+// Each link has to have its uncertainty as reported.
+pub fn quality(judged: [Judged], scale: Scale, factor: F64) -> List<Line> {
+  var lines = List<Line>()
+  for antenna in 0..count {
+    own = judged.filter(one => [one.link.first, one.link.second].has(antenna))
+    disputed = own.count(one => one.verdict is :disputed(_))
+    faulty = own.count(one => one.verdict is :faulty)
+    if not own.is_empty() {
+      lines.push(words("{name(antenna)} {own.size - disputed - faulty} {disputed} {faulty}"))
+    }
+  }
+
+  accepted = scaled(judged, factor).filter(one => one.verdict is :accepted).map(one => one.link)
+  figure: Word = match misfit(accepted) {
+    some(found) => :one_of([(found - 1e-6).abs().to_fixed(2), (found + 1e-6).to_fixed(2)])
+    none => :exactly("-")
+  }
+
+  mode = if scale is :auto { "auto" } else { "fixed" }
+  [words("OK {lines.size} {mode} {factor.to_fixed(1)} {loops(accepted)}") + [figure]] + lines
+}
+
 pub fn nanoseconds(picoseconds: F64) -> Text { (picoseconds / 1_000.0).to_fixed(3) }
 
 pub fn says(reply: Str, expected: [Line]) -> Bool {

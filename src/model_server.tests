@@ -17,6 +17,7 @@ pub type Step =
   | correction(Id, own: Dish)
   | antennas(Id)
   | links(Id)
+  | quality(Id)
   | set_reference(Id, Dish)
   | set_scale(Id, Scale)
   | forget(Id)
@@ -35,6 +36,7 @@ pub fn Step.request(self) -> (Text, Text) {
     :correction(id, own) => (name(own), "CORRECTION {id.number}")
     :antennas(id) => ("e", "ANTENNAS {id.number}")
     :links(id) => ("e", "LINKS {id.number}")
+    :quality(id) => ("e", "QUALITY {id.number}")
     :set_reference(id, reference) => ("ops", "REFERENCE {id.number} {name(reference)}")
     :set_scale(id, :auto) => ("ops", "SCALE {id.number} auto")
     :set_scale(id, :fixed(factor)) => ("ops", "SCALE {id.number} {factor}")
@@ -78,6 +80,10 @@ pub fn Server.answer(edit self, step: Step) -> List<Line> {
     :links(id) => {
       found = @observations.get(id) else return unknown
       model.links(found.judged(), found.factor())
+    }
+    :quality(id) => {
+      found = @observations.get(id) else return unknown
+      model.quality(found.judged(), found.scale, found.factor())
     }
     :set_reference(id, reference) => {
       @observations.get_or_insert(id, Observation {}).reference = reference

@@ -8,13 +8,14 @@ pub type Request =
   | correction(id: ObservationId)
   | antennas(id: ObservationId)
   | links(id: ObservationId)
+  | quality(id: ObservationId)
   | set_reference(id: ObservationId, reference: Antenna)
   | set_scale(id: ObservationId, scale: Scale)
   | forget(id: ObservationId)
   | observations
 
 pub fn Request.is_question(self) -> Bool {
-  self is :correction(_) | :antennas(_) | :links(_) | :observations
+  self is :correction(_) | :antennas(_) | :links(_) | :quality(_) | :observations
 }
 
 // A connection's first line.
@@ -36,12 +37,13 @@ pub fn parse(line: [u8]) -> Request {
     ["CORRECTION", id] => :correction(parse_id(id))
     ["ANTENNAS", id] => :antennas(parse_id(id))
     ["LINKS", id] => :links(parse_id(id))
+    ["QUALITY", id] => :quality(parse_id(id))
     ["REFERENCE", id, antenna] => :set_reference(parse_id(id), parse_antenna(antenna))
     ["SCALE", id, scale] => :set_scale(parse_id(id), parse_scale(scale))
     ["FORGET", id] => :forget(parse_id(id))
     ["OBSERVATIONS"] => :observations
     [
-      "REPORT" | "CORRECTION" | "ANTENNAS" | "LINKS" | "REFERENCE" | "SCALE" | "FORGET"
+      "REPORT" | "CORRECTION" | "ANTENNAS" | "LINKS" | "QUALITY" | "REFERENCE" | "SCALE" | "FORGET"
         | "OBSERVATIONS",
       ..,
     ] => fail Rejection.bad_arguments

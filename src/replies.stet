@@ -1,5 +1,6 @@
 // Writes results as the protocol's lines.
 import ./measurement { Antenna, Measurement }
+import ./scaling { Scale }
 import ./solution { Correction, Finding, Solution, Support }
 import ./state { Summary }
 import ./verdicts { Verdict }
@@ -63,12 +64,43 @@ table verdict_word(verdict: Verdict) -> Str {
   :faulty      => "faulty"
 }
 
+pub fn quality(solved: Solution) -> Text {
+  var counts = Map<Antenna, LinkCounts>()
+  for finding in solved.findings() {
+    counts.get_or_insert(finding.measured.first, LinkCounts {}).add(finding.verdict)
+    counts.get_or_insert(finding.measured.second, LinkCounts {}).add(finding.verdict)
+  }
+
+  lines = counts.entry_list().sorted_by(entry => entry.key).map(entry => {
+    LinkCounts { accepted, disputed, faulty } = entry.value
+    "{entry.key} {accepted} {disputed} {faulty}"
+  })
+
+  misfit = solved.scatter.misfit.map(figure => figure.to_fixed(2)) else "-"
+  listing(lines, " {mode_word(solved.scale)} {solved.factor} {solved.scatter.loops} {misfit}")
+}
+
+data LinkCounts { accepted: Int = 0, disputed: Int = 0, faulty: Int = 0 }
+
+fn LinkCounts.add(edit self, verdict: Verdict) {
+  match verdict {
+    :accepted => @accepted += 1
+    :disputed(_) => @disputed += 1
+    :faulty => @faulty += 1
+  }
+}
+
+table mode_word(scale: Scale) -> Str {
+  :fixed(_) => "fixed"
+  :auto     => "auto"
+}
+
 pub fn observations(summaries: [Summary]) -> Text {
   listing(summaries.map(one => "{one.id} {one.reference} {one.pairs}"))
 }
 
-fn listing(lines: [Text]) -> Text {
-  var text = "OK {lines.size}"
+fn listing(lines: [Text], after_count: Str = "") -> Text {
+  var text = "OK {lines.size}{after_count}"
   for line in lines { text.add("\n{line}") }
   text
 }

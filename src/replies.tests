@@ -4,7 +4,6 @@ import ./measurement { Nanoseconds, Reading }
 import ./model { Judged }
 import ./network { Link }
 import ./samples { Fault, Night, Node, are_joined, name }
-import ./scaling { Scale }
 
 fn solve(measured: [Link], scale: Scale) -> Solution {
   measurements = measured.map(link => {
@@ -25,6 +24,7 @@ fn expect_replies(judged: [Judged], reference: Node, scale: Scale = :fixed(1)) {
   scaled = model.scaled(judged, factor)
   expect model.says(antennas(solved, name(reference)), model.antennas(scaled, reference))
   expect model.says(links(solved), model.links(judged, factor))
+  expect model.says(quality(solved), model.quality(judged, scale, factor))
 }
 
 test "with noise alone, every link is accepted and fitted" (night: Night, reference: Node) {

@@ -18,6 +18,7 @@ claim never uses saved_state.Database.change except [commands.run]
 data Options is cli.Cli {
   listen: net.Address,  // where agents connect
   reference: Text,      // the antenna that a new observation lines up with
+  scale: Text = "1",    // a new observation's scale: auto, or 1 to 20 in steps of 0.1
   data: cli.File?,      // the folder that holds the measurements (data by default)
 }
 
@@ -36,7 +37,7 @@ fn serve(address: net.Address, array: Roster) {
 fn main() {
   system.private_file_modes()  // so that this machine's other users can't read what it saves
   options = cli.read<Options>("delay-consensus")
-  array = roster.from_env(options.reference)
+  array = roster.from_env(options.reference, options.scale)
   folder: Path = options.data?.path() else "data"
   with saved_state.Store = database.open_in(folder), Solutions = solver.Memory() {
     database.upkeep().run(() => serve(options.listen, array))

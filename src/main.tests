@@ -474,6 +474,29 @@ test "a SCALE that's refused opens nothing" {
   })
 }
 
+fn start_with_scale(scale: Str) {
+  start(["--listen", "127.0.0.1:8090", "--reference", "a", "--scale", scale])
+}
+
+test "a scale survives a power failure, and another default affects only new observations" {
+  with_server(() => {
+    expect call("ops", "SCALE 1 2.50") == "OK"
+    expect call("b", "REPORT 2 a 1 1") == "OK added"
+    power_loss()
+    start_with_scale("auto")
+
+    expect call("b", "REPORT 2 a 2 1\nREPORT 3 a 1 1") == "OK replaced\nOK added"
+    expect call("ops", "REFERENCE 1 b\nREFERENCE 4 b") == "OK\nOK"
+    expect quality_line(1) == "OK 0 fixed 2.5 0 -"
+    expect quality_line(2) == "OK 2 fixed 1.0 0 -"
+    expect quality_line(3) == "OK 2 auto 1.0 0 -"
+    expect quality_line(4) == "OK 0 auto 1.0 0 -"
+
+    expect call("ops", "FORGET 1\nREFERENCE 1 a") == "OK\nOK"
+    expect quality_line(1) == "OK 0 auto 1.0 0 -"
+  })
+}
+
 // The last release without scales wrote these, for b's `REPORT 7 a 10 0.1` and for `REFERENCE 8 c`.
 // The log's padding is cut off.
 const store_before_scales = embed "../test/store_before_scales/"
@@ -482,7 +505,8 @@ test "an observation that was stored before there were scales has a scale of 1" 
   with_server(() => {
     send_sigterm()
     for (name, contents) in store_before_scales { scenarios.write_file("data/{name}", contents) }
-    start([])
+    start_with_scale("auto")
+    expect quality_line() == "OK 2 fixed 1.0 0 -"
     expect call("ops", "OBSERVATIONS") == "OK 2\n7 a 1\n8 c 0"
     expect call("b", "CORRECTION 7") == "WARN -10.000 0.100 a unchecked"
     expect call("ops", "SCALE 7 2") == "OK"
@@ -740,6 +764,16 @@ test "the server doesn't start if an agent's token is also an operator's" {
     send_sigterm()
     since = checkpoint()
     start(["OPERATOR_TOKENS=ops:{token("b")}"])
+    expect since.exit_codes() == [2]
+  })
+}
+
+test "the server doesn't start with a bad scale" {
+  scale = each("0.9", "20.1", "1.25", "-2", "AUTO")
+  with_server(() => {
+    send_sigterm()
+    since = checkpoint()
+    start_with_scale(scale)
     expect since.exit_codes() == [2]
   })
 }

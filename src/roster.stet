@@ -6,6 +6,7 @@ import server/config
 import ./measurement { Antenna }
 import ./protocol { Hello }
 import ./rejection { Rejection }
+import ./scaling
 import ./state { Defaults }
 
 // A fit's time grows with the cube of the number of antennas.
@@ -32,7 +33,7 @@ pub fn Caller.check_is_operator(self) {
 
 pub type Roster { pub readonly defaults: Defaults, agents: config.Tokens, operators: config.Tokens }
 
-pub fn from_env(reference: Str) -> Roster {
+pub fn from_env(reference: Str, scale_word: Str) -> Roster {
   agents = config.tokens_from_env("ANTENNA_TOKENS")
   names = Set.of(agents.names())
   if names.size > max_antennas {
@@ -47,6 +48,9 @@ pub fn from_env(reference: Str) -> Roster {
     fail config.exit_error(2, "--reference isn't one of the antennas in ANTENNA_TOKENS")
   }
 
+  scale = scaling.parse(scale_word)
+    else fail config.exit_error(2, "--scale isn't auto, or 1 to 20 in steps of 0.1")
+
   operators = if settings.has("OPERATOR_TOKENS") {
     config.tokens_from_env("OPERATOR_TOKENS")
   } else {
@@ -57,7 +61,7 @@ pub fn from_env(reference: Str) -> Roster {
     fail config.exit_error(2, "OPERATOR_TOKENS and ANTENNA_TOKENS share a token")
   }
 
-  Roster { defaults: Defaults { reference, scale: :fixed(1) }, agents, operators }
+  Roster { defaults: Defaults { reference, scale }, agents, operators }
 }
 
 pub fn Roster.check_has(self, antenna: Antenna) {

@@ -67,12 +67,12 @@ def usual_uncertainty(pair):
     return rng.choice([0.05, 0.1, 0.3])
 
 
-def report_pairs(agents, observation, faults, uncertainty_of=usual_uncertainty):
-    """Reports every pair, with noise and its fault."""
+def report_pairs(agents, observation, faults, uncertainty_of=usual_uncertainty, noise=1):
+    """Reports every pair, with `noise` times the noise that it states, and its fault."""
     requests = {name: [] for name in NAMES}
     for first, second in PAIRS:
         uncertainty = uncertainty_of((first, second))
-        error = rng.gauss(0, uncertainty) + faults.get((first, second), 0)
+        error = rng.gauss(0, noise * uncertainty) + faults.get((first, second), 0)
         delay = TRUTH[first] - TRUTH[second] + error
         requests[first].append(f"REPORT {observation} {second} {delay:.3f} {uncertainty}")
 

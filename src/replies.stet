@@ -65,29 +65,12 @@ table verdict_word(verdict: Verdict) -> Str {
 }
 
 pub fn quality(solved: Solution) -> Text {
-  var counts = Map<Antenna, LinkCounts>()
-  for finding in solved.findings() {
-    counts.get_or_insert(finding.measured.first, LinkCounts {}).add(finding.verdict)
-    counts.get_or_insert(finding.measured.second, LinkCounts {}).add(finding.verdict)
-  }
-
-  lines = counts.entry_list().sorted_by(entry => entry.key).map(entry => {
-    LinkCounts { accepted, disputed, faulty } = entry.value
-    "{entry.key} {accepted} {disputed} {faulty}"
-  })
+  lines = solved.link_counts()
+    .sorted_by(one => one.antenna)
+    .map(one => { "{one.antenna} {one.accepted} {one.disputed} {one.faulty}" })
 
   misfit = solved.scatter.misfit.map(figure => figure.to_fixed(2)) else "-"
   listing(lines, " {mode_word(solved.scale)} {solved.factor} {solved.scatter.loops} {misfit}")
-}
-
-data LinkCounts { accepted: Int = 0, disputed: Int = 0, faulty: Int = 0 }
-
-fn LinkCounts.add(edit self, verdict: Verdict) {
-  match verdict {
-    :accepted => @accepted += 1
-    :disputed(_) => @disputed += 1
-    :faulty => @faulty += 1
-  }
 }
 
 table mode_word(scale: Scale) -> Str {

@@ -24,6 +24,9 @@ pub data Correction { delay: Nanoseconds, uncertainty: Nanoseconds, support: Sup
 // `residual` is the measured delay, less the fitted one.
 pub data Finding { measured: Measurement, residual: Nanoseconds, verdict: Verdict }
 
+// How many of an antenna's links have each verdict.
+pub data LinkCounts { antenna: Antenna, accepted: Int = 0, disputed: Int = 0, faulty: Int = 0 }
+
 // `links` and `verdicts` run parallel to `measurements`, `worst_disputes` goes by the labels in
 // `chains`, and the other lists go by antenna number. Only `measurements` has the uncertainties as
 // reported: all the rest goes by the scaled ones in `links`.
@@ -245,6 +248,22 @@ pub fn Solution.findings(self) -> List<Finding> {
     residual: residual(@links[at], @fitted),
     verdict: @verdicts[at],
   })
+}
+
+// There's one for each antenna that has been measured.
+pub fn Solution.link_counts(self) -> List<LinkCounts> {
+  var counts = @antennas().map(antenna => LinkCounts { antenna })
+  for at, link in @links {
+    for end in [link.first, link.second] {
+      match @verdicts[at] {
+        :accepted => counts[end].accepted += 1
+        :disputed(_) => counts[end].disputed += 1
+        :faulty => counts[end].faulty += 1
+      }
+    }
+  }
+
+  counts
 }
 
 fn residual(link: Link, fitted: Fit) -> Nanoseconds { from_picoseconds(fitted.residual(link)) }

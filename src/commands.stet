@@ -57,6 +57,13 @@ pub fn run(array: Roster, caller: Caller, request: Request) -> Text {
     }
   }
 
+  // QUALITY's reply is made from the solution alone, which knows no reference.
+  claim if succeeds and request is :quality(id) {
+    any solver.consensus(asked) returned found {
+      asked == id and result == replies.quality(found.solution)
+    }
+  }
+
   // An operator always gets the list of what's stored, without a fit, and an agent never does.
   claim if request is :observations {
     succeeds == (caller is :operator(_)) and solver.consensus never called

@@ -59,6 +59,7 @@ pub type Solution {
   claim @accepted_loops.size == @numbers.size
     and network.labels_loops(accepted_among(@links, @verdicts), @accepted_loops)
   claim identical(@cross_check, CrossCheck(accepted_among(@links, @verdicts), @accepted_loops))
+  claim identical(@scatter, scatter_of(accepted_among(@links, @verdicts), @accepted_chains))
 
 pub fn Solution.new(take measurements: List<Measurement>, scale: Scale) -> Solution {
   claim result.measurements == old measurements and result.scale == scale
@@ -90,6 +91,10 @@ pub fn Solution.new(take measurements: List<Measurement>, scale: Scale) -> Solut
     links,
     fitted,
   }
+}
+
+spec fn scatter_of(links: [Link], chains: [Int]) -> Scatter {
+  Scatter(links, Fit(chains.size, links), chains)
 }
 
 // Numbers the antennas, and makes a link of each measurement.
@@ -203,6 +208,7 @@ pub fn Solution.correction(self, antenna: Antenna, reference: Antenna) -> Correc
     @numbers.get(antenna) is some(from)
       and @numbers.get(reference) is some(to)
       and @cross_check.passes(from, to)
+      and (result?.support == :noisy) == @scatter.is_noisy()
   }
 
   // The delay comes from the fit alone, which has no faulty link in it.

@@ -31,6 +31,11 @@ type Remembered { id: ObservationId, revision: Int, consensus: Consensus, source
     scale: @consensus.solution.scale,
   })
   claim @source.lists_readings(@id, @consensus.solution.measurements)
+  claim depends_only_on_readings_and_scale(@consensus.solution)
+
+spec fn depends_only_on_readings_and_scale(solved: Solution) -> Bool {
+  identical(solved, Solution(solved.measurements, solved.scale))
+}
 
 fn Remembered.new(snapshot: Snapshot) -> Remembered {
   claim result.id == snapshot.id and identical(result.source, snapshot.source)

@@ -43,14 +43,16 @@ pub proof fn no_cross_check_means_a_warning(
 }
 
 // The limit is written out here, so that a slip in the code's can't hide.
-pub proof fn too_much_noise_means_no_ok(solved: Solution, antenna: Antenna, reference: Antenna) {
-  claim if solved.scatter.misfit is some(misfit)
-      and misfit > 1.5
-      and misfit > 1.0 + 3.0 / F64(solved.scatter.loops).sqrt()
-      and antenna != reference
-      and solved.correction(antenna, reference) returns found {
+pub proof fn noise_means_a_warning(solved: Solution, antenna: Antenna, reference: Antenna) {
+  claim if antenna != reference and solved.correction(antenna, reference) returns found {
     reply = correction(found, reference)
-    reply.starts_with("WARN ") or reply.starts_with("NONE ")
+    if solved.scatter.misfit is some(misfit)
+        and misfit > 1.5
+        and misfit > 1.0 + 3.0 / F64(solved.scatter.loops).sqrt() {
+      reply.starts_with("WARN ") or reply.starts_with("NONE ")
+    } else {
+      found?.support != :noisy
+    }
   }
 }
 

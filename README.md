@@ -1,11 +1,11 @@
 # Antenna Delay Consensus
-A TCP server that turns pairwise timing measurements into one correction for each antenna of a radio telescope. It checks that the delays cancel around loops, sets aside the links that are clearly at fault, fits the rest by weighted least squares, and warns where a correction has no cross-check.
+A TCP server that turns pairwise timing measurements into one correction for each antenna of a radio telescope. It checks that the delays cancel around loops, sets aside the links that are clearly at fault, fits the rest by weighted least squares, and warns where a correction has no cross-check or the links are noisier than they say.
 
 ## Running it
 Build it with `stet build`, and give each antenna's agent a token. Real tokens should be random.
 
 ```sh
-export ANTENNA_TOKENS=a:demo-token-for-a,b:demo-token-for-b,c:demo-token-for-c,d:demo-token-for-d
+export ANTENNA_TOKENS=a:demo-token-for-a,b:demo-token-for-b,c:demo-token-for-c,d:demo-token-for-d,e:demo-token-for-e
 export OPERATOR_TOKENS=ops:demo-token-for-ops   # optional
 tmp/main --listen 127.0.0.1:7400 --reference a --data data
 ```
@@ -32,6 +32,30 @@ ask c 'CORRECTION 7'         # OK -15.000 0.100 a checked
 
 There's no encryption, so keep it on the array's own network.
 
+## When uncertainties are understated
+An array's real noise is often several times what its agents report. Good links are then set aside, and corrections come back `noisy`. An operator can scale the observation's uncertainties to suit:
+
+```bash
+ask a 'REPORT 8 b 0.3 0.1';  ask a 'REPORT 8 c -0.3 0.1'; ask a 'REPORT 8 d 0.2 0.1'
+ask a 'REPORT 8 e -0.2 0.1'; ask b 'REPORT 8 c 0.5 0.1';  ask b 'REPORT 8 d -0.3 0.1'
+ask b 'REPORT 8 e 0.1 0.1';  ask c 'REPORT 8 d 0.3 0.1';  ask c 'REPORT 8 e -0.1 0.1'
+ask d 'REPORT 8 e 0.2 0.1'
+ask b 'CORRECTION 8'         # WARN 0.167 0.068 a noisy
+
+# Like ask, this prints only a reply's first line. QUALITY's ends with the misfit, which should be about 1.
+ops() ( exec 3<>/dev/tcp/127.0.0.1/7400; printf 'HELLO OPERATOR demo-token-for-ops\n%s\n' "$1" >&3; sed -n '2{p;q;}' <&3 )
+ops 'QUALITY 8'              # OK 5 fixed 1.0 5 2.58
+ops 'SCALE 8 auto'           # OK
+ops 'QUALITY 8'              # OK 5 auto 2.6 6 1.36
+ask b 'CORRECTION 8'         # OK 0.000 0.164 a checked
+```
+
+**The scale** is `auto`, or a fixed factor from 1 to 20 in steps of 0.1. Verdicts, residuals and corrections are worked out as if every uncertainty had been multiplied by the factor. No reading changes, so setting the scale back restores every answer. `--scale` gives new observations theirs, and is 1 by default.
+
+**`auto`** takes the factor from the latest readings, whatever their verdicts. A triangle's miss is what its three delays fail to cancel by, over the root of the sum of their squared uncertainties, as reported. Misses over 50 are faults, and are left out. The factor is 1.5 times the median of the rest (the lower of two middle ones), rounded to a tenth and kept within 1 to 20. If fewer than ten remain, it's 1.
+
+**The misfit** covers the whole observation, joined to the reference or not. It's the root of the sum of (residual / scaled uncertainty)² / `loops`, in a fit of the accepted links alone, where `loops` counts their independent loops. With no loops there's none. It's over its limit if it exceeds both 1.5 and 1 + 3/√`loops`.
+
 ## The protocol
 A request is one line of words. Times are in nanoseconds, with up to three decimals, and an uncertainty is one standard deviation. `obs` is an observation's number. A connection begins with `HELLO token` or `HELLO OPERATOR token`, which gets `OK name`.
 
@@ -40,8 +64,10 @@ A request is one line of words. Times are in nanoseconds, with up to three decim
 | `REPORT obs other delay uncertainty` | an agent | My signal arrives `delay` later than `other`'s. This replaces the pair's earlier report, from either end. | `OK added`, `OK replaced` or `OK unchanged`, once it's on disk |
 | `CORRECTION obs` | an agent | What delay should I add, to line up with the reference? | `OK` or `WARN`, and then `delay uncertainty reference support`. With no chain to the reference, `NONE reference` |
 | `ANTENNAS obs` | anyone | List the corrections. | `OK n`, and n lines of a name and its reply to CORRECTION |
-| `LINKS obs` | anyone | List the pairs. | `OK n`, and n lines of `first second delay uncertainty residual verdict` |
+| `LINKS obs` | anyone | List the pairs. | `OK n`, and n lines of `first second delay uncertainty residual verdict`. The uncertainty is as reported |
+| `QUALITY obs` | anyone | Show how well the links agree, and whose are bad. | `OK n mode factor loops misfit`, and n lines of `name accepted disputed faulty`, which count each measured antenna's links. The mode is `fixed` or `auto`, and the misfit is `-` if there's none |
 | `REFERENCE obs antenna` | an operator | Use this reference in place of `--reference`. | `OK` |
+| `SCALE obs value` | an operator | Use this scale in place of `--scale`. | `OK`, once it's on disk |
 | `OBSERVATIONS` | an operator | List what's stored, without waiting for any fit. | `OK n`, and n lines of `obs reference pairs`, in rising order of number. `pairs` counts the stored pairs, whatever their verdicts |
 | `FORGET obs` | an operator | Delete the observation. | `OK` |
 
@@ -55,6 +81,7 @@ A request is one line of words. Times are in nanoseconds, with up to three decim
 |-|-|-|
 | `reference` | `OK` | is the reference. |
 | `checked` | `OK` | has two chains of accepted links to the reference, which share no link. Whichever one accepted link is left out, the rest give it an uncertainty at most 10 times what they all do. |
+| `noisy` | `WARN` | would be `checked`, but the observation's misfit is over its limit. |
 | `unchecked` | `WARN` | depends on a link that no loop of accepted links checks, or that only far coarser ones do. |
 | `disputed` | `WARN` | depends on disputed links. |
 
@@ -65,11 +92,15 @@ A `disputed` correction's uncertainty is the larger of the fit's own and the lar
 A refusal is `ERR word`, and changes nothing. [src/rejection.stet](src/rejection.stet) lists the words. After `ERR down` or no reply, a write may or may not have been saved, and can be sent again. The server closes the connection after `ERR hello_first`, `ERR denied`, `ERR unknown_command` and `ERR too_long`, and turns a connection away with `ERR busy` when it has no room.
 
 ## Limits
-**Sizes:** 256 antennas, delays within ±1 s, uncertainties from 0.001 to 1,000 ns, and lines of 1,024 bytes. The store holds 100,000 observations and a million pairs in all, and then answers `ERR full` until some are forgotten. There's no quota or expiry, so one agent can fill it, and an operator then finds what to forget by OBSERVATIONS. All 32,640 pairs of the largest array are fitted in about half a second if 1,500 are faulty, and in 10 to 20 seconds if all are noise.
+**Sizes:** 256 antennas, delays within ±1 s, uncertainties from 0.001 to 1,000 ns, and lines of 1,024 bytes. The store holds 100,000 observations and a million pairs in all, and then answers `ERR full` until some are forgotten. There's no quota or expiry, so one agent can fill it, and an operator then finds what to forget by OBSERVATIONS. All 32,640 pairs of the largest array are fitted in about half a second if 1,500 are faulty, and in 10 to 20 seconds if all are noise. With 1,500 faults and five times the stated noise, they take about five seconds at scale 1, and under a second with `auto`.
 
 **The vote** weighs one shift of one group of antennas at a time, and doesn't try every explanation. So in a sparse array whose faults are equal or add up, a good link can be set aside with no warning, and clear faults can stay in dispute. In these examples a is the reference, every true delay is 0, and uncertainties are 0.1 unless given.
 - a-f and c-e read -30, b-c reads 30 with an uncertainty of 0.05, and a-c, a-d, a-e, a-g, b-e, b-g, c-f, d-e and e-f read 0. The good link a-c is set aside, and c gets `OK 30.000 0.092 a checked`.
 - a-c and b-e read -30, d-g reads 30, and a-b, a-d, a-e, b-f, b-g, c-f, c-g, d-e, d-f and e-f read 0. No other three faults would explain that, yet those three stay in dispute, with four good links.
+
+**Scales and the warning.** `auto` needs triangles, so a ring or a square grid stays at 1 however noisy it is, and needs a fixed factor. It can also take moderate faults for noise, above all in a small array, and then accepts them. The misfit counts only accepted links, so it understates heavy noise, and noise so great that few links are accepted can escape the warning.
+
+**Going back** to a release without scales takes a backup of the data, since it can't read what this one writes.
 
 **Callers** who have signed in are trusted to read their replies, and can slow the others if they don't.
 
@@ -81,19 +112,22 @@ The numbers are those of the rules in [NOTES.md](NOTES.md). The proofs hold for 
 | 1. A pair counts once | Either end's report makes the same measurement. Storing it replaces that pair's reading, and no other. A fit is made from each of the observation's stored readings once, and from nothing else. | Whether the reply says `added`, `replaced` or `unchanged`. |
 | 2. A correction takes a chain | An antenna gets a correction exactly when it's the reference, or a chain of those readings joins it to the reference. Otherwise its reply to CORRECTION begins with `NONE`. | That setting links aside never cuts an antenna off, which is also checked at run time. |
 | 3. The reference doesn't matter | In one fit, two antennas' corrections differ by exactly the same amount under any reference that gives both of them one. Setting the reference changes no reading, and no other observation. | That an answer uses the observation's current reference, and that fitting again gives the same result. |
-| 4. Faults are set aside | The fit that gives the corrections' delays has each accepted link as it was measured, each disputed link widened, and no faulty link. A link is faulty only if it's over five standard deviations from a fit of other links, which has every accepted link and no faulty one. | That faults are found, that a faulty link was outvoted, which links are disputed and by how much, and the arithmetic of both fits. |
-| 5. No cross-check means a warning | `checked` means two chains of accepted links to the reference, which share no link, and that the test of the tenfold limit was run on the accepted links and passed. Any other correction but the reference's own begins with `WARN` in the reply to CORRECTION. It's `disputed` exactly when no chain of accepted links reaches the reference. | The arithmetic of the tenfold limit, that meeting both conditions is enough for `checked`, and that the loops of accepted links close. |
+| 4. Faults are set aside | The fit that gives the corrections' delays has each accepted link as it was measured and scaled, each disputed link widened, and no faulty link. A link is faulty only if it's over five scaled standard deviations from a fit of other links, which has every accepted link and no faulty one. | That faults are found, that a faulty link was outvoted, which links are disputed and by how much, and the arithmetic of both fits. |
+| 5. No cross-check means a warning | `checked` and `noisy` both mean two chains of accepted links to the reference, which share no link, and that the test of the tenfold limit was run on the accepted links and passed. Any other correction but the reference's own begins with `WARN` in the reply to CORRECTION. It's `disputed` exactly when no chain of accepted links reaches the reference. | The arithmetic of the tenfold limit, that meeting both conditions is enough for one of the two, and that the loops of accepted links close. |
 | 6. A confirmed report counts | A write is confirmed only after the store has made it. No change removes a reading unless it removes its whole observation, and FORGET removes all of one and nothing of another. If an observation's readings change, so does its revision, and it never gets an old one back. A fit is remembered under its readings' revision, and is recalled only if that's at least the revision that the request read from the store. | That the fit which was recalled or made is the one that reaches the reply, and that reports survive crashes, power failures and a failing disk. |
-| 7. An agent speaks for itself | Each request runs for whoever signed in on its connection, and only requests change the store. The store records just the measurement that an agent asked for, with its own antenna at one end. Only an operator's request changes a reference or forgets an observation. | That a token signs in its owner, and nobody else. |
+| 7. An agent speaks for itself | Each request runs for whoever signed in on its connection, and only requests change the store. The store records just the measurement that an agent asked for, with its own antenna at one end. Only an operator's request changes a reference or a scale, or forgets an observation. | That a token signs in its owner, and nobody else. |
 | 8. A dispute isn't understated | A `disputed` correction's uncertainty is at least the residual, early or late, of each disputed link that a chain joins to the reference. | That it's exactly the larger of that and the fit's own, and the arithmetic of the residuals. |
 | 9. Every observation can be found | An operator's OBSERVATIONS is never refused and asks for no fit, and an agent's is always refused. The reply is made from a list that has every stored observation and no other, each with its reference and its number of pairs. | That each is listed once and in order, the reply's text, and that it's quick on a full store. |
+| 10. Noise means a warning | The misfit is taken from a fit of the accepted links alone. When it's over its limit, the reply to CORRECTION begins with `WARN` or `NONE` for every antenna but the reference. Otherwise no correction is `noisy`. | The arithmetic of the misfit and of `loops`. |
+| 11. A confirmed scale counts | SCALE is confirmed only after the store has set that scale, which changes no reading, no reference and no other observation. Storing a report or a reference keeps the scale. A new scale means a new revision, as in rule 6. A fit uses the scale that was stored with its readings, and multiplies every uncertainty by one factor from 1 to 20, which under a fixed scale is the one that was set. | `auto`'s factor, that setting a scale back restores every answer, that a new observation gets `--scale` and an old store gets 1, and all that's only tested of rule 6. |
+| 12. The reference doesn't affect QUALITY | A fit, with its factor and misfit, depends only on the list of readings and the scale. QUALITY's reply is made from the fit alone. | That the store lists the same readings in the same order. |
 
 It's also proved that a connection's earlier replies are sent before it waits for a fit. Parsing a request, sending its reply or its refusal, the rest of each reply's text, and the ANTENNAS and LINKS listings are only tested. Two rules of the store are proved of every change and also checked at run time: a pair is stored under one spelling, and only for an observation that exists.
 
-The tests set whole replies, with their uncertainties, beside a plain model (src/model.tests), for arrays of up to seven antennas with noise on every link. The model gives the verdicts for noise alone and for one gross fault. With several faults, it takes the program's verdicts and checks the rest, including that each faulty link loses the vote for every group of antennas. The tenfold limit is also set beside a new fit without each link, over the whole range of uncertainties. In arrays of up to 13 with every pair measured, gross faults on up to a quarter of each antenna's links must all be set aside. Drawn requests to the server, one by one and at the same time, are compared with a model of it too (src/model_server.tests).
+The tests set whole replies, with their uncertainties, beside a plain model (src/model.tests), for arrays of up to seven antennas with noise on every link. The model gives the verdicts for noise alone and for one gross fault. With several faults, understated noise or a scale, it takes the program's verdicts and checks the rest, including `auto`'s factor, the misfit, and that each faulty link loses the vote for every group of antennas. The tenfold limit is also set beside a new fit without each link, over the whole range of uncertainties. In arrays of up to 13 with every pair measured, gross faults on up to a quarter of each antenna's links must all be set aside. Drawn requests to the server, one by one and at the same time, are compared with a model of it too (src/model_server.tests).
 
 ## How it's built
-- **network**, **fit**, **screening**, **recount**, **verdicts**, **cross_check** and **solution** in src/ are the mathematics, in that order, and do no input or output.
+- **network**, **scaling**, **fit**, **screening**, **recount**, **verdicts**, **cross_check**, **scatter** and **solution** in src/ are the mathematics, in that order, and do no input or output.
 - **measurement** and **state** are what's stored, and **solver** shares each fit among its callers.
 - **talk**, **roster**, **protocol**, **commands** and **replies** serve a connection.
 - **proofs/** in src/ has the lemmas about chains.

@@ -6,6 +6,12 @@ test "a triangle may fail by five standard deviations and no more" {
   expect find_suspects(3, [link(0, 1), link(1, 2), link(2, 0, 87)]).count(flag => flag) == 1
 }
 
+test "a triangle that fails by exactly five standard deviations has no suspect" {
+  branches: List<Link> = [link(1, 6, 0, 29), link(6, 4, 0, 3), link(6, 0, 0, 13)]
+  triangle: List<Link> = [link(3, 6, 3, 2), link(2, 6, 572, 3), link(3, 2, -604, 6)]
+  expect not find_suspects(7, branches + triangle).has(true)
+}
+
 test "a triangle closes for each of its links, whichever way they point" {
   (error, closed) = each((86, 1), (87, 0))
   last = each(link(0, 2, 3_000 + error), link(2, 0, -3_000 + error))
@@ -59,7 +65,10 @@ test "the links that are left agree, and still join all that were joined" (drawn
   for one in kept {
     others = kept.filter(other => other != one)
     if are_joined(others, one.first, one.second) {
-      expect not contradicts(one, Fit(samples.count, others))
+      // Rounding can put a link that's exactly five deviations out just past the limit.
+      fitted = Fit(samples.count, others)
+      deviation = (one.variance() + fitted.variance(one.first, one.second)).sqrt()
+      expect fitted.residual(one).abs() / deviation < 5.0 + 1e-12
     }
   }
 }

@@ -6,7 +6,7 @@ None.
 ## Rules that must always hold
 1. A pair counts once in an observation, whichever end reports it and however often.
 2. An antenna gets a correction if a chain of measurements joins it to the reference, and never otherwise.
-3. Changing the reference never changes the difference between two antennas' corrections.
+3. Changing the reference never changes the difference between two antennas' corrections, whatever the step.
 4. A link that's clearly at fault moves nobody's correction, and no link is set aside on a guess. A link is clearly at fault when it's over five standard deviations out, at the observation's scale, and loses the vote, which weighs one shift of one group of antennas at a time. The server searches no harder, and README.md gives the limit of that.
 5. A correction always comes with a warning if it has no cross-check, or if its only one is over ten times coarser than it claims to be.
 6. A report that was confirmed is never lost, and counts in every answer that's asked for afterwards.
@@ -16,6 +16,8 @@ None.
 10. When the accepted links' misfit is over its limit, nobody but the reference gets an `OK` correction.
 11. A confirmed scale counts in every later answer, and alters no reading, so setting it back restores every answer.
 12. Changing the reference changes neither the factor nor the misfit.
+13. Every correction's delay is a whole number of steps, and less than one step from the exact delay.
+14. The step alters nothing that's stored, so restarting without it restores every answer.
 
 ## Other rules
 - A pair's latest report counts, from either end. So two ends that disagree aren't compared, and a late retry replaces a newer report from the other end.
@@ -30,6 +32,7 @@ None.
 - Verdicts and `auto`'s factor aren't stored. They're worked out afresh from the latest readings, whatever order those came in.
 - An answer's readings, reference and scale are those of one moment between the request and its reply, even if it had to wait for a fit.
 - An observation is opened by its first REPORT, REFERENCE or SCALE, and lasts until FORGET. It keeps its reference and its scale if the server restarts with another `--reference` or `--scale`. One that was stored before there were scales has a scale of 1.
+- Rules 3 and 4 decide which neighbouring step a delay gets, so it isn't always the nearer. Among antennas that are joined, each one's lateness behind the first by name goes to the nearest step, with a half going up. A delay is the reference's figure less the antenna's. So when an earlier name joins them, their delays can move by a step.
 - The reference's own correction is zero, even if nobody has measured it.
 - The array's antennas are the names in ANTENNA_TOKENS: 1 to 32 letters, digits, `-` or `_`, and case matters. Removing one leaves its stored readings in their observations.
 - A time that's finer than a picosecond is refused, and not rounded. So is a factor that's finer than a tenth, but `2.50` is 2.5.

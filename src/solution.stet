@@ -3,6 +3,7 @@
 part proofs/solution
 
 import ./cross_check { CrossCheck }
+import ./delay_line { Step, finest_step, to_nearest_step }
 import ./fit { Fit }
 import ./measurement { Antenna, Measurement, Nanoseconds, Route }
 import ./network { Link }
@@ -194,8 +195,14 @@ spec fn Solution.stands_behind(
   }
 }
 
-// Returns none if no chain of measurements joins the antenna to the reference.
-pub fn Solution.correction(self, antenna: Antenna, reference: Antenna) -> Correction? {
+// Returns none if no chain of measurements joins the antenna to the reference. Without a step, the
+// delay is exact.
+pub fn Solution.correction(
+  self,
+  antenna: Antenna,
+  reference: Antenna,
+  step: Step = finest_step,
+) -> Correction? {
   claim (result is not none) == measurement.has_chain(@measurements, antenna, reference) by {
     labels_follow_the_measurements(@measurements, @numbers, @links, @chains, antenna, reference)
   }
@@ -211,11 +218,12 @@ pub fn Solution.correction(self, antenna: Antenna, reference: Antenna) -> Correc
       and (result?.support == :noisy) == @scatter.is_noisy()
   }
 
-  // The delay comes from the fit alone, which has no faulty link in it.
+  // The delay comes from the fit alone, which has no faulty link in it. At the finest step, it's
+  // exactly the fit's.
   claim if result is some(given) and antenna != reference {
     @numbers.get(antenna) is some(from)
       and @numbers.get(reference) is some(to)
-      and given.delay.units == @fitted.offset(to) - @fitted.offset(from)
+      and -step.units < given.delay.units - (@fitted.offset(to) - @fitted.offset(from)) < step.units
   }
 
   if antenna == reference {
@@ -231,7 +239,16 @@ pub fn Solution.correction(self, antenna: Antenna, reference: Antenna) -> Correc
 
   // The fit can't know which side of a dispute is right, so its own figure may be far too small.
   if support is :disputed { uncertainty = max(uncertainty, @worst_disputes[@chains[to]]) }
-  Correction { delay: Nanoseconds.units(@offsets[to] - @offsets[from]), uncertainty, support }
+  Correction { delay: @delay(from, to, step), uncertainty, support }
+}
+
+// Each end is rounded, and not their difference, so the reference can't affect how two corrections
+// differ. Both are taken from the first antenna of their chain group, since the fit's own zero can
+// move when a link is set aside.
+fn Solution.delay(self, from: Size, to: Size, step: Step) -> Nanoseconds {
+  first = @chains.find(@chains[to]) else panic("an antenna is in its own group")
+  origin = @offsets[first]
+  to_nearest_step(@offsets[to] - origin, step) - to_nearest_step(@offsets[from] - origin, step)
 }
 
 fn Solution.support(self, from: Size, to: Size) -> Support {

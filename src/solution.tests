@@ -1,6 +1,6 @@
 import random
 import ./measurement { Delay, Reading }
-import ./samples { Drawn, Exponent, Node, are_joined, links_of }
+import ./samples { Drawn, Exponent, Night, Node, are_joined, links_of }
 
 fn measured(reporter: Antenna, other: Antenna, reading: Reading) -> Measurement {
   measurement.from_report(reporter, other, reading) else panic("the antennas differ")
@@ -166,4 +166,76 @@ test "with three times the stated noise, 27 antennas are warned, and auto makes 
     given = scaled.correction(name(antenna), name(0)) else panic("it's joined")
     expect given.support is :checked and given.delay.abs() <= 5 * given.uncertainty
   }
+}
+
+// ## Whole steps
+
+// At 0.002, every other time is a tie. At 0.5, the drawn delays span a few steps.
+fn steps_with(drawn: Step) -> List<Step> { [0.002, 0.003, 0.5, drawn] }
+
+fn delays(solution: Solution, reference: Node, step: Step) -> List<Nanoseconds?> {
+  List.filled_by(samples.count, one => solution.correction(name(one), name(reference), step)?.delay)
+}
+
+test "a step moves a delay to a neighbouring whole step, and changes nothing else" (
+  drawn: List<Drawn>,
+  scale: Scale,
+  drawn_step: Step,
+  reference: Node,
+) {
+  solution = solve_links(links_of(drawn), scale)
+  for step in steps_with(drawn_step) {
+    for antenna in 0..samples.count {
+      exact = solution.correction(name(antenna), name(reference))
+      stepped = solution.correction(name(antenna), name(reference), step)
+      expect (stepped is none) == (exact is none)
+      if exact is some(wanted) and stepped is some(given) {
+        expect given.delay.units % step.units == 0 and (given.delay - wanted.delay).abs() < step
+        expect given == Correction { ..wanted, delay: given.delay }
+      }
+    }
+  }
+}
+
+test "in whole steps, a new reference still shifts every delay alike" (
+  night: Night,
+  drawn_step: Step,
+  before: Node,
+  after: Node,
+) {
+  solution = solve_links(night.links())
+  for step in steps_with(drawn_step) {
+    moved = delays(solution, after, step)
+    shift = moved[before] else return
+    expect moved == delays(solution, before, step).map(found => found.map(delay => delay + shift))
+  }
+}
+
+// The links agree exactly, so losing one moves no exact delay. They're in the store's order.
+test "in whole steps, a link that goes bad and is set aside moves no delay" (
+  night: Night,
+  drawn_step: Step,
+  reference: Node,
+) {
+  good = night.links().map(link => {
+    Link { ..link, delay: night.truth[link.first] - night.truth[link.second] }
+  })
+
+  sound = solve_links(good)
+  for bad in 0..good.size {
+    var links = copy good
+    links[bad].delay += 50_000
+    spoiled = solve_links(links)
+    if spoiled.findings()[bad].verdict is not :faulty { continue }
+    for step in steps_with(drawn_step) {
+      expect delays(spoiled, reference, step) == delays(sound, reference, step)
+    }
+  }
+}
+
+test "in whole steps, antennas that aren't joined to the reference move no delay" {
+  joined: List<(Antenna, Antenna, Delay)> = [("c", "e", 0.2), ("d", "e", 0.4)]
+  solution = solve(each(joined, [("a", "b", 0.2)] + joined))
+  expect solution.correction("d", "c", 0.5)?.delay == 0
+  expect solution.correction("e", "c", 0.5)?.delay == 0
 }

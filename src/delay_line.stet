@@ -1,0 +1,13 @@
+// An antenna's delay line, which shifts its signal only by whole steps.
+import ./measurement { Nanoseconds }
+
+pub type Step = Nanoseconds where 0.001 <= it <= 1_000
+
+// Every time is a whole number of these, so this step leaves a delay exact.
+pub const finest_step: Step = 0.001
+
+// A half goes up whatever its sign. If two went opposite ways, their difference would be a whole
+// step out.
+pub fn to_nearest_step(picoseconds: Int, step: Step) -> Nanoseconds {
+  step * (picoseconds + step.units / 2).floor_div(step.units)
+}

@@ -48,12 +48,15 @@ pub fn run(array: Roster, caller: Caller, request: Request) -> Text {
     saved_state.Database.change returned _
   }
 
-  // An agent gets its own antenna's correction, in the observation that it asked about.
+  // An agent gets its own antenna's correction, in the observation that it asked about and in the
+  // array's step.
   claim if succeeds and request is :correction(id) {
     caller is :agent(own) and any solver.consensus(asked) returned found {
       asked == id
-        and result
-          == replies.correction(found.solution.correction(own, found.reference), found.reference)
+        and result == replies.correction(
+          found.solution.correction(own, found.reference, array.step),
+          found.reference,
+        )
     }
   }
 
@@ -80,11 +83,11 @@ pub fn run(array: Roster, caller: Caller, request: Request) -> Text {
     :correction(id) => {
       own = caller.own_antenna()
       Consensus { solution, reference } = solver.consensus(id)
-      replies.correction(solution.correction(own, reference), reference)
+      replies.correction(solution.correction(own, reference, array.step), reference)
     }
     :antennas(id) => {
       Consensus { solution, reference } = solver.consensus(id)
-      replies.antennas(solution, reference)
+      replies.antennas(solution, reference, array.step)
     }
     :links(id) => replies.links(solver.consensus(id).solution)
     :quality(id) => replies.quality(solver.consensus(id).solution)

@@ -6,6 +6,8 @@ pub type Step = Nanoseconds where 0.001 <= it <= 1_000
 // Every time is a whole number of these, so this step leaves a delay exact.
 pub const finest_step: Step = 0.001
 
+pub fn parse_step(word: Str) -> Step? { Step.of(try Nanoseconds.read(word)) }
+
 // A half goes up whatever its sign. If two went opposite ways, their difference would be a whole
 // step out.
 pub fn to_nearest_step(picoseconds: Int, step: Step) -> Nanoseconds {

@@ -16,10 +16,11 @@ import ./talk
 claim never uses saved_state.Database.change except [commands.run]
 
 data Options is cli.Cli {
-  listen: net.Address,  // where agents connect
-  reference: Text,      // the antenna that a new observation lines up with
-  scale: Text = "1",    // a new observation's scale: auto, or 1 to 20 in steps of 0.1
-  data: cli.File?,      // the folder that holds the measurements (data by default)
+  listen: net.Address,   // where agents connect
+  reference: Text,       // the antenna that a new observation lines up with
+  scale: Text = "1",     // a new observation's scale: auto, or 1 to 20 in steps of 0.1
+  step: Text = "0.001",  // the delay lines' step: 0.001 to 1000 ns
+  data: cli.File?,       // the folder that holds the measurements (data by default)
 }
 
 fn serve(address: net.Address, array: Roster) {
@@ -37,7 +38,7 @@ fn serve(address: net.Address, array: Roster) {
 fn main() {
   system.private_file_modes()  // so that this machine's other users can't read what it saves
   options = cli.read<Options>("delay-consensus")
-  array = roster.from_env(options.reference, options.scale)
+  array = roster.from_env(options.reference, options.scale, options.step)
   folder: Path = options.data?.path() else "data"
   with saved_state.Store = database.open_in(folder), Solutions = solver.Memory() {
     database.upkeep().run(() => serve(options.listen, array))

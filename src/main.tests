@@ -514,6 +514,114 @@ test "an observation that was stored before there were scales has a scale of 1" 
   })
 }
 
+// ## Whole steps
+//
+// Where either neighbouring step would be near enough, these expect the one that NOTES.md gives.
+
+fn start_with_step(step: Str) {
+  start(["--listen", "127.0.0.1:8090", "--reference", "a", "--step", step])
+}
+
+fn start_without_step() { start(["--listen", "127.0.0.1:8090", "--reference", "a"]) }
+
+test "a delay that's a whole number of steps stays as it is" {
+  with_server(() => {
+    start_with_step("0.5")
+    report_delays("b-a 10, c-b 5.5, c-a 15.5")
+    expect call("b", "CORRECTION 7") == "OK -10.000 0.082 a checked"
+    expect call("c", "CORRECTION 7") == "OK -15.500 0.082 a checked"
+    expect call("a", "CORRECTION 7") == "OK 0.000 0.000 a reference"
+  })
+}
+
+test "a delay between two steps always gets the same one, and its report keeps every picosecond" {
+  step = each("0.5", "0.50")
+  with_server(() => {
+    start_with_step(step)
+    report_delays("b-a 10.1, d-c 3")
+    reply = "WARN -10.000 0.100 a unchecked"
+    expect call("b", "CORRECTION 7\nCORRECTION 7") == "{reply}\n{reply}"
+
+    start_with_step(step)
+    expect call("b", "CORRECTION 7") == reply
+    expect call("b", "ANTENNAS 7")
+      == "OK 4\na OK 0.000 0.000 a reference\nb {reply}\nc NONE a\nd NONE a"
+    expect call("d", "CORRECTION 7") == "NONE a"
+    expect call("b", "LINKS 7").contains("\na b -10.100 0.100 0.000 accepted\n")
+    expect call("b", "REPORT 7 a 10.1 0.1") == "OK unchanged"
+    expect call("b", "REPORT 7 a 10.101 0.1") == "OK replaced"
+  })
+}
+
+test "the step covers disputes and scales, and a restart brings the new one" {
+  with_server(() => {
+    start_with_step("0.25")
+    report_delays("b-a 10, c-b 5, c-a 16.2")
+    expect call("c", "CORRECTION 7") == "WARN -15.750 0.983 a disputed"
+    expect call("ops", "SCALE 7 2") == "OK"
+    expect call("c", "CORRECTION 7") == "OK -15.750 0.163 a checked"
+    expect quality_line() == "OK 3 fixed 2.0 1 3.46"
+
+    start_with_step("0.2")
+    expect call("c", "CORRECTION 7") == "OK -15.800 0.163 a checked"
+    start_without_step()
+    expect call("c", "CORRECTION 7") == "OK -15.800 0.163 a checked"
+  })
+}
+
+test "the largest delay takes the largest step, or one that doesn't divide it" {
+  with_server(() => {
+    start_with_step("1000")
+    report_delays("b-a -1000000000")
+    expect call("b", "CORRECTION 7") == "WARN 1000000000.000 0.100 a unchecked"
+    start_with_step("0.003")
+    expect call("b", "CORRECTION 7") == "WARN 999999999.999 0.100 a unchecked"
+  })
+}
+
+test "a delay that goes to zero has no sign" {
+  with_server(() => {
+    start_with_step("0.5")
+    report_delays("b-a 0.1, c-a -0.1")
+    expect call("b", "CORRECTION 7") == "WARN 0.000 0.100 a unchecked"
+    expect call("c", "CORRECTION 7") == "WARN 0.000 0.100 a unchecked"
+  })
+}
+
+// Under b, every exact delay is nearest to zero, which would put c level with a and b.
+test "a new reference changes no difference between delays in whole steps" {
+  with_server(() => {
+    start_with_step("0.5")
+    report_delays("b-a 0.2, c-a 0.4")
+    for (reference, delays) in [
+      ("a", "0.000 0.000 -0.500"),
+      ("b", "0.000 0.000 -0.500"),
+      ("c", "0.500 0.500 0.000"),
+    ] {
+      expect call("ops", "REFERENCE 7 {reference}") == "OK"
+      listed = call("ops", "ANTENNAS 7")
+      expect listed.lines().filter_map(line => line.words().get(2)).join(" ") == delays
+    }
+  })
+}
+
+test "a step shows in no other reply, and restarting without it restores every answer" {
+  with_server(() => {
+    report_delays("{nine_noisy_links}, d-e 0.2, g-e 7.1")
+    others = "LINKS 7\nQUALITY 7\nOBSERVATIONS"
+    (corrections, other_replies) = (call("ops", "ANTENNAS 7"), call("ops", others))
+
+    start_with_step("0.25")
+    expect call("b", "CORRECTION 7") == "WARN 0.250 0.068 a noisy"
+    expect call("g", "REPORT 7 e 9 0.1\nREPORT 7 e 7.1 0.1") == "OK replaced\nOK replaced"
+    expect call("ops", others) == other_replies
+
+    start_without_step()
+    expect call("ops", "ANTENNAS 7") == corrections
+    expect call("ops", others) == other_replies
+  })
+}
+
 // ## Listings
 
 // The true delays behind a are 10 for b, 15 for c and 1 for d. c's measurement against a is wrong.
@@ -775,5 +883,16 @@ test "the server doesn't start with a bad scale" {
     since = checkpoint()
     start_with_scale(scale)
     expect since.exit_codes() == [2]
+  })
+}
+
+test "the server doesn't start with a bad step, and names the option" {
+  step = each("0", "-0.5", "0.0005", "0.5005", "1000.001", "auto", "NaN", "")
+  with_server(() => {
+    send_sigterm()
+    since = checkpoint()
+    start_with_step(step)
+    expect since.exit_codes() == [2]
+    expect since.was_logged("--step")
   })
 }

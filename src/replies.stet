@@ -1,4 +1,5 @@
 // Writes results as the protocol's lines.
+import ./delay_line { Step }
 import ./measurement { Antenna, Measurement }
 import ./scaling { Scale }
 import ./solution { Correction, Finding, Solution, Support }
@@ -57,11 +58,13 @@ pub proof fn noise_means_a_warning(solved: Solution, antenna: Antenna, reference
 }
 
 // The reference is listed even if nobody has measured it.
-pub fn antennas(solved: Solution, reference: Antenna) -> Text {
+pub fn antennas(solved: Solution, reference: Antenna, step: Step) -> Text {
   var names = solved.antennas()
   names.push_unique(reference)
   names.sort()
-  listing(names.map(name => "{name} {correction(solved.correction(name, reference), reference)}"))
+  listing(names.map(name => {
+    "{name} {correction(solved.correction(name, reference, step), reference)}"
+  }))
 }
 
 pub fn links(solved: Solution) -> Text { listing(solved.findings().map(link_line)) }

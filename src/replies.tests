@@ -22,7 +22,7 @@ fn expect_replies(judged: [Judged], reference: Node, scale: Scale = :fixed(1)) {
   expect model.factors(scale, measured).has(factor)
 
   scaled = model.scaled(judged, factor)
-  expect model.says(antennas(solved, name(reference)), model.antennas(scaled, reference))
+  expect model.says(antennas(solved, name(reference), 0.001), model.antennas(scaled, reference))
   expect model.says(links(solved), model.links(judged, factor))
   expect model.says(quality(solved), model.quality(judged, scale, factor))
 }
@@ -130,7 +130,7 @@ test "a scale gives the verdicts and corrections that larger uncertainties would
   stated = drawn.map(link => Link { ..link, uncertainty: 10.0 * link.uncertainty })
   larger = drawn.map(link => Link { ..link, uncertainty: F64(factor.units) * link.uncertainty })
   (scaled, plain) = (solve(stated, :fixed(factor)), solve(larger, :fixed(1)))
-  expect antennas(scaled, "a") == antennas(plain, "a")
+  expect antennas(scaled, "a", 0.001) == antennas(plain, "a", 0.001)
   expect scaled.findings().map(one => (one.residual, one.verdict))
     == plain.findings().map(one => (one.residual, one.verdict))
 }

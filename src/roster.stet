@@ -3,6 +3,7 @@ import net
 import settings
 import server/auth_throttle
 import server/config
+import ./delay_line { Step }
 import ./measurement { Antenna }
 import ./protocol { Hello }
 import ./rejection { Rejection }
@@ -31,9 +32,14 @@ pub fn Caller.check_is_operator(self) {
   if self is not :operator(_) { fail Rejection.operators_only }
 }
 
-pub type Roster { pub readonly defaults: Defaults, agents: config.Tokens, operators: config.Tokens }
+pub type Roster {
+  pub readonly defaults: Defaults,
+  pub readonly step: Step,
+  agents: config.Tokens,
+  operators: config.Tokens,
+}
 
-pub fn from_env(reference: Str, scale_word: Str) -> Roster {
+pub fn from_env(reference: Str, scale_word: Str, step_word: Str) -> Roster {
   agents = config.tokens_from_env("ANTENNA_TOKENS")
   names = Set.of(agents.names())
   if names.size > max_antennas {
@@ -51,6 +57,9 @@ pub fn from_env(reference: Str, scale_word: Str) -> Roster {
   scale = scaling.parse(scale_word)
     else fail config.exit_error(2, "--scale isn't auto, or 1 to 20 in steps of 0.1")
 
+  step = delay_line.parse_step(step_word)
+    else fail config.exit_error(2, "--step isn't 0.001 to 1000 ns, in whole picoseconds")
+
   operators = if settings.has("OPERATOR_TOKENS") {
     config.tokens_from_env("OPERATOR_TOKENS")
   } else {
@@ -61,7 +70,7 @@ pub fn from_env(reference: Str, scale_word: Str) -> Roster {
     fail config.exit_error(2, "OPERATOR_TOKENS and ANTENNA_TOKENS share a token")
   }
 
-  Roster { defaults: Defaults { reference, scale }, agents, operators }
+  Roster { defaults: Defaults { reference, scale }, step, agents, operators }
 }
 
 pub fn Roster.check_has(self, antenna: Antenna) {

@@ -2,6 +2,7 @@
 import concurrency_check { Call, Timing }
 import tasks
 import server/scenarios { checkpoint, power_loss, send_sigterm, set_disk_fault, start, write_bytes }
+import ./delay_line
 import ./model
 import ./model_server { Id, Server, Step }
 import ./samples { Noise }
@@ -754,6 +755,24 @@ test "each reply is the model's, and a power failure loses nothing" (before: Ste
         expect model.says(ask(:quality(id)), server.answer(:quality(id)))
       }
     }
+  })
+}
+
+test "under any --step, each reply is the model's, and a restart leaves no trace of it" (
+  steps: Steps,
+  delay_step: delay_line.Step,
+) {
+  triangle = [report_step(1, 0, 100), report_step(2, 1, 50), report_step(2, 0, -100)]
+  questions =
+    Id.all.flat_map(id => [Step.correction(id, 2), :antennas(id), :links(id), :quality(id)])
+  with_server(() => {
+    start_with_step("{delay_step}")
+    var server = Server { delay_step: delay_step.units }
+    for step in triangle + steps + questions { expect model.says(ask(step), server.answer(step)) }
+
+    start_without_step()
+    server.delay_step = 1
+    for step in questions + [:observations] { expect model.says(ask(step), server.answer(step)) }
   })
 }
 

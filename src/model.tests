@@ -169,14 +169,20 @@ pub fn scaled(judged: [Judged], factor: F64) -> List<Judged> {
   })
 }
 
-// A fitted time may be `slack` picoseconds from the model's, since the program rounds it.
-pub type Word = exactly(Text) | one_of(List<Text>) | about(picoseconds: F64, slack: F64)
+// A fitted time may be `slack` picoseconds from the model's, since the program rounds it. A delay
+// is a whole number of steps, and less than one step from such a time. Steps are in picoseconds.
+pub type Word =
+  | exactly(Text)
+  | one_of(List<Text>)
+  | about(picoseconds: F64, slack: F64)
+  | in_steps(picoseconds: F64, slack: F64, step: Int)
+
 pub type Line = List<Word>
 
 // Beyond the program's rounding, the model's own floats may be a hundredth of a picosecond out.
-fn rounded(picoseconds: F64, times: Int = 1) -> Word {
-  :about(picoseconds, 0.5 * F64(times) + 0.01)
-}
+fn slack_for(roundings: Int) -> F64 { 0.5 * F64(roundings) + 0.01 }
+
+fn rounded(picoseconds: F64) -> Word { :about(picoseconds, slack_for(1)) }
 
 pub fn words(text: Str) -> Line { text.words().map(word => Word.exactly(word)) }
 
@@ -229,7 +235,7 @@ fn first_word(support: Str) -> Text {
   if support is "reference" | "checked" { "OK" } else { "WARN" }
 }
 
-pub fn correction(judged: [Judged], antenna: Size, reference: Size) -> Line {
+pub fn correction(judged: [Judged], antenna: Size, reference: Size, step: Int = 1) -> Line {
   if not are_joined(judged.map(one => one.link), antenna, reference) {
     return words("NONE {name(reference)}")
   }
@@ -239,17 +245,17 @@ pub fn correction(judged: [Judged], antenna: Size, reference: Size) -> Line {
   first_words = backings.map(one => first_word(one))
 
   // The antenna's offset and the reference's are each rounded.
-  delay = rounded(-fitted.offset, times: 2)
+  delay = Word.in_steps(-fitted.offset, slack_for(2), step)
   least = if backings == ["disputed"] { worst_dispute(judged, reference) } else { 0.0 }
   uncertainty = rounded(max(fitted.variance.sqrt(), least))
   [:one_of(first_words), delay, uncertainty, :exactly(name(reference)), :one_of(backings)]
 }
 
-pub fn antennas(judged: [Judged], reference: Size) -> List<Line> {
+pub fn antennas(judged: [Judged], reference: Size, step: Int = 1) -> List<Line> {
   var lines = List<Line>()
   for antenna in 0..count {
     if antenna == reference or judged.any(one => [one.link.first, one.link.second].has(antenna)) {
-      lines.push(words(name(antenna)) + correction(judged, antenna, reference))
+      lines.push(words(name(antenna)) + correction(judged, antenna, reference, step))
     }
   }
 
@@ -311,6 +317,12 @@ fn Word.fits(self, given: Str) -> Bool {
     :one_of(choices) => choices.has(given)
     :about(picoseconds, slack) =>
       given.to_float() is some(time) and (1_000.0 * time - picoseconds).abs() <= slack
+    :in_steps(picoseconds, slack, step) => {
+      time = given.to_float() else return false
+      steps = (1_000.0 * time / F64(step)).round()
+      time == steps * F64(step) / 1_000.0
+        and (1_000.0 * time - picoseconds).abs() <= slack + F64(step - 1)
+    }
   }
 }
 
@@ -321,5 +333,13 @@ test "the model fits a triangle as it's done by hand" {
   expect says(right, reply)
   for (old_word, new_word) in [("-0.280", "-0.282"), ("0.009", "0.010"), (" reference", "")] {
     expect not says(right.replace(old_word, new_word), reply)
+  }
+}
+
+test "the model takes either neighbouring step, and no other delay" {
+  line =
+    correction([Judged { link: samples.link(0, 1, -10_100, 100), verdict: :accepted }], 1, 0, 500)
+  for delay in "-9.500 -10.000 -10.001 -10.100 -10.500 -11.000".words() {
+    expect says("WARN {delay} 0.100 a unchecked", [line]) == (delay is "-10.000" | "-10.500")
   }
 }

@@ -60,7 +60,8 @@ fn Observation.factor(self) -> F64 { model.factors(@scale, @links.values())[0] }
 
 fn Observation.scaled(self) -> List<Judged> { model.scaled(@judged(), @factor()) }
 
-pub data Server { observations: Map<Id, Observation> = Map() }
+// `delay_step` is `--step`, in picoseconds.
+pub data Server { observations: Map<Id, Observation> = Map(), delay_step: Int = 1 }
 
 pub fn Server.answer(edit self, step: Step) -> List<Line> {
   unknown: List<Line> = [words("ERR unknown_observation")]
@@ -71,11 +72,11 @@ pub fn Server.answer(edit self, step: Step) -> List<Line> {
     }
     :correction(id, own) => {
       found = @observations.get(id) else return unknown
-      [model.correction(found.scaled(), own, found.reference)]
+      [model.correction(found.scaled(), own, found.reference, @delay_step)]
     }
     :antennas(id) => {
       found = @observations.get(id) else return unknown
-      model.antennas(found.scaled(), found.reference)
+      model.antennas(found.scaled(), found.reference, @delay_step)
     }
     :links(id) => {
       found = @observations.get(id) else return unknown

@@ -37,6 +37,9 @@ pub fn run(array: Roster, caller: Caller, request: Request) -> Text {
 
   claim before State.forget(_, id) { caller is :operator(_) and request == :forget(id) }
 
+  // The step is for answering questions, and no question changes the store.
+  claim if request.is_question() { saved_state.Database.change never called }
+
   // No write is confirmed without being made.
   claim if succeeds and request is :report(_, _, _) { State.record returned _ }
   claim if succeeds and request is :set_reference(_, _) { State.set_reference returned _ }
@@ -57,6 +60,12 @@ pub fn run(array: Roster, caller: Caller, request: Request) -> Text {
           found.solution.correction(own, found.reference, array.step),
           found.reference,
         )
+    }
+  }
+
+  claim if succeeds and request is :antennas(id) {
+    any solver.consensus(asked) returned found {
+      asked == id and result == replies.antennas(found.solution, found.reference, array.step)
     }
   }
 

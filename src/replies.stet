@@ -28,8 +28,9 @@ pub proof fn no_cross_check_means_a_warning(
   solved: Solution,
   antenna: Antenna,
   reference: Antenna,
+  step: Step,
 ) {
-  claim if solved.correction(antenna, reference) returns found {
+  claim if solved.correction(antenna, reference, step) returns found {
     reply = correction(found, reference)
     if not measurement.has_chain(solved.measurements, antenna, reference) {
       reply.starts_with("NONE ")
@@ -44,8 +45,13 @@ pub proof fn no_cross_check_means_a_warning(
 }
 
 // The limit is written out here, so that a slip in the code's can't hide.
-pub proof fn noise_means_a_warning(solved: Solution, antenna: Antenna, reference: Antenna) {
-  claim if antenna != reference and solved.correction(antenna, reference) returns found {
+pub proof fn noise_means_a_warning(
+  solved: Solution,
+  antenna: Antenna,
+  reference: Antenna,
+  step: Step,
+) {
+  claim if antenna != reference and solved.correction(antenna, reference, step) returns found {
     reply = correction(found, reference)
     if solved.scatter.misfit is some(misfit)
         and misfit > 1.5

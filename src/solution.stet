@@ -303,12 +303,28 @@ pub proof fn reference_changes_no_difference(
   b: Antenna,
   before: Antenna,
   after: Antenna,
+  step: Step,
 ) {
-  claim if solution.correction(a, before) is some(a_before)
-      and solution.correction(b, before) is some(b_before)
-      and solution.correction(a, after) is some(a_after)
-      and solution.correction(b, after) is some(b_after) {
+  claim if solution.correction(a, before, step) is some(a_before)
+      and solution.correction(b, before, step) is some(b_before)
+      and solution.correction(a, after, step) is some(a_after)
+      and solution.correction(b, after, step) is some(b_after) {
     a_before.delay - b_before.delay == a_after.delay - b_after.delay
+  }
+}
+
+pub proof fn a_step_only_rounds_the_delay(
+  solution: Solution,
+  antenna: Antenna,
+  reference: Antenna,
+  step: Step,
+) {
+  claim if solution.correction(antenna, reference, 0.001) is some(exact)
+      and solution.correction(antenna, reference, step) is some(given) {
+    given.delay.units % step.units == 0
+      and -step < given.delay - exact.delay < step
+      and given.uncertainty == exact.uncertainty
+      and given.support == exact.support
   }
 }
 
@@ -316,9 +332,10 @@ pub proof fn a_dispute_is_never_understated(
   solution: Solution,
   antenna: Antenna,
   reference: Antenna,
+  step: Step,
   at: Size,
 ) {
-  claim if solution.correction(antenna, reference) is some(given)
+  claim if solution.correction(antenna, reference, step) is some(given)
       and given.support is :disputed
       and solution.findings().get(at) is some(finding)
       and finding.verdict is :disputed(_)

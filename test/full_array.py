@@ -36,8 +36,8 @@ class Client:
 
 
 @contextlib.contextmanager
-def running_server():
-    command = [os.environ["PROGRAM"], "--listen", f"127.0.0.1:{PORT}", "--reference", NAMES[0]]
+def running_server(*options):
+    command = [os.environ["PROGRAM"], "--listen", f"127.0.0.1:{PORT}", "--reference", NAMES[0], *options]
     settings = {
         "ANTENNA_TOKENS": ",".join(f"{name}:{token}" for name, token in TOKENS.items()),
         "OPERATOR_TOKENS": f"ops:{OPERATOR_TOKEN}",

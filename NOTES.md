@@ -1,7 +1,7 @@
 # Notes
 
 ## Open questions
-None.
+- May an exact delay change by a picosecond, to close a gap in rule 4? When a fitted time lies exactly between two picoseconds, a faulty link's presence can tip which one it gets, since it changes the order of the fit's sums. That was so before there were steps. If the two picoseconds go to different steps, the delay now moves by a step, though it still meets rule 13. It's left, because rule 13's exact delay is defined as the one that was given before steps. The mend is to number the antennas for the last fit without the faulty links.
 
 ## Rules that must always hold
 1. A pair counts once in an observation, whichever end reports it and however often.

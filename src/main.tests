@@ -606,6 +606,20 @@ test "a new reference changes no difference between delays in whole steps" {
   })
 }
 
+// NOTES.md has this as an open question, so change it if this changes. c's fitted delay
+// is -14.7115.
+test "a faulty link can tip a delay that's exactly between two picoseconds" {
+  (step, before, after) = each(("0.001", "-14.712", "-14.711"), ("0.016", "-14.720", "-14.704"))
+  with_server(() => {
+    start_with_step(step)
+    report_delays("a-b 0.47, a-d -6.829, b-c -15.166, b-d -7.416, c-d 7.898")
+    expect call("c", "CORRECTION 7") == "OK {before} 0.100 a checked"
+    report_delays("a-c -64.704")
+    expect pairs_that_are("faulty") == "a-c"
+    expect call("c", "CORRECTION 7") == "OK {after} 0.100 a checked"
+  })
+}
+
 test "a step shows in no other reply, and restarting without it restores every answer" {
   with_server(() => {
     report_delays("{nine_noisy_links}, d-e 0.2, g-e 7.1")

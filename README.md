@@ -56,6 +56,15 @@ ask b 'CORRECTION 8'         # OK 0.000 0.164 a checked
 
 **The misfit** covers the whole observation, joined to the reference or not. It's the root of the sum of (residual / scaled uncertainty)² / `loops`, in a fit of the accepted links alone, where `loops` counts their independent loops. With no loops there's none. It's over its limit if it exceeds both 1.5 and 1 + 3/√`loops`.
 
+## Corrections in whole steps
+A delay line shifts its signal only by whole samples. With `--step 0.5`, each delay in a reply to CORRECTION or ANTENNAS is a whole number of 0.5 ns steps, and less than one step from the exact delay. The step is a time from 0.001 to 1,000 ns. The default is 0.001, which gives the exact delays.
+
+**It isn't always the nearer step.** The steps are chosen so that changing the reference still changes no difference between two antennas' delays. If b is 0.2 ns later than a, and c is 0.4 ns later, then a, b and c get 0, 0 and -0.5. They get the same with b as the reference, though c's exact delay is then -0.2.
+
+**The uncertainty is the fit's,** and leaves out what the step adds. Nothing but the delay depends on the step, and reports are still taken and stored to the picosecond.
+
+**The step isn't stored.** After a restart with another one, or with none, every observation is answered in the new one.
+
 ## The protocol
 A request is one line of words. Times are in nanoseconds, with up to three decimals, and an uncertainty is one standard deviation. `obs` is an observation's number. A connection begins with `HELLO token` or `HELLO OPERATOR token`, which gets `OK name`.
 
@@ -85,7 +94,7 @@ A request is one line of words. Times are in nanoseconds, with up to three decim
 | `unchecked` | `WARN` | depends on a link that no loop of accepted links checks, or that only far coarser ones do. |
 | `disputed` | `WARN` | depends on disputed links. |
 
-`checked` is no guarantee. A fault that's too small for its loops to show can still hide, and can put a correction up to about 50 of its uncertainties out. Two faults that cancel can hide at any size.
+`checked` is no guarantee. A fault that's too small for its loops to show can still hide, and can put a correction up to about 50 of its uncertainties out, besides what the step adds. Two faults that cancel can hide at any size.
 
 A `disputed` correction's uncertainty is the larger of the fit's own and the largest residual, without its sign, of any disputed link that a chain of measurements joins to the reference. That's a guide, and no bound: nobody can know the true error.
 
@@ -100,6 +109,8 @@ A refusal is `ERR word`, and changes nothing. [src/rejection.stet](src/rejection
 
 **Scales and the warning.** `auto` needs triangles, so a ring or a square grid stays at 1 however noisy it is, and needs a fixed factor. It can also take moderate faults for noise, above all in a small array, and then accepts them. The misfit counts only accepted links, so it understates heavy noise, and noise so great that few links are accepted can escape the warning.
 
+**Rounding ties.** If a fitted time lies exactly between two picoseconds, a link that's set aside can tip which one it gets, and so at times which step.
+
 **Going back** to a release without scales takes a backup of the data, since it can't read what this one writes.
 
 **Callers** who have signed in are trusted to read their replies, and can slow the others if they don't.
@@ -111,8 +122,8 @@ The numbers are those of the rules in [NOTES.md](NOTES.md). The proofs hold for 
 |-|-|-|
 | 1. A pair counts once | Either end's report makes the same measurement. Storing it replaces that pair's reading, and no other. A fit is made from each of the observation's stored readings once, and from nothing else. | Whether the reply says `added`, `replaced` or `unchanged`. |
 | 2. A correction takes a chain | An antenna gets a correction exactly when it's the reference, or a chain of those readings joins it to the reference. Otherwise its reply to CORRECTION begins with `NONE`. | That setting links aside never cuts an antenna off, which is also checked at run time. |
-| 3. The reference doesn't matter | In one fit, two antennas' corrections differ by exactly the same amount under any reference that gives both of them one. Setting the reference changes no reading, and no other observation. | That an answer uses the observation's current reference, and that fitting again gives the same result. |
-| 4. Faults are set aside | The fit that gives the corrections' delays has each accepted link as it was measured and scaled, each disputed link widened, and no faulty link. A link is faulty only if it's over five scaled standard deviations from a fit of other links, which has every accepted link and no faulty one. | That faults are found, that a faulty link was outvoted, which links are disputed and by how much, and the arithmetic of both fits. |
+| 3. The reference doesn't matter | In one fit and at any one step, two antennas' corrections differ by exactly the same amount under any reference that gives both of them one. Setting the reference changes no reading, and no other observation. | That an answer uses the observation's current reference, and that fitting again gives the same result. |
+| 4. Faults are set aside | The fit that gives the corrections' delays has each accepted link as it was measured and scaled, each disputed link widened, and no faulty link. A link is faulty only if it's over five scaled standard deviations from a fit of other links, which has every accepted link and no faulty one. | That faults are found, that a faulty link was outvoted, which links are disputed and by how much, the arithmetic of both fits, and that setting a link aside changes no choice of step while the exact delays stay the same. |
 | 5. No cross-check means a warning | `checked` and `noisy` both mean two chains of accepted links to the reference, which share no link, and that the test of the tenfold limit was run on the accepted links and passed. Any other correction but the reference's own begins with `WARN` in the reply to CORRECTION. It's `disputed` exactly when no chain of accepted links reaches the reference. | The arithmetic of the tenfold limit, that meeting both conditions is enough for one of the two, and that the loops of accepted links close. |
 | 6. A confirmed report counts | A write is confirmed only after the store has made it. No change removes a reading unless it removes its whole observation, and FORGET removes all of one and nothing of another. If an observation's readings change, so does its revision, and it never gets an old one back. A fit is remembered under its readings' revision, and is recalled only if that's at least the revision that the request read from the store. | That the fit which was recalled or made is the one that reaches the reply, and that reports survive crashes, power failures and a failing disk. |
 | 7. An agent speaks for itself | Each request runs for whoever signed in on its connection, and only requests change the store. The store records just the measurement that an agent asked for, with its own antenna at one end. Only an operator's request changes a reference or a scale, or forgets an observation. | That a token signs in its owner, and nobody else. |
@@ -121,13 +132,15 @@ The numbers are those of the rules in [NOTES.md](NOTES.md). The proofs hold for 
 | 10. Noise means a warning | The misfit is taken from a fit of the accepted links alone. When it's over its limit, the reply to CORRECTION begins with `WARN` or `NONE` for every antenna but the reference. Otherwise no correction is `noisy`. | The arithmetic of the misfit and of `loops`. |
 | 11. A confirmed scale counts | SCALE is confirmed only after the store has set that scale, which changes no reading, no reference and no other observation. Storing a report or a reference keeps the scale. A new scale means a new revision, as in rule 6. A fit uses the scale that was stored with its readings, and multiplies every uncertainty by one factor from 1 to 20, which under a fixed scale is the one that was set. | `auto`'s factor, that setting a scale back restores every answer, that a new observation gets `--scale` and an old store gets 1, and all that's only tested of rule 6. |
 | 12. The reference doesn't affect QUALITY | A fit, with its factor and misfit, depends only on the list of readings and the scale. QUALITY's reply is made from the fit alone. | That the store lists the same readings in the same order. |
+| 13. Delays are whole steps | At any step, a correction's delay is a whole number of steps and less than one step from the exact delay, and its uncertainty and support are the exact correction's. CORRECTION is answered in the server's step, and ANTENNAS's listing is given that step too. | Reading `--step`, how a delay is written, and that each line of ANTENNAS is that antenna's reply to CORRECTION. |
+| 14. The step alters nothing stored | No question changes the store, and a report is stored just as it was sent, as in rule 7. | That restarting without the step restores every answer. |
 
 It's also proved that a connection's earlier replies are sent before it waits for a fit. Parsing a request, sending its reply or its refusal, the rest of each reply's text, and the ANTENNAS and LINKS listings are only tested. Two rules of the store are proved of every change and also checked at run time: a pair is stored under one spelling, and only for an observation that exists.
 
-The tests set whole replies, with their uncertainties, beside a plain model (src/model.tests), for arrays of up to seven antennas with noise on every link. The model gives the verdicts for noise alone and for one gross fault. With several faults, understated noise or a scale, it takes the program's verdicts and checks the rest, including `auto`'s factor, the misfit, and that each faulty link loses the vote for every group of antennas. The tenfold limit is also set beside a new fit without each link, over the whole range of uncertainties. In arrays of up to 13 with every pair measured, gross faults on up to a quarter of each antenna's links must all be set aside. Drawn requests to the server, one by one and at the same time, are compared with a model of it too (src/model_server.tests).
+The tests set whole replies, with their uncertainties, beside a plain model (src/model.tests), for arrays of up to seven antennas with noise on every link. The model gives the verdicts for noise alone and for one gross fault. With several faults, understated noise or a scale, it takes the program's verdicts and checks the rest, including `auto`'s factor, the misfit, and that each faulty link loses the vote for every group of antennas. The tenfold limit is also set beside a new fit without each link, over the whole range of uncertainties. In arrays of up to 13 with every pair measured, gross faults on up to a quarter of each antenna's links must all be set aside. Drawn requests to the server, one by one and at the same time, are compared with a model of it too (src/model_server.tests), and those sent one by one also under drawn steps.
 
 ## How it's built
-- **network**, **scaling**, **fit**, **screening**, **recount**, **verdicts**, **cross_check**, **scatter** and **solution** in src/ are the mathematics, in that order, and do no input or output.
+- **network**, **scaling**, **fit**, **screening**, **recount**, **verdicts**, **cross_check**, **scatter**, **delay_line** and **solution** in src/ are the mathematics, in that order, and do no input or output.
 - **measurement** and **state** are what's stored, and **solver** shares each fit among its callers.
 - **talk**, **roster**, **protocol**, **commands** and **replies** serve a connection.
 - **proofs/** in src/ has the lemmas about chains.

@@ -116,26 +116,31 @@ A refusal is `ERR word`, and changes nothing. [src/rejection.stet](src/rejection
 **Callers** who have signed in are trusted to read their replies, and can slow the others if they don't.
 
 ## What's proved
-The numbers are those of the rules in [NOTES.md](NOTES.md). The proofs hold for the calls that return, and take the store's word for what its tables and changes do.
+The numbers are those of the rules in [NOTES.md](NOTES.md). **Rules 4 and 5 are only partly proved, and [REVIEWS.md](REVIEWS.md) has inputs that break them.**
+
+The proofs hold for the calls that return, and trust Stet's store to keep what it's given. These jobs bear on several rules, and are only tested:
+- **The arithmetic** of the fitted delays, their uncertainties, the residuals, the tenfold limit, the misfit, `loops` and `auto`'s factor.
+- **That an answer is up to date,** with the observation's latest readings, scale and reference. Rule 6 has the part that's proved.
+- **Reading requests and options, and writing and sending replies.** Of a reply's text, only CORRECTION's first word is proved. So it's only tested that each line of ANTENNAS is that antenna's reply to CORRECTION.
 
 | Rule | Proved | Only tested |
 |-|-|-|
-| 1. A pair counts once | Either end's report makes the same measurement. Storing it replaces that pair's reading, and no other. A fit is made from each of the observation's stored readings once, and from nothing else. | Whether the reply says `added`, `replaced` or `unchanged`. |
-| 2. A correction takes a chain | An antenna gets a correction exactly when it's the reference, or a chain of those readings joins it to the reference. Otherwise its reply to CORRECTION begins with `NONE`. | That setting links aside never cuts an antenna off, which is also checked at run time. |
-| 3. The reference doesn't matter | In one fit and at any one step, two antennas' corrections differ by exactly the same amount under any reference that gives both of them one. Setting the reference changes no reading, and no other observation. | That an answer uses the observation's current reference, and that fitting again gives the same result. |
-| 4. Faults are set aside | The fit that gives the corrections' delays has each accepted link as it was measured and scaled, each disputed link widened, and no faulty link. A link is faulty only if it's over five scaled standard deviations from a fit of other links, which has every accepted link and no faulty one. | That faults are found, that a faulty link was outvoted, which links are disputed and by how much, the arithmetic of both fits, and that setting a link aside changes no choice of step while the exact delays stay the same. |
-| 5. No cross-check means a warning | `checked` and `noisy` both mean two chains of accepted links to the reference, which share no link, and that the test of the tenfold limit was run on the accepted links and passed. Any other correction but the reference's own begins with `WARN` in the reply to CORRECTION. It's `disputed` exactly when no chain of accepted links reaches the reference. | The arithmetic of the tenfold limit, that meeting both conditions is enough for one of the two, and that the loops of accepted links close. |
-| 6. A confirmed report counts | A write is confirmed only after the store has made it. No change removes a reading unless it removes its whole observation, and FORGET removes all of one and nothing of another. If an observation's readings change, so does its revision, and it never gets an old one back. A fit is remembered under its readings' revision, and is recalled only if that's at least the revision that the request read from the store. | That the fit which was recalled or made is the one that reaches the reply, and that reports survive crashes, power failures and a failing disk. |
+| 1. A pair counts once | Either end's report makes the same measurement. Storing it replaces that pair's reading, and no other. A fit is made from each of the observation's stored readings once, and from no others. | Whether the reply says `added`, `replaced` or `unchanged`. |
+| 2. A correction takes a chain | An antenna gets a correction exactly when it's the reference, or a chain of readings joins it to the reference. Otherwise it gets `NONE`. | That setting links aside never cuts an antenna off, which is also checked at run time. |
+| 3. The reference doesn't matter | In one fit and at any one step, two antennas' corrections differ by exactly the same amount under any reference that gives both of them one. Setting the reference changes no reading, and no other observation. | That fitting again gives the same result. |
+| 4. Faults are set aside | The corrections' delays come from a fit that has every link but the faulty ones. A link is faulty only if it's over five scaled standard deviations from a fit of other links, which has every accepted link and no faulty one. | That the right links are set aside or disputed, and that a faulty link moves nobody's correction. Neither always holds: a tie can get a link set aside, and a faulty link can change how the others are judged. |
+| 5. No cross-check means a warning | Apart from the reference, an antenna gets `OK` only if it has two chains of accepted links to the reference, which share no link, and the accepted links pass the test of the tenfold limit. A correction is `disputed` exactly when no chain of accepted links reaches the reference. | That the loops of accepted links close, that a sound correction does get `OK`, and that it claims no more precision than its cross-check allows. That last doesn't always hold: the limit is tested on the accepted links, but the reply's figures come from disputed links too. |
+| 6. A confirmed report counts | A write is confirmed only after the store has made it. A reading is removed only with its whole observation, and FORGET removes nothing of another. A fit is never reused for a request that came after its readings changed. | That reports survive crashes, power failures and a failing disk. |
 | 7. An agent speaks for itself | Each request runs for whoever signed in on its connection, and only requests change the store. The store records just the measurement that an agent asked for, with its own antenna at one end. Only an operator's request changes a reference or a scale, or forgets an observation. | That a token signs in its owner, and nobody else. |
-| 8. A dispute isn't understated | A `disputed` correction's uncertainty is at least the residual, early or late, of each disputed link that a chain joins to the reference. | That it's exactly the larger of that and the fit's own, and the arithmetic of the residuals. |
-| 9. Every observation can be found | An operator's OBSERVATIONS is never refused and asks for no fit, and an agent's is always refused. The reply is made from a list that has every stored observation and no other, each with its reference and its number of pairs. | That each is listed once and in order, the reply's text, and that it's quick on a full store. |
-| 10. Noise means a warning | The misfit is taken from a fit of the accepted links alone. When it's over its limit, the reply to CORRECTION begins with `WARN` or `NONE` for every antenna but the reference. Otherwise no correction is `noisy`. | The arithmetic of the misfit and of `loops`. |
-| 11. A confirmed scale counts | SCALE is confirmed only after the store has set that scale, which changes no reading, no reference and no other observation. Storing a report or a reference keeps the scale. A new scale means a new revision, as in rule 6. A fit uses the scale that was stored with its readings, and multiplies every uncertainty by one factor from 1 to 20, which under a fixed scale is the one that was set. | `auto`'s factor, that setting a scale back restores every answer, that a new observation gets `--scale` and an old store gets 1, and all that's only tested of rule 6. |
-| 12. The reference doesn't affect QUALITY | A fit, with its factor and misfit, depends only on the list of readings and the scale. QUALITY's reply is made from the fit alone. | That the store lists the same readings in the same order. |
-| 13. Delays are whole steps | At any step, a correction's delay is a whole number of steps and less than one step from the exact delay, and its uncertainty and support are the exact correction's. CORRECTION is answered in the server's step, and ANTENNAS's listing is given that step too. | Reading `--step`, how a delay is written, and that each line of ANTENNAS is that antenna's reply to CORRECTION. |
-| 14. The step alters nothing stored | No question changes the store, and a report is stored just as it was sent, as in rule 7. | That restarting without the step restores every answer. |
+| 8. A dispute isn't understated | A `disputed` correction's uncertainty is at least the residual, early or late, of each disputed link that a chain joins to the reference. | That it's exactly the larger of that and the fit's own. |
+| 9. Every observation can be found | An operator's OBSERVATIONS is never refused and asks for no fit, and an agent's is always refused. The reply is made from a list that has every stored observation and no other, each with its reference and its number of pairs. | That each is listed once and in order, and that it's quick on a full store. |
+| 10. Noise means a warning | The misfit is taken from a fit of the accepted links alone. When it's over its limit, only the reference gets `OK`. Otherwise no correction is `noisy`. | Just the jobs above. |
+| 11. A confirmed scale counts | SCALE is confirmed only after the store has set that scale, which changes no reading, no reference and no other observation. Storing a report or a reference keeps the scale. A fit is never reused for a request that came after its scale changed. It multiplies every uncertainty by one factor from 1 to 20, which under a fixed scale is the one that was set. | That setting a scale back restores every answer, that a scale survives a crash, and that a new observation gets `--scale` and an old store gets 1. |
+| 12. The reference doesn't affect QUALITY | QUALITY's reply, with its factor and misfit, depends only on the list of readings and the scale. | That the store lists the same readings in the same order. |
+| 13. Delays are whole steps | CORRECTION's delay is a whole number of the server's steps, and less than one step from the exact delay. The step changes neither its uncertainty nor its support. | Which of the two neighbouring steps it gets. |
+| 14. The step alters nothing stored | Asking for a correction or a listing never changes the store, and a report is stored unrounded, whatever the step. | That restarting without the step restores every answer. |
 
-It's also proved that a connection's earlier replies are sent before it waits for a fit. Parsing a request, sending its reply or its refusal, the rest of each reply's text, and the ANTENNAS and LINKS listings are only tested. Two rules of the store are proved of every change and also checked at run time: a pair is stored under one spelling, and only for an observation that exists.
+It's also proved that a connection's earlier replies are sent before it waits for a fit. Two rules of the store are proved of every change and also checked at run time: a pair is stored under one spelling, and only for an observation that exists.
 
 The tests set whole replies, with their uncertainties, beside a plain model (src/model.tests), for arrays of up to seven antennas with noise on every link. The model gives the verdicts for noise alone and for one gross fault. With several faults, understated noise or a scale, it takes the program's verdicts and checks the rest, including `auto`'s factor, the misfit, and that each faulty link loses the vote for every group of antennas. The tenfold limit is also set beside a new fit without each link, over the whole range of uncertainties. In arrays of up to 13 with every pair measured, gross faults on up to a quarter of each antenna's links must all be set aside. Drawn requests to the server, one by one and at the same time, are compared with a model of it too (src/model_server.tests), and those sent one by one also under drawn steps.
 

@@ -342,6 +342,45 @@ test "equal faults in a sparse array can stay in dispute" {
   })
 }
 
+// ## Which link takes the blame
+
+test "a chain that's too coarse to settle a dispute leaves it standing" {
+  with_server(() => {
+    report_delays("a-b 0, b-c 0, a-c 1.5")
+    expect call("c", "CORRECTION 7") == "WARN 1.000 1.227 a disputed"
+
+    report_each("a-d d-e e-f f-b", "0.2 0.4")
+    expect pairs_that_are("faulty") == ""
+    expect pairs_that_are("disputed") == "a-b a-c b-c"
+    expect call("c", "CORRECTION 7").starts_with("WARN ")
+  })
+}
+
+test "a chain that's fine enough settles a dispute" {
+  with_server(() => {
+    report_delays("a-b 0, b-c 0, a-c 1.5, a-d 0, d-e 0, e-f 0, f-c 0")
+    expect pairs_that_are("faulty") == "a-c"
+    expect pairs_that_are("disputed") == ""
+    expect call("c", "CORRECTION 7") == "OK 0.000 0.115 a checked"
+  })
+}
+
+test "an exact tie is a dispute, whatever the antennas are called" {
+  (halfway, tied) = each(
+    ("0 1", "b-d 2, c-d -2"),
+    ("0 1", "b-d -2, c-d 2"),
+    ("0 0.1", "b-d 0.5, c-d -0.5"),
+    ("0 0.1", "b-d -0.5, c-d 0.5"),
+  )
+  with_server(() => {
+    report_delays("a-b 0, a-c 0, b-c 0, {tied}")
+    report_each("a-d", halfway)
+    expect pairs_that_are("faulty") == ""
+    expect pairs_that_are("disputed") == "b-d c-d"
+    expect call("d", "CORRECTION 7").starts_with("WARN ")
+  })
+}
+
 // ## Understated uncertainties
 
 // Each is a pair and its delay, as in "a-b 0.3, a-c -0.3", with an uncertainty of 0.1.

@@ -108,14 +108,16 @@ fn loops(links: [Link]) -> Int {
     .count(closes => closes)
 }
 
-fn misfit(links: [Link]) -> F64? {
-  if loops(links) == 0 { return none }
-  squares = links.sum(link => {
+fn squares(links: [Link]) -> F64 {
+  links.sum(link => {
     off = miss(link, links) else panic("a link joins its own ends")
     (off.picoseconds / link.uncertainty).powi(2)
   })
+}
 
-  (squares / F64(loops(links))).sqrt()
+fn misfit(links: [Link]) -> F64? {
+  if loops(links) == 0 { return none }
+  (squares(links) / F64(loops(links))).sqrt()
 }
 
 // Returns both only within a millionth of the limit.
@@ -157,6 +159,17 @@ pub fn smallest_lead(suspect: Link, kept: [Link], suspects: [Link]) -> F64 {
 // has just the second.
 fn direction(link: Link, group: Int) -> F64 {
   F64(((group >> link.first) & 1) - ((group >> link.second) & 1))
+}
+
+// ## The blame
+
+// Whether one of the accepted links could as well take the blame for another link. Within 0.1% of
+// either limit, it needn't.
+pub fn could_take_blame(rival: Link, blamed: Link, accepted: [Link]) -> Bool {
+  others = accepted.filter(link => link != rival)
+  off = miss(blamed, others) else return are_joined(accepted, blamed.first, blamed.second)
+  off.picoseconds.abs() < 4.995 * off.deviation
+    and squares(others + [blamed]) - squares(accepted) < 8.991
 }
 
 // ## The replies

@@ -134,3 +134,18 @@ pub fn slipped_links(edit rng: random.Rng) -> List<Link> {
 
   links
 }
+
+// A small array of fine and coarse links with honest noise. About a fifth of them have a fault that
+// the fine ones can see and the coarse ones hardly can, so it's often a close call which is wrong.
+pub fn doubtful_links(edit rng: random.Rng) -> List<Link> {
+  var links = List<Link>()
+  for pair in all_pairs(0, rng.between(4, count)) {
+    if rng.chance(0.2) { continue }
+    uncertainty = [5, 5, 10, 50, 100][rng.below(5)]
+    noise = (rng.normal() * F64(uncertainty)).round().to_int() else panic("noise is small")
+    fault = if rng.chance(0.2) { rng.between(-400, 400) } else { 0 }
+    links.push(link(pair.first, pair.second, noise + fault, uncertainty))
+  }
+
+  links
+}

@@ -263,3 +263,19 @@ test "if every pair is measured, a few gross faults at each antenna are all set 
 
   expect judge(count, links) == expected
 }
+
+// ## Which link takes the blame
+
+test "no link is set aside when one accepted link could as well take the blame" (seed: Int) {
+  var rng = random.new(seed)
+  for _ in 0..10 {
+    links = samples.doubtful_links(edit rng)
+    verdicts = judge(samples.count, links)
+    accepted = accepted_links(links, verdicts)
+    for at, verdict in verdicts {
+      if verdict is :faulty {
+        expect not accepted.any(rival => model.could_take_blame(rival, links[at], accepted))
+      }
+    }
+  }
+}

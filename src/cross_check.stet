@@ -15,25 +15,25 @@ pub type CrossCheck { pub readonly fitted: Fit, mainstays: List<Mainstay> }
 // `loops` has the links' labels from `network.loop_groups`.
 pub fn CrossCheck.new(links: [Link], loops: [Int]) -> CrossCheck {
   fitted = Fit(loops.size, links)
-  var mesh = Mesh(loops.size), dominant = List<Link>()
+  var dominant = List<Link>(), others = List<Link>()
   for link in links {
     if loops[link.first] != loops[link.second] { continue }
-    if dominates(link, fitted) { dominant.push(link) } else { mesh.add(link) }
+    if dominates(link, fitted) { dominant.push(link) } else { others.push(link) }
   }
 
-  CrossCheck { fitted, mainstays: mainstays(mesh, dominant) }
+  CrossCheck { fitted, mainstays: find_mainstays(loops.size, dominant, others) }
 }
 
 // Whether the difference between two antennas of one loop group can spare any link.
 pub fn CrossCheck.passes(self, a: Size, b: Size) -> Bool {
   variance = @fitted.variance(a, b)
-  @mainstays.all(one => variance + one.added_variance(a, b) <= max_growth.powi(2) * variance)
+  @mainstays.all(one => variance + one.sway(a, b).powi(2) <= max_growth.powi(2) * variance)
 }
 
 // No difference depends on a link more than that of its own ends, so only a link that they can't
 // spare matters. Its share in their difference is over 99%, and all the links' shares add up to
 // less than the number of antennas, so there's at most about one such link for each antenna.
-fn dominates(link: Link, fitted: Fit) -> Bool {
+pub fn dominates(link: Link, fitted: Fit) -> Bool {
   share = fitted.variance(link.first, link.second) / link.variance()
   1.0 - share < 1.0 / max_growth.powi(2)
 }
@@ -41,11 +41,24 @@ fn dominates(link: Link, fitted: Fit) -> Bool {
 // A link that dominates its loops. `others` is the weight that all the other links give to the
 // difference between its ends. If its first end were pulled away from its second, each antenna
 // would go along by the fraction in `follows`.
-data Mainstay { weight: F64, others: F64, follows: List<F64> }
+pub type Mainstay { pub readonly link: Link, others: F64, follows: List<F64> }
 
-// What the variance of a difference grows by without this link.
-fn Mainstay.added_variance(self, a: Size, b: Size) -> F64 {
-  (@follows[a] - @follows[b]).powi(2) * @weight / (@others * (@weight + @others))
+pub fn Mainstay.is_on_no_loop(self) -> Bool { @others == 0.0 }
+
+// How much of a change between the link's ends shows in a difference, from -1 to 1.
+pub fn Mainstay.share(self, a: Size, b: Size) -> F64 { @follows[a] - @follows[b] }
+
+// Without this link, the variance of a difference grows by the square of this.
+pub fn Mainstay.sway(self, a: Size, b: Size) -> F64 {
+  @share(a, b) / (@others * (1.0 + @others * @link.variance())).sqrt()
+}
+
+// The standard deviation of the link's residual.
+pub fn Mainstay.spread(self) -> F64 { @link.variance() / (@link.variance() + 1.0 / @others).sqrt() }
+
+// Returns one for each of `dominant`, in order.
+pub fn find_mainstays(count: Size, dominant: [Link], others: [Link]) -> List<Mainstay> {
+  mainstays(Mesh(count).plus(others), dominant)
 }
 
 // The mesh has all the links but these.
@@ -98,7 +111,7 @@ fn Mesh.plus(self, links: [Link]) -> Mesh {
 // Only the link's ends are left in the mesh.
 fn Mesh.mainstay(self, link: Link) -> Mainstay {
   Mainstay {
-    weight: 1.0 / link.variance(),
+    link,
     others: @weights[link.first][link.second],
     follows: List.filled_by(@weights.size, antenna => if antenna == link.first {
       1.0

@@ -44,6 +44,15 @@ pub fn Fit.variance(self, a: Size, b: Size) -> F64 {
   if a == b { 0.0 } else { @variances[max(a, b)][min(a, b)] }
 }
 
+// The covariance of the fitted differences between the ends of two links. A chain has to join the
+// ends of each.
+pub fn Fit.covariance(self, one: Link, other: Link) -> F64 {
+  if not @joins(one.first, other.first) { return 0.0 }
+  across = @variance(one.first, other.second) + @variance(one.second, other.first)
+  along = @variance(one.first, other.first) + @variance(one.second, other.second)
+  (across - along) / 2.0
+}
+
 fn left_over(link: Link, offsets: [Int]) -> F64 {
   F64(link.delay - (offsets[link.first] - offsets[link.second]))
 }

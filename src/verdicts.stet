@@ -6,6 +6,10 @@
 //
 // A quick poll here tries the likeliest boundaries for each suspect. The recount then covers all
 // the others, for as many suspects as it has time for.
+//
+// The vote counts links, and doesn't weigh their readings. So even a suspect that loses it is only
+// disputed if one accepted link could as well take the blame.
+import ./blame { Blame }
 import ./fit { Fit }
 import ./network { Link }
 import ./recount { Kept, Suspect, min_lead }
@@ -68,7 +72,42 @@ pub fn judge(count: Size, links: [Link], effort: Int = max_effort) -> List<Verdi
     for at in rivals { verdicts[at] = verdicts[at].with_dispute(miss) }
   }
 
+  share_the_blame(count, links, trial.suspects, verdicts)
+}
+
+// A dispute leaves fewer accepted links against the other faulty ones, so those are tried again.
+fn share_the_blame(
+  count: Size,
+  links: [Link],
+  suspects: [Suspect],
+  take verdicts: List<Verdict>,
+) -> List<Verdict> {
+  while verdicts.has(:faulty) {
+    accepted = Blame(count, links, verdicts.map(verdict => verdict is not :accepted))
+    var disputes = List<(Size, F64)>()
+    for one in suspects {
+      if verdicts[one.at] is :faulty and doubt(one.link, accepted) is some(rivals) {
+        for at in rivals + [one.at] { disputes.push((at, one.miss.abs())) }
+      }
+    }
+
+    if disputes.is_empty() { break }
+    for (at, miss) in disputes { verdicts[at] = verdicts[at].with_dispute(miss) }
+  }
+
   verdicts
+}
+
+// Returns the accepted links to dispute along with a faulty one, or none if its verdict stands.
+fn doubt(link: Link, accepted: Blame) -> List<Size>? {
+  // If only disputed links join its ends, no accepted one has a bearing on it.
+  if not accepted.fitted.joins(link.first, link.second) { return none }
+
+  // If they agree with it, there's no blame for any of them to take.
+  if not screening.contradicts(link, accepted.fitted) { return some([]) }
+
+  rivals = accepted.swaps(link).filter(one => one.rise < blame.margin).map(one => one.rival)
+  if rivals.is_empty() { none } else { rivals }
 }
 
 // The items that stand beside an `:accepted`.

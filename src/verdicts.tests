@@ -279,3 +279,20 @@ test "no link is set aside when one accepted link could as well take the blame" 
     }
   }
 }
+
+// Each link of the chain has a whole vote, but together they have a deviation of 200 ps. So
+// swapping 1-3 for 0-3 raises the sum by (miss / 200)².
+test "a swap that raises the sum of squares by under 9 is a dispute" {
+  (miss, expected) = each((599, "0-3? 1-3?"), (601, "1-3!"))
+  fine = (all_pairs(0, 3) + [link(0, 3), link(1, 3, miss)]).map(one => {
+    Link { ..one, uncertainty: 1.0 }
+  })
+
+  chain = [(2, 4), (4, 5), (5, 6), (6, 3)].map(((a, b)) => link(a, b, 0, 100))
+  expect flagged(7, fine + chain) == expected
+}
+
+test "a gross fault stays set aside when only disputed links join its ends" {
+  across = [link(0, 4), link(1, 5), link(2, 6, 900), link(3, 7, 900), link(0, 5, 70_000)]
+  expect flagged(8, all_pairs(0, 4) + all_pairs(4, 8) + across) == "0-4? 1-5? 2-6? 3-7? 0-5!"
+}

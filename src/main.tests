@@ -356,6 +356,15 @@ test "a chain that's too coarse to settle a dispute leaves it standing" {
   })
 }
 
+test "a chain that's too coarse to settle a dispute clears none of its links" {
+  with_server(() => {
+    report_delays("a-b 0, b-c 0, a-c 1.5")
+    report_each("a-d d-e e-f f-c", "0.2 0.4")
+    expect pairs_that_are("disputed") == "a-b a-c b-c"
+    expect call("c", "CORRECTION 7").starts_with("WARN ")
+  })
+}
+
 test "a chain that's fine enough settles a dispute" {
   with_server(() => {
     report_delays("a-b 0, b-c 0, a-c 1.5, a-d 0, d-e 0, e-f 0, f-c 0")

@@ -296,3 +296,18 @@ test "a gross fault stays set aside when only disputed links join its ends" {
   across = [link(0, 4), link(1, 5), link(2, 6, 900), link(3, 7, 900), link(0, 5, 70_000)]
   expect flagged(8, all_pairs(0, 4) + all_pairs(4, 8) + across) == "0-4? 1-5? 2-6? 3-7? 0-5!"
 }
+
+test "no link is accepted that could as well take the blame for a suspect" (seed: Int) {
+  var rng = random.new(seed)
+  for _ in 0..10 {
+    links = samples.doubtful_links(edit rng)
+    kept = unsuspected(links)
+    accepted = accepted_links(links, judge(samples.count, links))
+    for suspect in links.filter(one => not kept.has(one)) {
+      off = model.miss(suspect, kept) else panic("it was cut off")
+      if off.picoseconds.abs() > 5.005 * off.deviation {
+        expect not accepted.any(rival => model.could_take_blame(rival, suspect, kept))
+      }
+    }
+  }
+}

@@ -9,11 +9,11 @@ import ./screening { tolerance }
 
 // Two explanations are about as good if their sums of (residual / uncertainty)² are closer than
 // this.
-pub const margin = 9.0
+const margin = 9.0
 
 // Without the link at `rival`, the others don't contradict the blamed link. Fitting that one in its
 // place raises the sum of squares by `rise`.
-pub data Swap { rival: Size, rise: F64 }
+data Swap { rival: Size, rise: F64 }
 
 // `members` are the links that don't dominate their loops, with the largest leverage first.
 // `max_deviations` is the most that any of them is out.
@@ -29,6 +29,8 @@ pub type Blame {
 data Member { at: Size, link: Link, leverage: F64, spread: F64, deviations: F64 }
 
 pub fn Blame.new(count: Size, links: [Link], is_left_out: [Bool]) -> Blame {
+  claim identical(result.fitted, screening.fit_without(count, links, is_left_out))
+
   fitted = screening.fit_without(count, links, is_left_out)
   var positions = List<Size>(), members = List<Member>()
   for at, link in links {
@@ -54,8 +56,16 @@ pub fn Blame.new(count: Size, links: [Link], is_left_out: [Bool]) -> Blame {
   }
 }
 
-// Returns every swap that would clear a link, whatever it does to the sum of squares.
-pub fn Blame.swaps(self, blamed: Link) -> List<Swap> {
+// Returns the positions of the links that could as well take the blame.
+pub fn Blame.rivals(self, blamed: Link) -> List<Size> {
+  @swaps(blamed).filter(one => one.rise < margin).map(one => one.rival)
+}
+
+// Returns every swap that would clear a link, whatever it does to the sum of squares. One that the
+// fit agrees with has no blame to pass on.
+fn Blame.swaps(self, blamed: Link) -> List<Swap> {
+  if not screening.contradicts(blamed, @fitted) { return [] }
+
   (a, b) = (blamed.first, blamed.second)
   between = @fitted.variance(a, b)
   miss = Miss { size: @fitted.residual(blamed), variance: blamed.variance() + between }

@@ -39,7 +39,7 @@ test "it agrees with refitting, from the finest links to the coarsest" (seed: In
     others = links.filter(one => one != blamed)
     if not are_joined(others, blamed.first, blamed.second) { continue }
 
-    // A link that the fit agrees with has no blame to pass on.
+    // The link is moved until the others contradict it.
     fitted = Fit(samples.count, others)
     deviation = (blamed.variance() + fitted.variance(blamed.first, blamed.second)).sqrt()
     miss = (5.01 + 10.0 * rng.float().powi(2)) * deviation

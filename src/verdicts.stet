@@ -7,8 +7,8 @@
 // A quick poll here tries the likeliest boundaries for each suspect. The recount then covers all
 // the others, for as many suspects as it has time for.
 //
-// The vote counts links, and doesn't weigh their readings. So even a suspect that loses it is only
-// disputed if one accepted link could as well take the blame.
+// The vote counts links, and doesn't weigh their readings. So whichever way it goes, a suspect is
+// also disputed along with any one link that could as well take the blame.
 import ./blame { Blame }
 import ./fit { Fit }
 import ./network { Link }
@@ -54,7 +54,7 @@ pub fn judge(count: Size, links: [Link], effort: Int = max_effort) -> List<Verdi
       and (every one in trial.suspects[..done] { verdicts[one.at] is not :accepted })
       and every at, verdict in verdicts {
         if verdict is :faulty {
-          is_suspect.get(at) == true and is_contradicted(links[at], trial.fitted)
+          is_suspect.get(at) == true and is_contradicted(links[at], trial.blame.fitted)
         }
       }
 
@@ -65,9 +65,9 @@ pub fn judge(count: Size, links: [Link], effort: Int = max_effort) -> List<Verdi
       trial.kept_at(erratic_ends)
     }
 
-    rivals = polled + (recounted.get(suspect.at) else [])
+    rivals = polled + (recounted.get(suspect.at) else []) + trial.blame.rivals(suspect.link)
     miss = suspect.miss.abs()
-    is_clear = rivals.is_empty() and screening.contradicts(suspect.link, trial.fitted)
+    is_clear = rivals.is_empty() and screening.contradicts(suspect.link, trial.blame.fitted)
     verdicts[suspect.at] = if is_clear { :faulty } else { :disputed(miss) }
     for at in rivals { verdicts[at] = verdicts[at].with_dispute(miss) }
   }
@@ -86,8 +86,8 @@ fn share_the_blame(
     accepted = Blame(count, links, verdicts.map(verdict => verdict is not :accepted))
     var disputes = List<(Size, F64)>()
     for one in suspects {
-      if verdicts[one.at] is :faulty and doubt(one.link, accepted) is some(rivals) {
-        for at in rivals + [one.at] { disputes.push((at, one.miss.abs())) }
+      if verdicts[one.at] is :faulty and not stays_at_fault(one.link, accepted) {
+        for at in accepted.rivals(one.link) + [one.at] { disputes.push((at, one.miss.abs())) }
       }
     }
 
@@ -98,16 +98,10 @@ fn share_the_blame(
   verdicts
 }
 
-// Returns the accepted links to dispute along with a faulty one, or none if its verdict stands.
-fn doubt(link: Link, accepted: Blame) -> List<Size>? {
-  // If only disputed links join its ends, no accepted one has a bearing on it.
-  if not accepted.fitted.joins(link.first, link.second) { return none }
-
-  // If they agree with it, there's no blame for any of them to take.
-  if not screening.contradicts(link, accepted.fitted) { return some([]) }
-
-  rivals = accepted.swaps(link).filter(one => one.rise < blame.margin).map(one => one.rival)
-  if rivals.is_empty() { none } else { rivals }
+// If it takes disputed links to join its ends, no accepted one has a bearing on it.
+fn stays_at_fault(link: Link, accepted: Blame) -> Bool {
+  not accepted.fitted.joins(link.first, link.second)
+    or (screening.contradicts(link, accepted.fitted) and accepted.rivals(link).is_empty())
 }
 
 // The items that stand beside an `:accepted`.
@@ -165,12 +159,12 @@ fn Verdict.with_dispute(self, miss: F64) -> Verdict {
   :disputed(if self is :disputed(earlier) { min(earlier, miss) } else { miss })
 }
 
-type Trial { count: Size, fitted: Fit, kept: List<Kept>, suspects: List<Suspect> }
+type Trial { count: Size, blame: Blame, kept: List<Kept>, suspects: List<Suspect> }
 
 fn Trial.new(count: Size, links: [Link]) -> Trial {
   spec suspected = screening.find_suspects(count, links)
 
-  claim identical(result.fitted, screening.fit_without(count, links, suspected))
+  claim identical(result.blame.fitted, screening.fit_without(count, links, suspected))
   claim every one in result.suspects {
     one.at < links.size and suspected.get(one.at) == true and identical(one.link, links[one.at])
   }
@@ -180,18 +174,18 @@ fn Trial.new(count: Size, links: [Link]) -> Trial {
   }
 
   is_suspect = screening.find_suspects(count, links)
-  fitted = screening.fit_without(count, links, is_suspect)
+  blame = Blame(count, links, is_suspect)
   var kept = List<Kept>(), suspects = List<Suspect>()
   for at, link in links {
     if is_suspect[at] {
-      variance = link.variance() + fitted.variance(link.first, link.second)
-      suspects.push(Suspect { at, link, miss: fitted.residual(link), variance })
+      variance = link.variance() + blame.fitted.variance(link.first, link.second)
+      suspects.push(Suspect { at, link, miss: blame.fitted.residual(link), variance })
     } else {
       kept.push(Kept { at, link })
     }
   }
 
-  Trial { count, fitted, kept, suspects }
+  Trial { count, blame, kept, suspects }
 }
 
 // Returns whether most of each antenna's links are suspects. The rest may then agree only by
@@ -240,9 +234,9 @@ fn Trial.rivals(self, suspect: Suspect) -> List<Size> {
 fn Trial.layers(self, link: Link) -> List<Size> {
   var places = List<Place>()
   for antenna in 0..@count {
-    if not @fitted.joins(antenna, link.first) { continue }
-    to_first = @fitted.variance(antenna, link.first)
-    to_second = @fitted.variance(antenna, link.second)
+    if not @blame.fitted.joins(antenna, link.first) { continue }
+    to_first = @blame.fitted.variance(antenna, link.first)
+    to_second = @blame.fitted.variance(antenna, link.second)
     rounding = fit.precision * (to_first + to_second)
     places.push(Place { antenna, position: to_first - to_second, rounding })
   }

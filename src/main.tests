@@ -390,6 +390,23 @@ test "an exact tie is a dispute, whatever the antennas are called" {
   })
 }
 
+test "a second fault gets no good link set aside in the place of the first" {
+  with_server(() => {
+    report_each("a-b b-c b-d", "0 0.05")
+    report_each("a-c", "0 0.1")
+    report_each("a-d b-e c-e", "0 0.5")
+    report_each("a-e", "0 1")
+    report_each("c-d", "2 0.05")
+    expect pairs_that_are("faulty") == "c-d"
+    expect call("d", "CORRECTION 7") == "OK 0.000 0.067 a checked"
+
+    report_each("d-e", "-10 0.05")
+    expect pairs_that_are("faulty") == "c-d d-e"
+    expect pairs_that_are("disputed") == ""
+    expect call("d", "CORRECTION 7") == "OK 0.000 0.067 a checked"
+  })
+}
+
 // ## Understated uncertainties
 
 // Each is a pair and its delay, as in "a-b 0.3, a-c -0.3", with an uncertainty of 0.1.

@@ -163,13 +163,21 @@ fn direction(link: Link, group: Int) -> F64 {
 
 // ## The blame
 
-// Whether one of the accepted links could as well take the blame for another link. Within 0.1% of
-// either limit, it needn't.
-pub fn could_take_blame(rival: Link, blamed: Link, accepted: [Link]) -> Bool {
+// What the sum of squares rises by if a blamed link is swapped for one of the accepted ones. Returns
+// none if the others would still contradict it, or come within 0.1% of that.
+pub fn rise(rival: Link, blamed: Link, accepted: [Link]) -> F64? {
+  if not are_joined(accepted, blamed.first, blamed.second) { return none }
   others = accepted.filter(link => link != rival)
-  off = miss(blamed, others) else return are_joined(accepted, blamed.first, blamed.second)
-  off.picoseconds.abs() < 4.995 * off.deviation
-    and squares(others + [blamed]) - squares(accepted) < 8.991
+  if miss(blamed, others) is some(off) and off.picoseconds.abs() > 4.995 * off.deviation {
+    return none
+  }
+
+  squares(others + [blamed]) - squares(accepted)
+}
+
+// Within 0.1% of either limit, it needn't be so.
+pub fn could_take_blame(rival: Link, blamed: Link, accepted: [Link]) -> Bool {
+  rise(rival, blamed, accepted) is some(by) and by < 8.991
 }
 
 // ## The replies

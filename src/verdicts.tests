@@ -311,3 +311,14 @@ test "no link is accepted that could as well take the blame for a suspect" (seed
     }
   }
 }
+
+test "of two faults, neither is kept in the place of a link that fits far better" (seed: Int) {
+  var rng = random.new(seed)
+  for _ in 0..20 {
+    links = samples.two_faults(edit rng)
+    kept = unsuspected(links)
+    for suspect in links.filter(one => not kept.has(one)) {
+      expect not kept.any(rival => model.rise(rival, suspect, kept) is some(by) and by < -9.009)
+    }
+  }
+}

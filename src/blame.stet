@@ -13,7 +13,7 @@ const margin = 9.0
 
 // Without the link at `rival`, the others don't contradict the blamed link. Fitting that one in its
 // place raises the sum of squares by `rise`.
-data Swap { rival: Size, rise: F64 }
+pub data Swap { rival: Size, rise: F64 }
 
 // `members` are the links that don't dominate their loops, with the largest leverage first.
 // `max_deviations` is the most that any of them is out.
@@ -59,6 +59,11 @@ pub fn Blame.new(count: Size, links: [Link], is_left_out: [Bool]) -> Blame {
 // Returns the positions of the links that could as well take the blame.
 pub fn Blame.rivals(self, blamed: Link) -> List<Size> {
   @swaps(blamed).filter(one => one.rise < margin).map(one => one.rival)
+}
+
+// Returns the swap that lowers the sum of squares most, if it's clearly the better explanation.
+pub fn Blame.better_swap(self, blamed: Link) -> Swap? {
+  @swaps(blamed).filter(one => one.rise < -margin).min_by(one => one.rise)
 }
 
 // Returns every swap that would clear a link, whatever it does to the sum of squares. One that the

@@ -163,8 +163,8 @@ fn direction(link: Link, group: Int) -> F64 {
 
 // ## The blame
 
-// What the sum of squares rises by if a blamed link is swapped for one of the accepted ones. Returns
-// none if the others would still contradict it, or come within 0.1% of that.
+// What the sum of squares rises by if a blamed link is swapped for one of the accepted ones.
+// Returns none if the others would still contradict it, or come within 0.1% of that.
 pub fn rise(rival: Link, blamed: Link, accepted: [Link]) -> F64? {
   if not are_joined(accepted, blamed.first, blamed.second) { return none }
   others = accepted.filter(link => link != rival)

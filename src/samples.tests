@@ -150,11 +150,14 @@ pub fn doubtful_links(edit rng: random.Rng) -> List<Link> {
   links
 }
 
-// Every pair of five or six antennas, fine and coarse, with no noise. One link has a fault that only
-// fine ones can see, and another has a gross one.
+// Every pair of five or six antennas, fine and coarse, with no noise. One link has a fault that
+// only fine ones can see, and another has a gross one.
 pub fn two_faults(edit rng: random.Rng) -> List<Link> {
   var links = all_pairs(0, rng.between(5, 6))
-  for edit one in links { one.uncertainty = [5.0, 5.0, 10.0, 50.0, 100.0][rng.below(5)] }
+  for edit one in links {
+    one.uncertainty = [5.0, 5.0, 10.0, 50.0, 100.0][rng.below(5)]
+  }
+
   rng.shuffle(edit links)
   links[0].delay = rng.between(200, 400)
   links[1].delay = [-2_000, -1_000, 1_000, 2_000][rng.below(4)]

@@ -1,6 +1,7 @@
 // Finds suspects: links without which every loop adds up. The search is greedy, and picks one link
 // even where another would do as well, so a suspect isn't yet at fault.
 import graph
+import ./blame { Blame }
 import ./fit { Fit }
 import ./network { Link }
 
@@ -15,7 +16,34 @@ pub fn find_suspects(count: Size, links: [Link]) -> List<Bool> {
   // Precise faults can drag the fit so far that it's the good links that look bad. They can't close
   // more triangles that way, so a second search starts from those.
   second = search_from(count, links, outside_the_best_forest(count, links))
-  if second.count(flag => flag) < first.count(flag => flag) { second } else { first }
+  is_better = second.count(flag => flag) < first.count(flag => flag)
+  with_better_swaps(count, links, if is_better { second } else { first })
+}
+
+// While one fault drags the fit, a good link can be taken for another. It then gets no second
+// chance, since the fault that was kept in its place contradicts it.
+fn with_better_swaps(count: Size, links: [Link], found: [Bool]) -> List<Bool> {
+  var is_suspect = copy found
+
+  // Each swap takes a fit, and even one is rare. Any that are left over become disputes.
+  for _ in 0..count {
+    (cleared, rival) = best_swap(count, links, is_suspect) else break
+    is_suspect.swap(cleared, rival)
+  }
+
+  if is_suspect == found { is_suspect } else { search_from(count, links, is_suspect) }
+}
+
+// Returns the positions of a suspect and of a link that should be one in its place.
+fn best_swap(count: Size, links: [Link], is_suspect: [Bool]) -> (Size, Size)? {
+  kept = Blame(count, links, is_suspect)
+  var swaps = List<(Size, blame.Swap)>()
+  for at, link in links {
+    if is_suspect[at] and kept.better_swap(link) is some(found) { swaps.push((at, found)) }
+  }
+
+  (at, best) = try swaps.min_by(((_, one)) => one.rise)
+  (at, best.rival)
 }
 
 fn search_from(count: Size, links: [Link], take is_suspect: List<Bool>) -> List<Bool> {

@@ -290,6 +290,19 @@ test "a fine link that nothing checks brings no warning to those it hardly matte
   })
 }
 
+test "a correction that takes its figures from disputed links comes with a warning" {
+  with_server(() => {
+    report_each("a-c a-d a-e c-d c-e d-e", "0 0.1")
+    report_each("a-b b-c", "0 50")
+    expect call("b", "CORRECTION 7") == "OK 0.000 35.355 a checked"
+
+    report_delays("a-f 0, b-f 100, c-f 1000, d-f -2000")
+    report_delays("f-g 1, a-g 0, c-g 0, d-g 3000, e-g -4000")
+    expect call("b", "CORRECTION 7") == "WARN -100.270 1.272 a unchecked"
+    for sound in "c d e".words() { expect call(sound, "CORRECTION 7").starts_with("OK ") }
+  })
+}
+
 test "a disputed correction is as uncertain as the worst dispute that's joined to it" {
   with_server(() => {
     report_each("a-b a-c a-d a-e b-c b-d b-e c-d c-e d-e", "0 0.1")

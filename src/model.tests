@@ -218,8 +218,8 @@ fn fitted_links(judged: [Judged]) -> List<Link> {
   })
 }
 
-// Returns each support that would be right. Within 0.1% of the tenfold limit, either side's will
-// do.
+// Returns each support that would be right. Within 0.1% of the tenfold limit, or a millionth of the
+// limits on what disputed links may add, either side's will do.
 fn supports(judged: [Judged], antenna: Size, reference: Size) -> List<Text> {
   accepted = judged.filter(one => one.verdict is :accepted).map(one => one.link)
   if antenna == reference { return ["reference"] }
@@ -232,8 +232,14 @@ fn supports(judged: [Judged], antenna: Size, reference: Size) -> List<Text> {
     growth = max(growth, (without.variance / with_all.variance).sqrt())
   }
 
-  if growth < 9.99 { return checked_or_noisy(accepted) }
-  if growth > 10.01 { ["unchecked"] } else { checked_or_noisy(accepted) + ["unchecked"] }
+  // It's over 1 if the disputed links move the delay too far, or make it seem too precise.
+  given = least_squares(fitted_links(judged), reference)[antenna] else panic("it was cut off")
+  sway = max((given.offset - with_all.offset).abs(), with_all.variance.sqrt() / 2.0)
+    / given.variance.sqrt()
+
+  if growth > 10.01 or sway > 1.0 + 1e-6 { return ["unchecked"] }
+  if growth < 9.99 and sway < 1.0 - 1e-6 { return checked_or_noisy(accepted) }
+  checked_or_noisy(accepted) + ["unchecked"]
 }
 
 fn residual(link: Link, judged: [Judged]) -> F64 {

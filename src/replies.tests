@@ -102,6 +102,13 @@ test "with dead receivers, a disputed correction's uncertainty covers the disput
   for reference in 0..samples.count { expect_replies(judged, reference) }
 }
 
+test "beside bad receivers, only a correction that its accepted links back is checked" (seed: Int) {
+  var rng = random.new(seed)
+  for _ in 0..5 {
+    expect_replies(as_the_program_judges(samples.bad_receivers(edit rng)), 0)
+  }
+}
+
 test "with more noise than the links say, the replies follow from the verdicts" (
   seed: Int,
   reference: Node,

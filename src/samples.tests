@@ -163,3 +163,20 @@ pub fn two_faults(edit rng: random.Rng) -> List<Link> {
   links[1].delay = [-2_000, -1_000, 1_000, 2_000][rng.below(4)]
   links
 }
+
+// Only two coarse links join 4 to the sound antennas, but a fine one joins it to 5. That and 6 are
+// bad receivers which nearly agree, so some of their disputed links are hardly widened.
+pub fn bad_receivers(edit rng: random.Rng) -> List<Link> {
+  var links = all_pairs(0, 4)
+  for sound in [0, 1] { links.push(link(sound, 4, 0, rng.between(50, 3_000))) }
+  for sound in 0..4 {
+    for bad in [5, 6] {
+      is_wild = sound >= rng.below(3)
+      links.push(link(sound, bad, if is_wild { rng.between(-90_000, 90_000) } else { 0 }))
+    }
+  }
+
+  links.push(link(4, 5, rng.between(-3_000, 3_000)))
+  links.push(link(5, 6, rng.between(-300, 300)))
+  links.sorted_by(one => (one.first, one.second))
+}

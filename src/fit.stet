@@ -30,6 +30,11 @@ pub fn Fit.offset(self, antenna: Size) -> Int {
   @whole[antenna] + (@rest[antenna].round().to_int() else panic("no offset exceeds a chain's sum"))
 }
 
+// How much later the first antenna is than the second, unrounded.
+pub fn Fit.difference(self, a: Size, b: Size) -> F64 {
+  F64(@whole[a] - @whole[b]) + (@rest[a] - @rest[b])
+}
+
 // The measured delay, less the fitted one.
 pub fn Fit.residual(self, link: Link) -> F64 {
   left_over(link, @whole) - (@rest[link.first] - @rest[link.second])

@@ -16,7 +16,7 @@ pub type Support =
   | reference  // The antenna is the reference.
   | checked    // Without any one accepted link, it would be at most ten times as uncertain.
   | noisy      // It would be checked, but the accepted links' misfit is over its limit.
-  | unchecked  // It depends on a link that no loop checks, or only a far coarser one.
+  | unchecked  // It depends on a link that no loop of accepted links checks well enough.
   | disputed   // It depends on a disputed link.
 
 // Adding `delay` to the antenna's signal lines it up with the reference's.
@@ -215,6 +215,8 @@ pub fn Solution.correction(
     @numbers.get(antenna) is some(from)
       and @numbers.get(reference) is some(to)
       and @cross_check.passes(from, to)
+      and @is_backed(from, to)
+      and result?.uncertainty == from_picoseconds(@fitted.variance(from, to).sqrt())
       and (result?.support == :noisy) == @scatter.is_noisy()
   }
 
@@ -254,8 +256,17 @@ fn Solution.delay(self, from: Size, to: Size, step: Step) -> Nanoseconds {
 fn Solution.support(self, from: Size, to: Size) -> Support {
   if @accepted_chains[from] != @accepted_chains[to] { return :disputed }
   if @accepted_loops[from] != @accepted_loops[to] { return :unchecked }
-  if not @cross_check.passes(from, to) { return :unchecked }
+  if not @cross_check.passes(from, to) or not @is_backed(from, to) { return :unchecked }
   if @scatter.is_noisy() { :noisy } else { :checked }
+}
+
+// Whether the accepted links alone give about the same figures. Even once they're widened, disputed
+// links can outweigh coarse ones.
+fn Solution.is_backed(self, from: Size, to: Size) -> Bool {
+  accepted = @cross_check.fitted
+  uncertainty = @fitted.variance(from, to).sqrt()
+  (@fitted.difference(from, to) - accepted.difference(from, to)).abs() <= uncertainty
+    and uncertainty >= accepted.variance(from, to).sqrt() / 2.0
 }
 
 // The antennas that have been measured.

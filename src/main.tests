@@ -12,7 +12,7 @@ with scenarios
 fn token(name: Str) -> Text { "the-test-token-of-{name}" }
 
 fn with_server(scenario: fn()) {
-  agents = "a b c d e f g h i".words().map(name => "{name}:{token(name)}").join(",")
+  agents = "a b c d e f g h i m n o p q r".words().map(name => "{name}:{token(name)}").join(",")
   scenarios.run(
     main,
     settings: [
@@ -417,6 +417,31 @@ test "a second fault gets no good link set aside in the place of the first" {
     expect pairs_that_are("faulty") == "c-d d-e"
     expect pairs_that_are("disputed") == ""
     expect call("d", "CORRECTION 7") == "OK 0.000 0.067 a checked"
+  })
+}
+
+test "faults in a second group change nothing in the first, though a link may join them" {
+  with_server(() => {
+    report_delays("a-b 0, b-c 0, c-d 0, d-e 0, a-e 0, b-d 820")
+    expect pairs_that_are("faulty") == "b-d"
+    expect call("d", "CORRECTION 7") == "OK 0.000 0.110 a checked"
+
+    report_each("m-n m-o m-r n-o o-p o-r p-q p-r q-r", "0 0.1")
+    report_delays("m-p 950, n-p 760, n-q 720, o-q 970")
+    if each(false, true) { report_delays("e-m 0") }
+    expect pairs_that_are("faulty") == "b-d m-p n-p n-q o-q"
+    expect pairs_that_are("disputed") == ""
+    expect call("d", "CORRECTION 7") == "OK 0.000 0.110 a checked"
+  })
+}
+
+test "a coarse dispute in an unjoined group has no vote on a clear fault" {
+  with_server(() => {
+    report_delays("a-b 2, a-c 0, a-d 0, b-c 0, b-d 0, c-d 0")
+    report_each("g-i h-i", "0 10")
+    report_each("g-h", "88 10")
+    expect pairs_that_are("faulty") == "a-b"
+    expect call("b", "CORRECTION 7") == "OK 0.000 0.100 a checked"
   })
 }
 

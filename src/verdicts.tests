@@ -322,3 +322,48 @@ test "of two faults, neither is kept in the place of a link that fits far better
     }
   }
 }
+
+// ## Separate groups
+
+fn any_faulty_links(edit rng: random.Rng) -> List<Link> {
+  match rng.below(3) {
+    0 => samples.slipped_links(edit rng)
+    1 => samples.doubtful_links(edit rng)
+    else => samples.understated_links(edit rng, 40.0)
+  }
+}
+
+fn renumbered(links: [Link], numbers: [Int]) -> List<Link> {
+  links.map(one => Link { ..one, first: numbers[one.first], second: numbers[one.second] })
+}
+
+// The two groups' antennas are mixed, but each keeps its own order, as it does by name. A small
+// effort runs out part of the way through a recount.
+test "each unjoined group gets the verdicts that it would get alone" (seed: Int) {
+  var rng = random.new(seed), numbers = List.filled_by(2 * samples.count, one => one)
+  effort = each(300, max_effort)
+  for _ in 0..10 {
+    (one, other) = (any_faulty_links(edit rng), any_faulty_links(edit rng))
+    rng.shuffle(edit numbers)
+    both = renumbered(one, numbers[..samples.count].sorted())
+      + renumbered(other, numbers[samples.count..].sorted())
+    expect judge(numbers.size, both, effort)
+      == judge(samples.count, one, effort) + judge(samples.count, other, effort)
+  }
+}
+
+test "groups that meet at one link or one antenna have the suspects that they would alone" (
+  seed: Int,
+) {
+  var rng = random.new(seed)
+  first: Size = each(samples.count, 0)
+  numbers = List.filled_by(samples.count, one => if one == 0 { first } else { samples.count + one })
+  for _ in 0..10 {
+    (one, other) = (any_faulty_links(edit rng), any_faulty_links(edit rng))
+    both = one + renumbered(other, numbers) + [link(1, samples.count)]
+    expect screening.find_suspects(2 * samples.count, both)
+      == screening.find_suspects(samples.count, one)
+        + screening.find_suspects(samples.count, other)
+        + [false]
+  }
+}

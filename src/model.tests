@@ -131,10 +131,11 @@ fn checked_or_noisy(accepted: [Link]) -> List<Text> {
 // ## The vote
 
 // Tries every group of antennas that could shift to clear a suspect. Returns the least by which the
-// votes against the shift exceed those for it.
+// votes against the shift exceed those for it. A suspect that isn't joined to it has no vote.
 pub fn smallest_lead(suspect: Link, kept: [Link], suspects: [Link]) -> F64 {
   shift = miss(suspect, kept) else panic("it was cut off")
   misses = suspects.map(link => miss(link, kept) else panic("it was cut off"))
+  is_joined = suspects.map(link => are_joined(kept, link.first, suspect.first))
   var smallest = F64.infinity()
   for group in 0..2.pow(count) {
     if direction(suspect, group) != 1.0 { continue }
@@ -144,6 +145,7 @@ pub fn smallest_lead(suspect: Link, kept: [Link], suspects: [Link]) -> F64 {
     })
 
     for at, other in misses {
+      if not is_joined[at] { continue }
       sign = direction(suspects[at], group)
       gap = (sign * other.picoseconds - shift.picoseconds).abs()
       if sign != 0.0 and gap < 5.0 * other.deviation.hypot(shift.deviation) - 1e-6 { lead -= 1.0 }

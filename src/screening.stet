@@ -4,12 +4,24 @@ import graph
 import ./blame { Blame }
 import ./fit { Fit }
 import ./network { Link }
+import ./subnetworks
 
 // In standard deviations. An honest link is this far out once in two million.
 pub const tolerance = 5.0
 
 // Returns whether each link is a suspect. The other links still join all that were joined.
 pub fn find_suspects(count: Size, links: [Link]) -> List<Bool> {
+  // No loop leaves its block, and the search that suits one block may not suit another.
+  var is_suspect = List.filled(links.size, false)
+  for block in subnetworks.blocks(count, links) {
+    found = search_block(block.count, block.links.values())
+    for index, at in block.links.keys() { is_suspect[at] = found[index] }
+  }
+
+  is_suspect
+}
+
+fn search_block(count: Size, links: [Link]) -> List<Bool> {
   first = search_from(count, links, List.filled(links.size, false))
   if not first.has(true) { return first }
 
@@ -109,8 +121,13 @@ fn misfit_of(at: Size, link: Link, fitted: Fit) -> Misfit? {
   redundancy = 1.0 - leverage
   if redundancy < fit.precision { return none }  // No loop tests this link.
 
+  // Rounding mustn't tip a link that's exactly at the limit.
   deviations = fitted.residual(link).abs() / (link.uncertainty * redundancy.sqrt())
-  if deviations > tolerance { Misfit { at, deviations, leverage } } else { none }
+  if deviations > tolerance * (1.0 + fit.precision) {
+    Misfit { at, deviations, leverage }
+  } else {
+    none
+  }
 }
 
 // Returns the worst link and, to save fits in a large array, others that are at least half as bad.

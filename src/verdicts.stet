@@ -14,11 +14,12 @@ import ./fit { Fit }
 import ./network { Link }
 import ./recount { Kept, Suspect, min_lead }
 import ./screening { tolerance }
+import ./subnetworks { Subnetwork }
 
 // A disputed link is on a loop that fails by `miss` picoseconds, with no telling where.
 pub type Verdict = accepted | disputed(miss: F64) | faulty
 
-// How many links a recount may look at, which takes a few seconds.
+// How many links the recount of one joined group may look at, which takes a few seconds.
 const max_effort = 1_000_000_000
 
 // A link is set aside only if a fit of other links contradicts it. That fit takes in every accepted
@@ -45,7 +46,7 @@ pub fn judge(count: Size, links: [Link], effort: Int = max_effort) -> List<Verdi
 
   trial = Trial(count, links)
   is_erratic = trial.erratic_antennas()
-  recounted = trial.recounted_rivals(is_erratic, effort)
+  recounted = trial.recounted_rivals(links, is_erratic, effort)
   var verdicts = List.filled(links.size, Verdict.accepted)
   spec is_suspect = screening.find_suspects(count, links)
   for done, suspect in trial.suspects {
@@ -201,11 +202,29 @@ fn Trial.kept_at(self, antennas: [Size]) -> List<Size> {
   @kept.filter(one => antennas.any(antenna => one.link.ends_at(antenna))).map(one => one.at)
 }
 
-// A suspect between two erratic antennas is taken for noise, and gets no recount of its own.
-fn Trial.recounted_rivals(self, is_erratic: [Bool], effort: Int) -> Map<Size, List<Size>> {
+// Each joined group has its own recount. A suspect between two erratic antennas is taken for noise,
+// and isn't accused in it.
+fn Trial.recounted_rivals(
+  self,
+  links: [Link],
+  is_erratic: [Bool],
+  effort: Int,
+) -> Map<Size, List<Size>> {
   accused =
     @suspects.filter(one => not is_erratic[one.link.first] or not is_erratic[one.link.second])
-  recount.rivals(@count, @kept, @suspects, accused, effort)
+  var found = Map<Size, List<Size>>()
+  for group in subnetworks.joined_groups(@count, links) {
+    kept = @kept.filter_map(one => some(Kept { ..one, link: try group.links.get(one.at) }))
+    rivals =
+      recount.rivals(group.count, kept, within(group, @suspects), within(group, accused), effort)
+    for at, positions in take rivals { found[at] = positions }
+  }
+
+  found
+}
+
+fn within(group: Subnetwork, suspects: [Suspect]) -> List<Suspect> {
+  suspects.filter_map(one => some(Suspect { ..one, link: try group.links.get(one.at) }))
 }
 
 // Returns the kept links that could be wrong in the suspect's place.

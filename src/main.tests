@@ -709,17 +709,25 @@ test "a new reference changes no difference between delays in whole steps" {
   })
 }
 
-// NOTES.md has this as an open question, so change it if this changes. c's fitted delay
-// is -14.7115.
-test "a faulty link can tip a delay that's exactly between two picoseconds" {
-  (step, before, after) = each(("0.001", "-14.712", "-14.711"), ("0.016", "-14.720", "-14.704"))
+// c's fitted delay is -14.7495 in the first array, and -14.7115 in the second.
+test "a faulty link doesn't tip a delay that's exactly between two picoseconds" {
+  first = ("b-c -15.204, c-d 7.936", "a-c -64.742")
+  second = ("b-c -15.166, c-d 7.898", "a-c -64.704")
+  ((good, fault), step, either) = each(
+    (first, "0.5", ["-15.000", "-14.500"]),
+    (first, "0.001", ["-14.750", "-14.749"]),
+    (second, "0.016", ["-14.720", "-14.704"]),
+    (second, "0.001", ["-14.712", "-14.711"]),
+  )
   with_server(() => {
     start_with_step(step)
-    report_delays("a-b 0.47, a-d -6.829, b-c -15.166, b-d -7.416, c-d 7.898")
-    expect call("c", "CORRECTION 7") == "OK {before} 0.100 a checked"
-    report_delays("a-c -64.704")
+    report_delays("a-b 0.47, a-d -6.829, b-d -7.416, {good}")
+    expect either.map(delay => "OK {delay} 0.100 a checked").has(call("c", "CORRECTION 7"))
+
+    before = call("c", "ANTENNAS 7")
+    report_delays(fault)
     expect pairs_that_are("faulty") == "a-c"
-    expect call("c", "CORRECTION 7") == "OK {after} 0.100 a checked"
+    expect call("c", "ANTENNAS 7") == before
   })
 }
 

@@ -239,3 +239,27 @@ test "in whole steps, antennas that aren't joined to the reference move no delay
   expect solution.correction("d", "c", 0.5)?.delay == 0
   expect solution.correction("e", "c", 0.5)?.delay == 0
 }
+
+// Equal uncertainties often put a fitted time exactly between two picoseconds.
+test "where nothing is disputed, every correction is what it would be without the faulty links" (
+  seed: Int,
+) {
+  var rng = random.new(seed)
+  for _ in 0..20 {
+    var links = List<Link>()
+    for pair in samples.all_pairs(0, rng.between(4, samples.count)) {
+      error = if rng.chance(0.2) { rng.between(-90_000, 90_000) } else { rng.between(-99, 99) }
+      if rng.chance(0.8) {
+        links.push(samples.link(pair.first, pair.second, error, 100))
+      }
+    }
+
+    spoiled = solve_links(links)
+    if spoiled.verdicts.any(verdict => verdict is :disputed(_)) { continue }
+    sound = solve_links(verdicts.accepted_links(links, spoiled.verdicts))
+    for pair in samples.all_pairs(0, samples.count) {
+      (antenna, reference) = (name(pair.first), name(pair.second))
+      expect spoiled.correction(antenna, reference) == sound.correction(antenna, reference)
+    }
+  }
+}

@@ -51,6 +51,7 @@ pub type Solution {
   claim if @scale is :fixed(chosen) { @factor == chosen }
   claim @chains.size == @numbers.size and network.labels_chains(@links, @chains)
   claim @verdicts.size == @links.size and verdicts.have_grounds(@numbers.size, @links, @verdicts)
+  claim verdicts.blame_is_settled(@numbers.size, @links, @verdicts)
   claim identical(@fitted, Fit(@numbers.size, verdicts.links_to_fit(@links, @verdicts)))
   claim @offsets.size == @numbers.size
     and every antenna, offset in @offsets { offset == @fitted.offset(antenna) }

@@ -40,9 +40,21 @@ spec fn is_contradicted(link: Link, others: Fit) -> Bool {
   screening.contradicts(link, others) returns _ and screening.contradicts(link, others)
 }
 
+// Each faulty link has been tried against the links that end up accepted, and not just against
+// those that were at the time.
+pub spec fn blame_is_settled(count: Size, links: [Link], verdicts: [Verdict]) -> Bool {
+  every at, link in links {
+    if verdicts.get(at) is some(:faulty) {
+      blame_among_accepted(count, links, verdicts) returns _
+        and stays_at_fault(link, blame_among_accepted(count, links, verdicts)) returns _
+        and stays_at_fault(link, blame_among_accepted(count, links, verdicts))
+    }
+  }
+}
+
 // Returns a verdict for each link.
 pub fn judge(count: Size, links: [Link], effort: Int = max_effort) -> List<Verdict> {
-  claim have_grounds(count, links, result)
+  claim have_grounds(count, links, result) and blame_is_settled(count, links, result)
 
   trial = Trial(count, links)
   is_erratic = trial.erratic_antennas()
@@ -83,20 +95,40 @@ fn share_the_blame(
   suspects: [Suspect],
   take verdicts: List<Verdict>,
 ) -> List<Verdict> {
+  proved require every at, link in links {
+    if verdicts.get(at) is some(:faulty) {
+      any one in suspects { one.at == at and identical(one.link, link) }
+    }
+  }
+
+  claim only_adds_disputes(old verdicts, result)
+  claim blame_is_settled(count, links, result)
+
   while verdicts.has(:faulty) {
-    accepted = Blame(count, links, verdicts.map(verdict => verdict is not :accepted))
-    var disputes = List<(Size, F64)>()
-    for one in suspects {
-      if verdicts[one.at] is :faulty and not stays_at_fault(one.link, accepted) {
-        for at in accepted.rivals(one.link) + [one.at] { disputes.push((at, one.miss.abs())) }
+    invariant only_adds_disputes(old verdicts, verdicts)
+
+    accepted = blame_among_accepted(count, links, verdicts)
+    doubted =
+      suspects.filter(one => verdicts[one.at] is :faulty and not stays_at_fault(one.link, accepted))
+    if doubted.is_empty() { break }
+
+    for one in doubted {
+      for at in accepted.rivals(one.link) + [one.at] {
+        verdicts[at] = verdicts[at].with_dispute(one.miss.abs())
       }
     }
-
-    if disputes.is_empty() { break }
-    for (at, miss) in disputes { verdicts[at] = verdicts[at].with_dispute(miss) }
   }
 
   verdicts
+}
+
+spec fn only_adds_disputes(before: [Verdict], after: [Verdict]) -> Bool {
+  after.size == before.size
+    and every at, verdict in after { verdict is :disputed(_) or identical(verdict, before[at]) }
+}
+
+fn blame_among_accepted(count: Size, links: [Link], verdicts: [Verdict]) -> Blame {
+  Blame(count, links, verdicts.map(verdict => verdict is not :accepted))
 }
 
 // If it takes disputed links to join its ends, no accepted one has a bearing on it.

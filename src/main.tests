@@ -355,6 +355,21 @@ test "equal faults in a sparse array can stay in dispute" {
   })
 }
 
+// README.md gives this as a limit too, and NOTES.md as an open question.
+test "a faulty link can bring out two faults that were hiding each other" {
+  with_server(() => {
+    report_delays("a-b -0.683, b-f 0.683")
+    report_each("a-c a-d a-e a-f a-g a-h b-d b-e b-g b-h c-d c-e c-f c-g c-h", "0 0.1")
+    report_each("d-e d-f d-g d-h e-f e-g e-h f-g f-h g-h", "0 0.1")
+    expect call("a", "LINKS 7").count("accepted") == 27
+    expect call("b", "CORRECTION 7") == "OK -0.285 0.052 a checked"
+
+    report_delays("b-c -0.683")
+    expect pairs_that_are("faulty") == "a-b b-c b-f"
+    expect call("b", "CORRECTION 7") == "OK 0.000 0.065 a checked"
+  })
+}
+
 // ## Which link takes the blame
 
 test "a chain that's too coarse to settle a dispute leaves it standing" {

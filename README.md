@@ -83,16 +83,24 @@ A request is one line of words. Times are in nanoseconds, with up to three decim
 | Verdict | The link |
 |-|-|
 | `accepted` | isn't contradicted, and counts in full. |
-| `faulty` | is contradicted and outvoted, so it's set aside. |
-| `disputed` | is one of several that could be why a loop fails. It stays in the fit, with its uncertainty widened by what the loop fails by, so it hardly moves the sound part of the array. |
+| `faulty` | is contradicted and outvoted, and no one accepted link could as well take the blame, so it's set aside. |
+| `disputed` | is one of several that could be why a loop fails. It stays in the fit, with its uncertainty widened by what the loop fails by, so it hardly moves the well-measured part of the array. |
+
+**An accepted link could as well take the blame** for another if both of these hold:
+- Without that accepted link, the others put the blamed one within five standard deviations, or don't join its ends any more.
+- Swapping the two raises the sum of (residual / scaled uncertainty)², in a fit of the accepted links alone, by less than 9, or lowers it.
+
+Both links are then disputed. But if the swap lowers the sum by over 9, the other link is usually blamed instead.
+
+**Groups that no measurement joins** each get the verdicts that they would alone, at the same factor. The misfit and `auto`'s factor still cover them all.
 
 | Support | First word | The antenna |
 |-|-|-|
 | `reference` | `OK` | is the reference. |
-| `checked` | `OK` | has two chains of accepted links to the reference, which share no link. Whichever one accepted link is left out, the rest give it an uncertainty at most 10 times what they all do. |
+| `checked` | `OK` | has two chains of accepted links to the reference, which share no link. Whichever one accepted link is left out, the rest give it an uncertainty at most 10 times what they all do. Apart from rounding and the step, its delay is within its own uncertainty of what the accepted links alone give, and its uncertainty is at least half of theirs. |
 | `noisy` | `WARN` | would be `checked`, but the observation's misfit is over its limit. |
-| `unchecked` | `WARN` | depends on a link that no loop of accepted links checks, or that only far coarser ones do. |
-| `disputed` | `WARN` | depends on disputed links. |
+| `unchecked` | `WARN` | depends on a link that no loop of accepted links checks, or that only far coarser ones do. That includes having accepted links, but figures that come from disputed ones. |
+| `disputed` | `WARN` | has no chain to the reference but through disputed links. |
 
 `checked` is no guarantee. A fault that's too small for its loops to show can still hide, and can put a correction up to about 50 of its uncertainties out, besides what the step adds. Two faults that cancel can hide at any size.
 
@@ -103,23 +111,24 @@ A refusal is `ERR word`, and changes nothing. [src/rejection.stet](src/rejection
 ## Limits
 **Sizes:** 256 antennas, delays within ±1 s, uncertainties from 0.001 to 1,000 ns, and lines of 1,024 bytes. The store holds 100,000 observations and a million pairs in all, and then answers `ERR full` until some are forgotten. There's no quota or expiry, so one agent can fill it, and an operator then finds what to forget by OBSERVATIONS. All 32,640 pairs of the largest array are fitted in about half a second if 1,500 are faulty, and in 10 to 20 seconds if all are noise. With 1,500 faults and five times the stated noise, they take about five seconds at scale 1, and under a second with `auto`.
 
-**The vote** weighs one shift of one group of antennas at a time, and doesn't try every explanation. So in a sparse array whose faults are equal or add up, a good link can be set aside with no warning, and clear faults can stay in dispute. In these examples a is the reference, every true delay is 0, and uncertainties are 0.1 unless given.
+**The vote** weighs one shift of one group of antennas at a time, and the blame is tried on one link at a time. Neither tries every explanation. So in a sparse array whose faults are equal or add up, a good link can be set aside with no warning, and clear faults can stay in dispute. In these examples a is the reference, every true delay is 0, and uncertainties are 0.1 unless given.
 - a-f and c-e read -30, b-c reads 30 with an uncertainty of 0.05, and a-c, a-d, a-e, a-g, b-e, b-g, c-f, d-e and e-f read 0. The good link a-c is set aside, and c gets `OK 30.000 0.092 a checked`.
 - a-c and b-e read -30, d-g reads 30, and a-b, a-d, a-e, b-f, b-g, c-f, c-g, d-e, d-f and e-f read 0. No other three faults would explain that, yet those three stay in dispute, with four good links.
 
-**Scales and the warning.** `auto` needs triangles, so a ring or a square grid stays at 1 however noisy it is, and needs a fixed factor. It can also take moderate faults for noise, above all in a small array, and then accepts them. The misfit counts only accepted links, so it understates heavy noise, and noise so great that few links are accepted can escape the warning.
+**A faulty link is in no fit, but it can change how the others in its joined group are judged.** Where nothing is disputed, the delays are exactly those that the accepted links would get alone. But one more faulty link can change which those are, or how far a dispute's links are widened.
+- Every pair of a to h is measured but b-c. a-b reads -0.683, b-f reads 0.683, and the rest read 0. The two faults hide each other, and b gets `OK -0.285 0.052 a checked`. After b-c reads -0.683, all three are set aside, and b gets `OK 0.000 0.065 a checked`.
 
-**Rounding ties.** If a fitted time lies exactly between two picoseconds, a link that's set aside can tip which one it gets, and so at times which step.
+**Scales and the warning.** `auto` needs triangles, so a ring or a square grid stays at 1 however noisy it is, and needs a fixed factor. It can also take moderate faults for noise, above all in a small array, and then accepts them. The misfit counts only accepted links, so it understates heavy noise, and noise so great that few links are accepted can escape the warning.
 
 **Going back** to a release without scales takes a backup of the data, since it can't read what this one writes.
 
 **Callers** who have signed in are trusted to read their replies, and can slow the others if they don't.
 
 ## What's proved
-The numbers are those of the rules in [NOTES.md](NOTES.md). **Rules 4 and 5 are only partly proved, and [REVIEWS.md](REVIEWS.md) has inputs that break them.**
+The numbers are those of the rules in [NOTES.md](NOTES.md). **Rules 4, 5, 15 and 17 are only partly proved, and rule 16 is only tested.** Limits, above, has the gaps that are known in rules 4 and 17.
 
 The proofs hold for the calls that return, and trust Stet's store to keep what it's given. These jobs bear on several rules, and are only tested:
-- **The arithmetic** of the fitted delays, their uncertainties, the residuals, the tenfold limit, the misfit, `loops` and `auto`'s factor.
+- **The arithmetic** of the fitted delays, their uncertainties, the residuals, the tenfold limit, the swaps of one link for another, the limits of rule 15, the misfit, `loops` and `auto`'s factor.
 - **That an answer is up to date,** with the observation's latest readings, scale and reference. Rule 6 has the part that's proved.
 - **Reading requests and options, and writing and sending replies.** Of a reply's text, only CORRECTION's first word is proved. So it's only tested that each line of ANTENNAS is that antenna's reply to CORRECTION.
 
@@ -128,8 +137,8 @@ The proofs hold for the calls that return, and trust Stet's store to keep what i
 | 1. A pair counts once | Either end's report makes the same measurement. Storing it replaces that pair's reading, and no other. A fit is made from each of the observation's stored readings once, and from no others. | Whether the reply says `added`, `replaced` or `unchanged`. |
 | 2. A correction takes a chain | An antenna gets a correction exactly when it's the reference, or a chain of readings joins it to the reference. Otherwise it gets `NONE`. | That setting links aside never cuts an antenna off, which is also checked at run time. |
 | 3. The reference doesn't matter | In one fit and at any one step, two antennas' corrections differ by exactly the same amount under any reference that gives both of them one. Setting the reference changes no reading, and no other observation. | That fitting again gives the same result. |
-| 4. Faults are set aside | The corrections' delays come from a fit that has every link but the faulty ones. A link is faulty only if it's over five scaled standard deviations from a fit of other links, which has every accepted link and no faulty one. | That the right links are set aside or disputed, and that a faulty link moves nobody's correction. Neither always holds: a tie can get a link set aside, and a faulty link can change how the others are judged. |
-| 5. No cross-check means a warning | Apart from the reference, an antenna gets `OK` only if it has two chains of accepted links to the reference, which share no link, and the accepted links pass the test of the tenfold limit. A correction is `disputed` exactly when no chain of accepted links reaches the reference. | That the loops of accepted links close, that a sound correction does get `OK`, and that it claims no more precision than its cross-check allows. That last doesn't always hold: the limit is tested on the accepted links, but the reply's figures come from disputed links too. |
+| 4. Faults are set aside | The corrections' delays come from a fit that has every link but the faulty ones. A link is faulty only if it's over five scaled standard deviations from a fit of other links, which has every accepted link and no faulty one. If the accepted links join its ends, it's also checked in every fit that they contradict it, and that no swap was found that would pass on the blame. | That every such swap is found, and that the right links are set aside or disputed. That last doesn't always hold. |
+| 5. No cross-check means a warning | Apart from the reference, an antenna gets `OK` only if it has two chains of accepted links to the reference, which share no link, and the accepted links pass the test of the tenfold limit. A correction is `disputed` exactly when no chain of accepted links reaches the reference. | That the loops of accepted links close, and that a sound correction does get `OK`. |
 | 6. A confirmed report counts | A write is confirmed only after the store has made it. A reading is removed only with its whole observation, and FORGET removes nothing of another. A fit is never reused for a request that came after its readings changed. | That reports survive crashes, power failures and a failing disk. |
 | 7. An agent speaks for itself | Each request runs for whoever signed in on its connection, and only requests change the store. The store records just the measurement that an agent asked for, with its own antenna at one end. Only an operator's request changes a reference or a scale, or forgets an observation. | That a token signs in its owner, and nobody else. |
 | 8. A dispute isn't understated | A `disputed` correction's uncertainty is at least the residual, early or late, of each disputed link that a chain joins to the reference. | That it's exactly the larger of that and the fit's own. |
@@ -139,13 +148,16 @@ The proofs hold for the calls that return, and trust Stet's store to keep what i
 | 12. The reference doesn't affect QUALITY | QUALITY's reply, with its factor and misfit, depends only on the list of readings and the scale. | That the store lists the same readings in the same order. |
 | 13. Delays are whole steps | CORRECTION's delay is a whole number of the server's steps, and less than one step from the exact delay. The step changes neither its uncertainty nor its support. | Which of the two neighbouring steps it gets. |
 | 14. The step alters nothing stored | Asking for a correction or a listing never changes the store, and a report is stored unrounded, whatever the step. | That restarting without the step restores every answer. |
+| 15. `OK` is backed by accepted links | Apart from the reference, an antenna gets `OK` only if the fit that gives its delay and its uncertainty passes the test against a fit of the accepted links alone. | Just the jobs above. |
+| 16. Unjoined groups are judged alone | Nothing. | All of it. |
+| 17. A faulty link moves no delay | No faulty link is in the fit, as in rule 4. | That where nothing is disputed, every correction is the same to the picosecond without the faulty links. |
 
 It's also proved that a connection's earlier replies are sent before it waits for a fit. Two rules of the store are proved of every change and also checked at run time: a pair is stored under one spelling, and only for an observation that exists.
 
-The tests set whole replies, with their uncertainties, beside a plain model (src/model.tests), for arrays of up to seven antennas with noise on every link. The model gives the verdicts for noise alone and for one gross fault. With several faults, understated noise or a scale, it takes the program's verdicts and checks the rest, including `auto`'s factor, the misfit, and that each faulty link loses the vote for every group of antennas. The tenfold limit is also set beside a new fit without each link, over the whole range of uncertainties. In arrays of up to 13 with every pair measured, gross faults on up to a quarter of each antenna's links must all be set aside. Drawn requests to the server, one by one and at the same time, are compared with a model of it too (src/model_server.tests), and those sent one by one also under drawn steps.
+The tests set whole replies, with their uncertainties, beside a plain model (src/model.tests), for arrays of up to seven antennas with noise on every link. The model gives the verdicts for noise alone and for one gross fault. With several faults, understated noise or a scale, it takes the program's verdicts and checks the rest, including `auto`'s factor, the misfit, and that each faulty link loses the vote for every group of antennas. It also fits again without each accepted link, to check that none could take the blame for a faulty one. The tenfold limit and the swaps are set beside a new fit without each link, over the whole range of uncertainties. In arrays of up to 13 with every pair measured, gross faults on up to a quarter of each antenna's links must all be set aside. Drawn requests to the server, one by one and at the same time, are compared with a model of it too (src/model_server.tests), and those sent one by one also under drawn steps.
 
 ## How it's built
-- **network**, **scaling**, **fit**, **screening**, **recount**, **verdicts**, **cross_check**, **scatter**, **delay_line** and **solution** in src/ are the mathematics, in that order, and do no input or output.
+- **network**, **subnetworks**, **scaling**, **fit**, **cross_check**, **blame**, **screening**, **recount**, **verdicts**, **scatter**, **delay_line** and **solution** in src/ are the mathematics, in that order, and do no input or output.
 - **measurement** and **state** are what's stored, and **solver** shares each fit among its callers.
 - **talk**, **roster**, **protocol**, **commands** and **replies** serve a connection.
 - **proofs/** in src/ has the lemmas about chains.

@@ -105,11 +105,7 @@ fn graph_of(measurements: [Measurement]) -> (Map<Antenna, Size>, List<Link>) {
   claim is_graph_of(measurements, result.0, result.1) and are_as_reported(result.1, measurements)
 
   var numbers = Map<Antenna, Size>(), links = List<Link>()
-  for antenna in names_in(measurements) {
-    invariant is_numbering(numbers)
-
-    _ = numbers.get_or_insert(antenna, numbers.size)
-  }
+  for antenna in names_in(measurements) { _ = numbers.get_or_insert(antenna, numbers.size) }
 
   for at, measured in measurements {
     invariant is_graph_of(measurements[..at], numbers, links)

@@ -105,8 +105,6 @@ fn share_the_blame(
   claim blame_is_settled(count, links, result)
 
   while verdicts.has(:faulty) {
-    invariant only_adds_disputes(old verdicts, verdicts)
-
     accepted = blame_among_accepted(count, links, verdicts)
     doubted =
       suspects.filter(one => verdicts[one.at] is :faulty and not stays_at_fault(one.link, accepted))

@@ -125,10 +125,10 @@ A refusal is `ERR word`, and changes nothing. [src/rejection.stet](src/rejection
 **Callers** who have signed in are trusted to read their replies, and can slow the others if they don't.
 
 ## What's proved
-The numbers are those of the rules in [NOTES.md](NOTES.md). **Rules 4, 5, 15 and 17 are only partly proved, and rule 16 is only tested.** Limits, above, has the gaps that are known in rules 4 and 17.
+The numbers are those of the rules in [NOTES.md](NOTES.md). **Rules 4 and 5 are only partly proved, and rule 13 is only tested.** Limits, above, has the gaps that are known in rule 4.
 
 The proofs hold for the calls that return, and trust Stet's store to keep what it's given. These jobs bear on several rules, and are only tested:
-- **The arithmetic** of the fitted delays, their uncertainties, the residuals, the tenfold limit, the swaps of one link for another, the limits of rule 15, the misfit, `loops` and `auto`'s factor.
+- **The arithmetic** of the fitted delays, their uncertainties, the residuals, the tenfold limit, the swaps of one link for another, the limits on what accepted links back, the misfit, `loops` and `auto`'s factor.
 - **That an answer is up to date,** with the observation's latest readings, scale and reference. Rule 6 has the part that's proved.
 - **Reading requests and options, and writing and sending replies.** Of a reply's text, only CORRECTION's first word is proved. So it's only tested that each line of ANTENNAS is that antenna's reply to CORRECTION.
 
@@ -136,21 +136,17 @@ The proofs hold for the calls that return, and trust Stet's store to keep what i
 |-|-|-|
 | 1. A pair counts once | Either end's report makes the same measurement. Storing it replaces that pair's reading, and no other. A fit is made from each of the observation's stored readings once, and from no others. | Whether the reply says `added`, `replaced` or `unchanged`. |
 | 2. A correction takes a chain | An antenna gets a correction exactly when it's the reference, or a chain of readings joins it to the reference. Otherwise it gets `NONE`. | That setting links aside never cuts an antenna off, which is also checked at run time. |
-| 3. The reference doesn't matter | In one fit and at any one step, two antennas' corrections differ by exactly the same amount under any reference that gives both of them one. Setting the reference changes no reading, and no other observation. | That fitting again gives the same result. |
-| 4. Faults are set aside | The corrections' delays come from a fit that has every link but the faulty ones. A link is faulty only if it's over five scaled standard deviations from a fit of other links, which has every accepted link and no faulty one. If the accepted links join its ends, it's also checked in every fit that they contradict it, and that no swap was found that would pass on the blame. | That every such swap is found, and that the right links are set aside or disputed. That last doesn't always hold. |
-| 5. No cross-check means a warning | Apart from the reference, an antenna gets `OK` only if it has two chains of accepted links to the reference, which share no link, and the accepted links pass the test of the tenfold limit. A correction is `disputed` exactly when no chain of accepted links reaches the reference. | That the loops of accepted links close, and that a sound correction does get `OK`. |
+| 3. The reference doesn't matter | In one fit and at any one step, two antennas' corrections differ by exactly the same amount under any reference that gives both of them one. Setting the reference changes no reading, and no other observation. QUALITY's reply, with its factor and misfit, depends only on the list of readings and the scale. | That fitting again gives the same result, and that the store lists the same readings in the same order. |
+| 4. Faults are set aside | The corrections' delays come from a fit that has every link but the faulty ones. A link is faulty only if it's over five scaled standard deviations from a fit of other links, which has every accepted link and no faulty one. If the accepted links join its ends, it's also checked in every fit that they contradict it, and that no swap was found that would pass on the blame. | That every such swap is found, and that the right links are set aside or disputed. That last doesn't always hold. That where nothing is disputed, every correction is the same to the picosecond without the faulty links. |
+| 5. No cross-check means a warning | Apart from the reference, an antenna gets `OK` only if it has two chains of accepted links to the reference, which share no link, and the accepted links pass the test of the tenfold limit. The fit that gives its figures also has to pass the test against a fit of the accepted links alone. A correction is `disputed` exactly when no chain of accepted links reaches the reference. | That the loops of accepted links close, and that a sound correction does get `OK`. |
 | 6. A confirmed report counts | A write is confirmed only after the store has made it. A reading is removed only with its whole observation, and FORGET removes nothing of another. A fit is never reused for a request that came after its readings changed. | That reports survive crashes, power failures and a failing disk. |
 | 7. An agent speaks for itself | Each request runs for whoever signed in on its connection, and only requests change the store. The store records just the measurement that an agent asked for, with its own antenna at one end. Only an operator's request changes a reference or a scale, or forgets an observation. | That a token signs in its owner, and nobody else. |
 | 8. A dispute isn't understated | A `disputed` correction's uncertainty is at least the residual, early or late, of each disputed link that a chain joins to the reference. | That it's exactly the larger of that and the fit's own. |
 | 9. Every observation can be found | An operator's OBSERVATIONS is never refused and asks for no fit, and an agent's is always refused. The reply is made from a list that has every stored observation and no other, each with its reference and its number of pairs. | That each is listed once and in order, and that it's quick on a full store. |
 | 10. Noise means a warning | The misfit is taken from a fit of the accepted links alone. When it's over its limit, only the reference gets `OK`. Otherwise no correction is `noisy`. | Just the jobs above. |
 | 11. A confirmed scale counts | SCALE is confirmed only after the store has set that scale, which changes no reading, no reference and no other observation. Storing a report or a reference keeps the scale. A fit is never reused for a request that came after its scale changed. It multiplies every uncertainty by one factor from 1 to 20, which under a fixed scale is the one that was set. | That setting a scale back restores every answer, that a scale survives a crash, and that a new observation gets `--scale` and an old store gets 1. |
-| 12. The reference doesn't affect QUALITY | QUALITY's reply, with its factor and misfit, depends only on the list of readings and the scale. | That the store lists the same readings in the same order. |
-| 13. Delays are whole steps | CORRECTION's delay is a whole number of the server's steps, and less than one step from the exact delay. The step changes neither its uncertainty nor its support. | Which of the two neighbouring steps it gets. |
-| 14. The step alters nothing stored | Asking for a correction or a listing never changes the store, and a report is stored unrounded, whatever the step. | That restarting without the step restores every answer. |
-| 15. `OK` is backed by accepted links | Apart from the reference, an antenna gets `OK` only if the fit that gives its delay and its uncertainty passes the test against a fit of the accepted links alone. | Just the jobs above. |
-| 16. Unjoined groups are judged alone | Nothing. | All of it. |
-| 17. A faulty link moves no delay | No faulty link is in the fit, as in rule 4. | That where nothing is disputed, every correction is the same to the picosecond without the faulty links. |
+| 12. Delays are whole steps | CORRECTION's delay is a whole number of the server's steps, and less than one step from the exact delay. The step changes neither its uncertainty nor its support. Asking for a correction or a listing never changes the store, and a report is stored unrounded, whatever the step. | Which of the two neighbouring steps it gets, and that restarting without the step restores every answer. |
+| 13. Unjoined groups are judged alone | Nothing. | All of it. |
 
 It's also proved that a connection's earlier replies are sent before it waits for a fit. Two rules of the store are proved of every change and also checked at run time: a pair is stored under one spelling, and only for an observation that exists.
 

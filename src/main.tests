@@ -355,7 +355,7 @@ test "equal faults in a sparse array can stay in dispute" {
   })
 }
 
-// README.md gives this as a limit too, and NOTES.md as an open question.
+// README.md gives this as a limit too.
 test "a faulty link can bring out two faults that were hiding each other" {
   with_server(() => {
     report_delays("a-b -0.683, b-f 0.683")

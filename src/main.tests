@@ -11,8 +11,12 @@ with scenarios
 
 fn token(name: Str) -> Text { "the-test-token-of-{name}" }
 
+fn antenna_tokens(names: [Text]) -> Text {
+  "ANTENNA_TOKENS={names.map(name => "{name}:{token(name)}").join(",")}"
+}
+
 fn with_server(scenario: fn()) {
-  agents = "a b c d e f g h i m n o p q r".words().map(name => "{name}:{token(name)}").join(",")
+  names = "abcdefghijmnopqr".char_list().map(letter => "{letter}")
   scenarios.run(
     main,
     settings: [
@@ -20,7 +24,7 @@ fn with_server(scenario: fn()) {
       "127.0.0.1:8090",
       "--reference",
       "a",
-      "ANTENNA_TOKENS={agents}",
+      antenna_tokens(names),
       "OPERATOR_TOKENS=ops:{token("ops")}",
     ],
     scenario,
@@ -370,6 +374,21 @@ test "a faulty link can bring out two faults that were hiding each other" {
   })
 }
 
+// README.md gives this as a limit too.
+test "a faulty link can move a disputed correction" {
+  with_server(() => {
+    report_each("a-c a-e b-c b-e d-e", "0 0.1")
+    report_delays("b-d 100, c-d -500")
+    expect pairs_that_are("disputed") == "b-d c-d d-e"
+    expect call("d", "CORRECTION 7") == "WARN 42.466 542.466 a disputed"
+
+    report_delays("c-e 2")
+    expect pairs_that_are("faulty") == "c-e"
+    expect pairs_that_are("disputed") == "b-d c-d d-e"
+    expect call("d", "CORRECTION 7") == "WARN 39.216 539.216 a disputed"
+  })
+}
+
 // ## Which link takes the blame
 
 test "a chain that's too coarse to settle a dispute leaves it standing" {
@@ -529,6 +548,21 @@ test "the factor stops at 20, and may take an uncertainty past 1,000 ns" {
   })
 }
 
+// README.md gives this as a limit.
+test "auto can take two faults for noise, and accept them" {
+  with_server(() => {
+    report_each("a-c a-d a-e b-c b-d b-e c-e d-e", "0 0.1")
+    report_delays("a-b 3, c-d 4")
+    expect pairs_that_are("faulty") == "a-b c-d"
+    expect call("d", "CORRECTION 7") == "OK 0.000 0.073 a checked"
+
+    expect call("ops", "SCALE 7 auto") == "OK"
+    expect call("a", "LINKS 7").count("accepted") == 10
+    expect quality_line() == "OK 5 auto 20.0 6 0.79"
+    expect call("d", "CORRECTION 7") == "OK 1.400 1.265 a checked"
+  })
+}
+
 test "a dead receiver stands out in QUALITY, and isn't taken for noise" {
   with_server(() => {
     report_each("a-b a-c a-d a-e b-c b-d b-e c-d c-e d-e", "0 0.1")
@@ -551,6 +585,19 @@ test "noise counts even where no chain joins it to the reference" {
     expect call("h", "REPORT 7 i 0.75 0.1") == "OK replaced"
     expect quality_line() == "OK 6 fixed 1.0 2 3.06"
     expect call("b", "CORRECTION 7") == "OK 0.000 0.082 a checked"
+  })
+}
+
+// README.md gives this as a limit.
+test "a quiet group that isn't joined to the reference can end the warning" {
+  with_server(() => {
+    report_delays("{nine_noisy_links}, d-e 0.2")
+    expect call("b", "CORRECTION 7") == "WARN 0.167 0.068 a noisy"
+
+    report_each("f-g f-h f-i f-j g-h g-i g-j h-i h-j i-j", "0 0.1")
+    expect quality_line() == "OK 10 fixed 1.0 11 1.74"
+    expect pairs_that_are("faulty") == "b-c"
+    expect call("b", "CORRECTION 7") == "OK 0.167 0.068 a checked"
   })
 }
 
@@ -724,6 +771,18 @@ test "a new reference changes no difference between delays in whole steps" {
   })
 }
 
+test "a delay can move by a step when an earlier name joins its group" {
+  with_server(() => {
+    start_with_step("0.5")
+    expect call("ops", "REFERENCE 7 b") == "OK"
+    report_delays("c-b 0.2")
+    expect call("c", "CORRECTION 7") == "WARN 0.000 0.100 b unchecked"
+
+    report_delays("b-a 0.1")
+    expect call("c", "CORRECTION 7") == "WARN -0.500 0.100 b unchecked"
+  })
+}
+
 // c's fitted delay is -14.7495 in the first array, and -14.7115 in the second.
 test "a faulty link doesn't tip a delay that's exactly between two picoseconds" {
   first = ("b-c -15.204, c-d 7.936", "a-c -64.742")
@@ -795,6 +854,22 @@ test "a reference that nobody has measured is listed, and gives nobody else a co
   with_server(() => {
     _ = call("b", "REPORT 7 c 10 1")
     expect call("b", "ANTENNAS 7") == "OK 3\na OK 0.000 0.000 a reference\nb NONE a\nc NONE a"
+  })
+}
+
+test "names that differ in case are two antennas, and capitals are listed first" {
+  with_server(() => {
+    start([antenna_tokens(["a", "b", "B"])])
+    report_delays("b-a 1, B-a 2")
+    expect call("a", "ANTENNAS 7\nLINKS 7") == """
+      OK 3
+      B WARN -2.000 0.100 a unchecked
+      a OK 0.000 0.000 a reference
+      b WARN -1.000 0.100 a unchecked
+      OK 2
+      B a 2.000 0.100 0.000 accepted
+      a b -1.000 0.100 0.000 accepted
+      """
   })
 }
 
@@ -1015,13 +1090,25 @@ test "a write that the disk holds up or refuses shows in no answer before it's s
 
 // ## Settings
 
+test "an antenna that's taken out of the array keeps its readings, and can't be named or sign in" {
+  with_server(() => {
+    report_delays("b-a 10, c-b 5")
+    start([antenna_tokens(["a", "c"])])
+    expect call("c", "CORRECTION 7") == "WARN -15.000 0.141 a unchecked"
+    expect call("c", "ANTENNAS 7").contains("\nb WARN -10.000 0.100 a unchecked\n")
+    expect call("c", "REPORT 7 b 5 0.1") == "ERR unknown_antenna"
+    expect call("ops", "REFERENCE 7 b") == "ERR unknown_antenna"
+    expect call("b", "CORRECTION 7") == "ERR denied"
+  })
+}
+
 test "the server doesn't start with a bad list of antennas" {
   too_many = List.filled_by(256, number => "n{number}") + ["a"]
   names: List<Text> = each(["b", "c"], ["a", "not.a.name"], ["a", "x".repeat(33)], too_many)
   with_server(() => {
     send_sigterm()
     since = checkpoint()
-    start(["ANTENNA_TOKENS={names.map(name => "{name}:{token(name)}").join(",")}"])
+    start([antenna_tokens(names)])
     expect since.exit_codes() == [2]
   })
 }

@@ -3,9 +3,8 @@
 // A new fit without each link would take minutes in a large array. But leaving one out only moves
 // the antennas along one pattern, as far as its residual was pulling them, so one fit will do.
 import ./cross_check { Mainstay }
-import ./fit { Fit }
+import ./fit { Fit, tolerance }
 import ./network { Link }
-import ./screening { tolerance }
 
 // Two explanations are about as good if their sums of (residual / uncertainty)² are closer than
 // this.
@@ -29,9 +28,9 @@ pub type Blame {
 data Member { at: Size, link: Link, leverage: F64, spread: F64, deviations: F64 }
 
 pub fn Blame.new(count: Size, links: [Link], is_left_out: [Bool]) -> Blame {
-  claim identical(result.fitted, screening.fit_without(count, links, is_left_out))
+  claim identical(result.fitted, Fit.without(count, links, is_left_out))
 
-  fitted = screening.fit_without(count, links, is_left_out)
+  fitted = Fit.without(count, links, is_left_out)
   var positions = List<Size>(), members = List<Member>()
   for at, link in links {
     if is_left_out[at] { continue }
@@ -69,7 +68,7 @@ pub fn Blame.better_swap(self, blamed: Link) -> Swap? {
 // Returns every swap that would clear a link, whatever it does to the sum of squares. One that the
 // fit agrees with has no blame to pass on.
 fn Blame.swaps(self, blamed: Link) -> List<Swap> {
-  if not screening.contradicts(blamed, @fitted) { return [] }
+  if not @fitted.contradicts(blamed) { return [] }
 
   (a, b) = (blamed.first, blamed.second)
   between = @fitted.variance(a, b)

@@ -8,6 +8,9 @@ import ./network { Link }
 // A bound on the relative rounding error of a variance.
 pub const precision = 1e-13
 
+// In standard deviations. An honest link is this far out once in two million.
+pub const tolerance = 5.0
+
 // A number for each pair of antennas, at [higher][lower].
 type Triangle = List<List<F64>>
 
@@ -23,6 +26,21 @@ pub fn Fit.new(count: Size, links: [Link]) -> Fit {
 
   groups = network.chain_groups(count, links)
   Fit { groups, whole, rest: mesh.offsets(), variances: mesh.variances() }
+}
+
+pub fn Fit.without(count: Size, links: [Link], is_left_out: [Bool]) -> Fit {
+  claim identical(result, Fit(count, remaining(links, is_left_out)))
+
+  var kept = List<Link>()
+  for at, link in links {
+    if not is_left_out[at] { kept.push(link) }
+  }
+
+  Fit(count, kept)
+}
+
+spec fn remaining(links: [Link], is_left_out: [Bool]) -> [Link] {
+  range_list(0, links.size).filter(at => is_left_out.get(at) == false).map(at => links[at])
 }
 
 // To the nearest picosecond. Only differences within a chain group have a meaning.
@@ -56,6 +74,17 @@ pub fn Fit.covariance(self, one: Link, other: Link) -> F64 {
   across = @variance(one.first, other.second) + @variance(one.second, other.first)
   along = @variance(one.first, other.first) + @variance(one.second, other.second)
   (across - along) / 2.0
+}
+
+// Whether the loops fail that a link would close. The fit has to have been made without it.
+pub fn Fit.contradicts(self, link: Link) -> Bool {
+  // NOTES.md sets the limit at five standard deviations, of the link and the others together.
+  claim result
+    == (@residual(link).abs()
+      > 5.0 * (link.uncertainty * link.uncertainty + @variance(link.first, link.second)).sqrt())
+
+  variance = link.variance() + @variance(link.first, link.second)
+  @residual(link).abs() > tolerance * variance.sqrt()
 }
 
 fn left_over(link: Link, offsets: [Int]) -> F64 {

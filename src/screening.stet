@@ -2,12 +2,9 @@
 // even where another would do as well, so a suspect isn't yet at fault.
 import graph
 import ./blame { Blame }
-import ./fit { Fit }
+import ./fit { Fit, tolerance }
 import ./network { Link }
 import ./subnetworks
-
-// In standard deviations. An honest link is this far out once in two million.
-pub const tolerance = 5.0
 
 // Returns whether each link is a suspect. The other links still join all that were joined.
 pub fn find_suspects(count: Size, links: [Link]) -> List<Bool> {
@@ -63,44 +60,17 @@ fn search_from(count: Size, links: [Link], take is_suspect: List<Bool>) -> List<
 
   // A good link can look bad beside faults that hadn't been found yet, so it gets a second chance.
   for at, link in links {
-    if is_suspect[at] and not contradicts(link, fitted) { is_suspect[at] = false }
+    if is_suspect[at] and not fitted.contradicts(link) { is_suspect[at] = false }
   }
 
   _ = suspect_until_loops_close(count, links, edit is_suspect)
   is_suspect
 }
 
-spec fn unsuspected(links: [Link], is_suspect: [Bool]) -> [Link] {
-  range_list(0, links.size).filter(at => is_suspect.get(at) == false).map(at => links[at])
-}
-
-pub fn fit_without(count: Size, links: [Link], is_suspect: [Bool]) -> Fit {
-  claim identical(result, Fit(count, unsuspected(links, is_suspect)))
-
-  var kept = List<Link>()
-  for at, link in links {
-    if not is_suspect[at] { kept.push(link) }
-  }
-
-  Fit(count, kept)
-}
-
-// Whether the loops fail that a link would close, in a fit that was made without it.
-pub fn contradicts(link: Link, others: Fit) -> Bool {
-  // NOTES.md sets the limit at five standard deviations, of the link and the others together.
-  claim result
-    == (others.residual(link).abs()
-      > 5.0
-        * (link.uncertainty * link.uncertainty + others.variance(link.first, link.second)).sqrt())
-
-  variance = link.variance() + others.variance(link.first, link.second)
-  others.residual(link).abs() > tolerance * variance.sqrt()
-}
-
 // Returns the fit of the links that are left.
 fn suspect_until_loops_close(count: Size, links: [Link], edit is_suspect: [Bool]) -> Fit {
   loop {
-    fitted = fit_without(count, links, is_suspect)
+    fitted = Fit.without(count, links, is_suspect)
     var misfits = List<Misfit>()
     for at, link in links {
       if not is_suspect[at] and misfit_of(at, link, fitted) is some(misfit) { misfits.push(misfit) }
@@ -115,7 +85,7 @@ fn suspect_until_loops_close(count: Size, links: [Link], edit is_suspect: [Bool]
 // share in the fitted difference between its ends, which is 1 if it's on no loop.
 data Misfit { at: Size, deviations: F64, leverage: F64 }
 
-// The test in `contradicts`, for a link that's part of the fit.
+// The test in `Fit.contradicts`, for a link that's part of the fit.
 fn misfit_of(at: Size, link: Link, fitted: Fit) -> Misfit? {
   leverage = fitted.variance(link.first, link.second) / link.variance()
   redundancy = 1.0 - leverage

@@ -10,10 +10,10 @@
 // The vote counts links, and doesn't weigh their readings. So whichever way it goes, a suspect is
 // also disputed along with any one link that could as well take the blame.
 import ./blame { Blame }
-import ./fit { Fit }
+import ./fit { Fit, tolerance }
 import ./network { Link }
 import ./recount { Kept, Suspect, min_lead }
-import ./screening { tolerance }
+import ./screening
 import ./subnetworks { Subnetwork }
 
 // A disputed link is on a loop that fails by `miss` picoseconds, with no telling where.
@@ -26,7 +26,7 @@ const max_effort = 1_000_000_000
 // link, and no faulty one.
 pub spec fn have_grounds(count: Size, links: [Link], verdicts: [Verdict]) -> Bool {
   is_suspect = screening.find_suspects(count, links)
-  others = screening.fit_without(count, links, is_suspect)
+  others = Fit.without(count, links, is_suspect)
   verdicts.size == links.size and every at, verdict in verdicts {
     match verdict {
       :accepted => is_suspect.get(at) == false
@@ -37,7 +37,7 @@ pub spec fn have_grounds(count: Size, links: [Link], verdicts: [Verdict]) -> Boo
 }
 
 spec fn is_contradicted(link: Link, others: Fit) -> Bool {
-  screening.contradicts(link, others) returns _ and screening.contradicts(link, others)
+  others.contradicts(link) returns _ and others.contradicts(link)
 }
 
 // Each faulty link has been tried against the links that end up accepted, and not just against
@@ -80,7 +80,7 @@ pub fn judge(count: Size, links: [Link], effort: Int = max_effort) -> List<Verdi
 
     rivals = polled + (recounted.get(suspect.at) else []) + trial.blame.rivals(suspect.link)
     miss = suspect.miss.abs()
-    is_clear = rivals.is_empty() and screening.contradicts(suspect.link, trial.blame.fitted)
+    is_clear = rivals.is_empty() and trial.blame.fitted.contradicts(suspect.link)
     verdicts[suspect.at] = if is_clear { :faulty } else { :disputed(miss) }
     for at in rivals { verdicts[at] = verdicts[at].with_dispute(miss) }
   }
@@ -132,7 +132,7 @@ fn blame_among_accepted(count: Size, links: [Link], verdicts: [Verdict]) -> Blam
 // If it takes disputed links to join its ends, no accepted one has a bearing on it.
 fn stays_at_fault(link: Link, accepted: Blame) -> Bool {
   not accepted.fitted.joins(link.first, link.second)
-    or (screening.contradicts(link, accepted.fitted) and accepted.rivals(link).is_empty())
+    or (accepted.fitted.contradicts(link) and accepted.rivals(link).is_empty())
 }
 
 // The items that stand beside an `:accepted`.
@@ -195,7 +195,7 @@ type Trial { count: Size, blame: Blame, kept: List<Kept>, suspects: List<Suspect
 fn Trial.new(count: Size, links: [Link]) -> Trial {
   spec suspected = screening.find_suspects(count, links)
 
-  claim identical(result.blame.fitted, screening.fit_without(count, links, suspected))
+  claim identical(result.blame.fitted, Fit.without(count, links, suspected))
   claim every one in result.suspects {
     one.at < links.size and suspected.get(one.at) == true and identical(one.link, links[one.at])
   }

@@ -9,12 +9,12 @@
 //
 // The vote counts links, and doesn't weigh their readings. So whichever way it goes, a suspect is
 // also disputed along with any one link that could as well take the blame.
-import ./blame { Blame }
+import ./judging/blame { Blame }
 import ./fit { Fit, tolerance }
 import ./network { Link }
-import ./recount { Kept, Suspect, min_lead }
-import ./screening
-import ./subnetworks { Subnetwork }
+import ./judging/recount { Kept, Suspect, min_lead }
+import ./judging/screening
+import ./judging/subnetworks { Subnetwork }
 
 // A disputed link is on a loop that fails by `miss` picoseconds, with no telling where.
 pub type Verdict = accepted | disputed(miss: F64) | faulty

@@ -1,5 +1,5 @@
 import random
-import ./samples { all_pairs, are_joined, link }
+import ../samples { all_pairs, are_joined, link }
 
 fn squares(count: Size, links: [Link]) -> F64 {
   fitted = Fit(count, links)

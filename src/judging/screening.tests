@@ -1,4 +1,4 @@
-import ./samples { Drawn, all_pairs, are_joined, link, links_of }
+import ../samples { Drawn, all_pairs, are_joined, link, links_of }
 
 test "a triangle may fail by five standard deviations and no more" {
   // Three links of 10 ps give 5 * sqrt(300) = 86.6 ps.

@@ -1,4 +1,4 @@
-import ./samples { Drawn, are_joined, links_of }
+import ../samples { Drawn, are_joined, links_of }
 
 fn are_together(divided: [Subnetwork], one: Size, other: Size) -> Bool {
   divided.any(found => found.links.has(one) and found.links.has(other))

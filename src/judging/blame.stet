@@ -2,9 +2,9 @@
 //
 // A new fit without each link would take minutes in a large array. But leaving one out only moves
 // the antennas along one pattern, as far as its residual was pulling them, so one fit will do.
-import ./cross_check { Mainstay }
-import ./fit { Fit, tolerance }
-import ./network { Link }
+import ../cross_check { Mainstay }
+import ../fit { Fit, tolerance }
+import ../network { Link }
 
 // Two explanations are about as good if their sums of (residual / uncertainty)² are closer than
 // this.

@@ -4,8 +4,8 @@
 // group that the suspect does. So each suspect's vote is answered along such chains, and no vote is
 // spent twice. If chains with votes to spare still join a suspect's ends, it loses for every group.
 // A poor choice of chains can put a link in dispute, but can't get one set aside.
-import ./fit { tolerance }
-import ./network { Link }
+import ../fit { tolerance }
+import ../network { Link }
 
 // Votes can be fractions, so anything closer than this is a tie.
 pub const min_lead = 0.5

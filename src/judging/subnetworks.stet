@@ -1,6 +1,6 @@
 // Divides the links into sets that have no bearing on each other, so that each can be judged alone.
 import graph
-import ./network { Link }
+import ../network { Link }
 
 // `links` goes by each one's position in the whole list. Its antennas are numbered afresh, so
 // nothing in it depends on the rest of the network.

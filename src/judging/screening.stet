@@ -2,8 +2,8 @@
 // even where another would do as well, so a suspect isn't yet at fault.
 import graph
 import ./blame { Blame }
-import ./fit { Fit, tolerance }
-import ./network { Link }
+import ../fit { Fit, tolerance }
+import ../network { Link }
 import ./subnetworks
 
 // Returns whether each link is a suspect. The other links still join all that were joined.

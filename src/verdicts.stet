@@ -1,10 +1,6 @@
 // Decides which suspects are clearly at fault.
 //
-// If a suspect were right, the antennas on one side of it would all have to shift by what it misses
-// by. So at each boundary between its ends, the links that cross take a vote on that shift. The
-// suspect is at fault only if it loses every vote.
-//
-// A quick poll here tries the likeliest boundaries for each suspect. The recount then covers all
+// A quick poll tries the likeliest boundaries for each suspect. The recount then covers all
 // the others, for as many suspects as it has time for.
 //
 // The vote counts links, and doesn't weigh their readings. So whichever way it goes, a suspect is
@@ -12,9 +8,10 @@
 import ./judging/blame { Blame }
 import ./fit { Fit, tolerance }
 import ./network { Link }
-import ./judging/recount { Kept, Suspect, min_lead }
+import ./judging/poll
+import ./judging/recount
 import ./judging/screening
-import ./judging/subnetworks { Subnetwork }
+import ./judging/vote { Kept, Suspect, Voters }
 
 // A disputed link is on a loop that fails by `miss` picoseconds, with no telling where.
 pub type Verdict = accepted | disputed(miss: F64) | faulty
@@ -58,13 +55,13 @@ pub fn judge(count: Size, links: [Link], effort: Int = max_effort) -> List<Verdi
 
   trial = Trial(count, links)
   is_erratic = trial.erratic_antennas()
-  recounted = trial.recounted_rivals(links, is_erratic, effort)
+  recounted = recount.tied_links(trial.voters, links, trial.accused(is_erratic), effort)
   var verdicts = List.filled(links.size, Verdict.accepted)
   spec is_suspect = screening.find_suspects(count, links)
-  for done, suspect in trial.suspects {
+  for done, suspect in trial.voters.suspects {
     // Only the suspects so far are faulty, and none of them is accepted.
     invariant verdicts.size == links.size
-      and (every one in trial.suspects[..done] { verdicts[one.at] is not :accepted })
+      and (every one in trial.voters.suspects[..done] { verdicts[one.at] is not :accepted })
       and every at, verdict in verdicts {
         if verdict is :faulty {
           is_suspect.get(at) == true and is_contradicted(links[at], trial.blame.fitted)
@@ -73,7 +70,7 @@ pub fn judge(count: Size, links: [Link], effort: Int = max_effort) -> List<Verdi
 
     erratic_ends = [suspect.link.first, suspect.link.second].filter(end => is_erratic[end])
     polled = if erratic_ends.is_empty() {
-      trial.rivals(suspect)
+      poll.tied_links(trial.voters, trial.blame.fitted, suspect)
     } else {
       trial.kept_at(erratic_ends)
     }
@@ -85,7 +82,7 @@ pub fn judge(count: Size, links: [Link], effort: Int = max_effort) -> List<Verdi
     for at in rivals { verdicts[at] = verdicts[at].with_dispute(miss) }
   }
 
-  share_the_blame(count, links, trial.suspects, verdicts)
+  share_the_blame(count, links, trial.voters.suspects, verdicts)
 }
 
 // A dispute leaves fewer accepted links against the other faulty ones, so those are tried again.
@@ -190,18 +187,18 @@ fn Verdict.with_dispute(self, miss: F64) -> Verdict {
   :disputed(if self is :disputed(earlier) { min(earlier, miss) } else { miss })
 }
 
-type Trial { count: Size, blame: Blame, kept: List<Kept>, suspects: List<Suspect> }
+type Trial { voters: Voters, blame: Blame }
 
 fn Trial.new(count: Size, links: [Link]) -> Trial {
   spec suspected = screening.find_suspects(count, links)
 
   claim identical(result.blame.fitted, Fit.without(count, links, suspected))
-  claim every one in result.suspects {
+  claim every one in result.voters.suspects {
     one.at < links.size and suspected.get(one.at) == true and identical(one.link, links[one.at])
   }
 
   claim every at in 0..links.size {
-    suspected.get(at) == false or any one in result.suspects { one.at == at }
+    suspected.get(at) == false or any one in result.voters.suspects { one.at == at }
   }
 
   is_suspect = screening.find_suspects(count, links)
@@ -216,127 +213,23 @@ fn Trial.new(count: Size, links: [Link]) -> Trial {
     }
   }
 
-  Trial { count, blame, kept, suspects }
+  Trial { voters: Voters { count, kept, suspects }, blame }
 }
 
 // Returns whether most of each antenna's links are suspects. The rest may then agree only by
 // chance, as they do when a dead receiver reports noise.
 fn Trial.erratic_antennas(self) -> List<Bool> {
-  List.filled_by(@count, antenna => {
-    @suspects.count(one => one.link.ends_at(antenna))
-      > @kept.count(one => one.link.ends_at(antenna))
+  List.filled_by(@voters.count, antenna => {
+    @voters.suspects.count(one => one.link.ends_at(antenna))
+      > @voters.kept.count(one => one.link.ends_at(antenna))
   })
 }
 
 fn Trial.kept_at(self, antennas: [Size]) -> List<Size> {
-  @kept.filter(one => antennas.any(antenna => one.link.ends_at(antenna))).map(one => one.at)
+  @voters.kept.filter(one => antennas.any(antenna => one.link.ends_at(antenna))).map(one => one.at)
 }
 
-// Each joined group has its own recount. A suspect between two erratic antennas is taken for noise,
-// and isn't accused in it.
-fn Trial.recounted_rivals(
-  self,
-  links: [Link],
-  is_erratic: [Bool],
-  effort: Int,
-) -> Map<Size, List<Size>> {
-  accused =
-    @suspects.filter(one => not is_erratic[one.link.first] or not is_erratic[one.link.second])
-  var found = Map<Size, List<Size>>()
-  for group in subnetworks.joined_groups(@count, links) {
-    kept = @kept.filter_map(one => some(Kept { ..one, link: try group.links.get(one.at) }))
-    rivals =
-      recount.rivals(group.count, kept, within(group, @suspects), within(group, accused), effort)
-    for at, positions in take rivals { found[at] = positions }
-  }
-
-  found
-}
-
-fn within(group: Subnetwork, suspects: [Suspect]) -> List<Suspect> {
-  suspects.filter_map(one => some(Suspect { ..one, link: try group.links.get(one.at) }))
-}
-
-// Returns the kept links that could be wrong in the suspect's place.
-fn Trial.rivals(self, suspect: Suspect) -> List<Size> {
-  var poll = Poll(@layers(suspect.link))
-  for one in @kept { poll.cast(one.link, one.vote(suspect.miss)) }
-
-  // The suspect votes for itself, and so do the others that the same shift would clear.
-  for other in @suspects {
-    miss = if poll.runs_forward(other.link) { other.miss } else { -other.miss }
-    if (miss - suspect.miss).abs() <= tolerance * (suspect.variance + other.variance).sqrt() {
-      poll.cast(other.link, -1.0)
-    }
-  }
-
-  undecided = poll.undecided_along(suspect.link)
-  @kept
-    .filter(one => undecided.any(boundary => poll.crosses(one.link, boundary)))
-    .map(one => one.at)
-}
-
-// Numbers the antennas in layers, from a link's first end to its second, by how far each would
-// follow if the ends were pulled apart. The layers part where the graph between the ends is
-// weakest. Antennas that no chain joins to the link stay in layer 0, where their links cross no
-// boundary.
-fn Trial.layers(self, link: Link) -> List<Size> {
-  var places = List<Place>()
-  for antenna in 0..@count {
-    if not @blame.fitted.joins(antenna, link.first) { continue }
-    to_first = @blame.fitted.variance(antenna, link.first)
-    to_second = @blame.fitted.variance(antenna, link.second)
-    rounding = fit.precision * (to_first + to_second)
-    places.push(Place { antenna, position: to_first - to_second, rounding })
-  }
-
-  places.sort_by(place => place.position)
-  var layers = List.filled(@count, Size(0))
-  for at in 1..places.size {
-    (before, place) = (places[at - 1], places[at])
-    is_apart = place.position - before.position > place.rounding + before.rounding
-    layers[place.antenna] = layers[before.antenna] + if is_apart { 1 } else { 0 }
-  }
-
-  layers
-}
-
-data Place { antenna: Size, position: F64, rounding: F64 }
-
-// The votes against a shift, less those for it. Boundary n lies after layer n, and its lead is the
-// sum of `steps` up to n, so a link votes at all the boundaries that it crosses in one go.
-type Poll { layers: List<Size>, steps: List<F64> }
-
-fn Poll.new(take layers: List<Size>) -> Poll {
-  Poll { steps: List.filled(layers.size, 0.0), layers }
-}
-
-fn Poll.span(self, link: Link) -> (Size, Size) {
-  (first, second) = (@layers[link.first], @layers[link.second])
-  (min(first, second), max(first, second))
-}
-
-fn Poll.runs_forward(self, link: Link) -> Bool { @layers[link.first] < @layers[link.second] }
-
-fn Poll.crosses(self, link: Link, boundary: Size) -> Bool {
-  (low, high) = @span(link)
-  low <= boundary < high
-}
-
-fn Poll.cast(edit self, link: Link, vote: F64) {
-  (low, high) = @span(link)
-  if low == high { return }
-  @steps[low] += vote
-  @steps[high] -= vote
-}
-
-// Returns the boundaries between a link's ends at which the shift wasn't voted down.
-fn Poll.undecided_along(self, link: Link) -> List<Size> {
-  var undecided = List<Size>(), lead = 0.0
-  for boundary, step in @steps {
-    lead += step
-    if @crosses(link, boundary) and lead < min_lead { undecided.push(boundary) }
-  }
-
-  undecided
+// A suspect between two erratic antennas is taken for noise, and gets no recount.
+fn Trial.accused(self, is_erratic: [Bool]) -> List<Suspect> {
+  @voters.suspects.filter(one => not is_erratic[one.link.first] or not is_erratic[one.link.second])
 }

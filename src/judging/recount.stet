@@ -1,4 +1,4 @@
-// Takes the vote that verdicts.stet describes for every group of antennas that could shift.
+// Takes the vote that vote.stet describes for every group of antennas that could shift.
 //
 // There are too many groups to try. But a chain of kept links between a suspect's ends leaves every
 // group that the suspect does. So each suspect's vote is answered along such chains, and no vote is
@@ -6,9 +6,8 @@
 // A poor choice of chains can put a link in dispute, but can't get one set aside.
 import ../fit { tolerance }
 import ../network { Link }
-
-// Votes can be fractions, so anything closer than this is a tie.
-pub const min_lead = 0.5
+import ./subnetworks { Subnetwork }
+import ./vote { Kept, Suspect, Voters, min_lead }
 
 // A vote that no chain answers might count for any group, so it adds to the lead that's needed. A
 // dead receiver can leave hundreds, and without a limit those would put sound antennas in dispute.
@@ -17,31 +16,36 @@ const max_unanswered = 16.0
 // Smaller fractions than this aren't worth a search.
 const least_vote = 0.001
 
-// `at` is a link's position in the list that's being judged.
-pub data Kept { at: Size, link: Link }
-
-// `miss` is its residual in the fit of the kept links, and `variance` is that residual's.
-pub data Suspect { at: Size, link: Link, miss: F64, variance: F64 }
-
-// Against a shift. A link that's too coarse to rule it out has only part of a vote.
-pub fn Kept.vote(self, shift: F64) -> F64 {
-  min(1.0, (shift / (tolerance * @link.uncertainty)).powi(2))
-}
-
-// Returns, by position, the kept links that could be wrong in the place of each of the accused. All
-// of `suspects` vote. It begins with the largest misses, and stops once it has looked at `effort`
-// links. One that's outvoted, or wasn't reached, has no entry.
-pub fn rivals(
-  count: Size,
-  kept: [Kept],
-  suspects: [Suspect],
+// Returns the kept links that are tied with each of the accused, all by their positions in `links`.
+// One that's outvoted, or wasn't reached, has no entry. Each joined group has its own recount,
+// which may look at `effort` links.
+pub fn tied_links(
+  voters: Voters,
+  links: [Link],
   accused: [Suspect],
   effort: Int,
 ) -> Map<Size, List<Size>> {
-  var recount = Recount(count, kept, effort), found = Map<Size, List<Size>>()
-  for _, band in accused.sorted_by(one => -one.band()).group_by(one => one.band()) {
+  var found = Map<Size, List<Size>>()
+  for joined in subnetworks.joined_groups(voters.count, links) {
+    kept = voters.kept.filter_map(one => some(Kept { ..one, link: try joined.links.get(one.at) }))
+    local = Voters { count: joined.count, kept, suspects: within(joined, voters.suspects) }
+    tied = recount_joined(local, within(joined, accused), effort)
+    for at, positions in take tied { found[at] = positions }
+  }
+
+  found
+}
+
+fn within(joined: Subnetwork, suspects: [Suspect]) -> List<Suspect> {
+  suspects.filter_map(one => some(Suspect { ..one, link: try joined.links.get(one.at) }))
+}
+
+// All the suspects vote, whether they're accused or not. It begins with the largest misses.
+fn recount_joined(voters: Voters, accused: [Suspect], effort: Int) -> Map<Size, List<Size>> {
+  var recount = Recount(voters.count, voters.kept, effort), found = Map<Size, List<Size>>()
+  for _, band in accused.sorted_by(one => -band_of(one)).group_by(one => band_of(one)) {
     in_band = Set.of(band.map(one => one.at))
-    for story in stories(suspects.filter(one => band.any(other => one.agrees_with(other)))) {
+    for story in stories(voters.suspects.filter(one => band.any(other => agree(one, other)))) {
       undecided = recount.hold(story, in_band) catch OutOfEffort(_) { return found }
       for at, links in undecided { found[at] = links }
     }
@@ -52,13 +56,13 @@ pub fn rivals(
 
 // To save time, misses that are within about a fifth of each other share a vote, on the smallest of
 // them. That one has the fewest votes against it.
-fn Suspect.band(self) -> Int {
-  (4.0 * (1.0 + @miss.abs()).log2()).floor().to_int() else panic("a miss is finite")
+fn band_of(suspect: Suspect) -> Int {
+  (4.0 * (1.0 + suspect.miss.abs()).log2()).floor().to_int() else panic("a miss is finite")
 }
 
 // Whether one shift could clear both. Each one's sign only says which of its ends would move.
-fn Suspect.agrees_with(self, other: Suspect) -> Bool {
-  (@miss.abs() - other.miss.abs()).abs() <= tolerance * (@variance + other.variance).sqrt()
+fn agree(one: Suspect, other: Suspect) -> Bool {
+  (one.miss.abs() - other.miss.abs()).abs() <= tolerance * (one.variance + other.variance).sqrt()
 }
 
 // Divides the suspects so that any two that agree stay together.
@@ -67,8 +71,8 @@ fn stories(take waiting: List<Suspect>) -> List<List<Suspect>> {
   while waiting.pop() is some(first) {
     var story = List<Suspect>(), joining: List<Suspect> = [first]
     while joining.pop() is some(one) {
-      joining.append(waiting.filter(other => one.agrees_with(other)))
-      waiting.retain(other => not one.agrees_with(other))
+      joining.append(waiting.filter(other => agree(one, other)))
+      waiting.retain(other => not agree(one, other))
       story.push(one)
     }
 
@@ -82,8 +86,9 @@ fn stories(take waiting: List<Suspect>) -> List<List<Suspect>> {
 data Crossing { from: Size, to: Size }
 
 // The group is taken to be the side that shifts later.
-fn Suspect.crossing(self) -> Crossing {
-  (from, to) = if @miss > 0.0 { (@link.first, @link.second) } else { (@link.second, @link.first) }
+fn crossing_of(suspect: Suspect) -> Crossing {
+  (first, second) = (suspect.link.first, suspect.link.second)
+  (from, to) = if suspect.miss > 0.0 { (first, second) } else { (second, first) }
   Crossing { from, to }
 }
 
@@ -112,7 +117,7 @@ fn Recount.look_at(edit self, link_count: Int) {
   if @effort_left < 0 { fail OutOfEffort {} }
 }
 
-// Returns the rivals of each of the story's accused that isn't outvoted.
+// Returns the links that are tied with each of the story's accused that isn't outvoted.
 fn Recount.hold(edit self, story: [Suspect], accused: Set<Size>) -> Map<Size, List<Size>> {
   shift = story.filter(one => accused.has(one.at)).map(one => one.miss.abs()).min()
     else panic("each story has one of the accused")
@@ -123,14 +128,14 @@ fn Recount.hold(edit self, story: [Suspect], accused: Set<Size>) -> Map<Size, Li
     @votes[one.link.second][one.link.first] = vote
   }
 
-  var standing = story.map(one => (one, @answer(one.crossing(), 1.0)))
+  var standing = story.map(one => (one, @answer(crossing_of(one), 1.0)))
   lead = min_lead + min(max_unanswered, standing.sum(((_, answer)) => answer.shortfall))
 
   // A suspect that has lost needs no answer any more, which frees votes against the rest.
   loop {
     before = standing.size
     for (one, answer) in replace(edit standing, []) {
-      has_lost = @bottleneck(one.crossing(), lead) is none
+      has_lost = @bottleneck(crossing_of(one), lead) is none
       if has_lost { @refund(answer) } else { standing.push((one, answer)) }
     }
 
@@ -138,14 +143,14 @@ fn Recount.hold(edit self, story: [Suspect], accused: Set<Size>) -> Map<Size, Li
   }
 
   standing.retain(((one, _)) => accused.has(one.at))
-  Map.of(standing, ((one, answer)) => (one.at, @rivals_of(one, answer, lead)))
+  Map.of(standing, ((one, answer)) => (one.at, @tied_with(one, answer, lead)))
 }
 
 // Returns the links that leave a group which may tie, anywhere along a suspect's answer.
-fn Recount.rivals_of(edit self, suspect: Suspect, answer: Answer, lead: F64) -> List<Size> {
+fn Recount.tied_with(edit self, suspect: Suspect, answer: Answer, lead: F64) -> List<Size> {
   var groups = List<Group>()
-  along = answer.spent.map(((step, _)) => (step, min_lead))
-  for (crossing, wanted) in along + [(suspect.crossing(), lead)] {
+  along = answer.spent.map(((hop, _)) => (hop, min_lead))
+  for (crossing, wanted) in along + [(crossing_of(suspect), lead)] {
     if @bottleneck(crossing, wanted) is some(group) { groups.push_unique(group) }
   }
 
@@ -194,20 +199,20 @@ fn Recount.answer(edit self, crossing: Crossing, wanted: F64) -> Answer {
 
 fn Recount.spend(edit self, chain: [Crossing], most: F64, edit answer: Answer) {
   var votes = min(most, answer.shortfall)
-  for step in chain {
-    if not @has_votes(step.from, step.to) { return }
-    votes = min(votes, @votes[step.from][step.to])
+  for hop in chain {
+    if not @has_votes(hop.from, hop.to) { return }
+    votes = min(votes, @votes[hop.from][hop.to])
   }
 
   answer.shortfall -= votes
-  for step in chain {
-    @votes[step.from][step.to] -= votes
-    answer.spent.push((step, votes))
+  for hop in chain {
+    @votes[hop.from][hop.to] -= votes
+    answer.spent.push((hop, votes))
   }
 }
 
 fn Recount.refund(edit self, answer: Answer) {
-  for (step, votes) in answer.spent { @votes[step.from][step.to] += votes }
+  for (hop, votes) in answer.spent { @votes[hop.from][hop.to] += votes }
 }
 
 fn Recount.has_votes(self, from: Size, to: Size) -> Bool { @votes[from][to] >= least_vote }

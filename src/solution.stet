@@ -9,7 +9,8 @@ import ./measurement { Antenna, Measurement, Nanoseconds, Route }
 import ./network { Link }
 import ./scaling { Factor, Scale }
 import ./scatter { Scatter }
-import ./verdicts { Verdict, accepted_among }
+import ./selection { accepted_among }
+import ./verdicts { Verdict }
 
 // What stands behind a correction.
 pub type Support =
@@ -52,7 +53,7 @@ pub type Solution {
   claim @chains.size == @numbers.size and network.labels_chains(@links, @chains)
   claim @verdicts.size == @links.size and verdicts.have_grounds(@numbers.size, @links, @verdicts)
   claim verdicts.blame_is_settled(@numbers.size, @links, @verdicts)
-  claim identical(@fitted, Fit(@numbers.size, verdicts.links_to_fit(@links, @verdicts)))
+  claim identical(@fitted, Fit(@numbers.size, selection.links_to_fit(@links, @verdicts)))
   claim @offsets.size == @numbers.size
     and every antenna, offset in @offsets { offset == @fitted.offset(antenna) }
   claim cover_disputes(@worst_disputes, @links, @verdicts, @fitted, @chains)
@@ -71,8 +72,8 @@ pub fn Solution.new(take measurements: List<Measurement>, scale: Scale) -> Solut
   factor = scale.factor(count, reported)
   links = reported.map(link => scaling.scaled(link, factor))
   judged = verdicts.judge(count, links)
-  accepted = verdicts.accepted_links(links, judged)
-  fitted = Fit(count, verdicts.links_to_fit(links, judged))
+  accepted = selection.accepted_links(links, judged)
+  fitted = Fit(count, selection.links_to_fit(links, judged))
   chains = network.chain_groups(count, links)
   accepted_chains = network.chain_groups(count, accepted)
   accepted_loops = network.loop_groups(count, accepted)

@@ -256,7 +256,7 @@ test "where nothing is disputed, every correction is what it would be without th
 
     spoiled = solve_links(links)
     if spoiled.verdicts.any(verdict => verdict is :disputed(_)) { continue }
-    sound = solve_links(verdicts.accepted_links(links, spoiled.verdicts))
+    sound = solve_links(selection.accepted_links(links, spoiled.verdicts))
     for pair in samples.all_pairs(0, samples.count) {
       (antenna, reference) = (name(pair.first), name(pair.second))
       expect spoiled.correction(antenna, reference) == sound.correction(antenna, reference)

@@ -1,6 +1,7 @@
 import random
 import ./model
 import ./samples { Drawn, Exponent, Fault, Night, all_pairs, are_joined, link, links_of }
+import ./selection { accepted_links }
 
 // Lists the links that aren't accepted.
 fn flagged_with(effort: Int, count: Size, links: [Link]) -> Text {

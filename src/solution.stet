@@ -5,6 +5,8 @@ part proofs/solution
 import ./cross_check { CrossCheck }
 import ./delay_line { Step, finest_step, to_nearest_step }
 import ./fit { Fit }
+import ./judging
+import ./judging/retrial
 import ./measurement { Antenna, Measurement, Nanoseconds, Route }
 import ./network { Link }
 import ./scaling { Factor, Scale }
@@ -51,8 +53,8 @@ pub type Solution {
   claim is_graph_of(@measurements, @numbers, @links) and are_scaled(@links, @measurements, @factor)
   claim if @scale is :fixed(chosen) { @factor == chosen }
   claim @chains.size == @numbers.size and network.labels_chains(@links, @chains)
-  claim @verdicts.size == @links.size and verdicts.have_grounds(@numbers.size, @links, @verdicts)
-  claim verdicts.blame_is_settled(@numbers.size, @links, @verdicts)
+  claim @verdicts.size == @links.size and judging.have_grounds(@numbers.size, @links, @verdicts)
+  claim retrial.blame_is_settled(@numbers.size, @links, @verdicts)
   claim identical(@fitted, Fit(@numbers.size, selection.links_to_fit(@links, @verdicts)))
   claim @offsets.size == @numbers.size
     and every antenna, offset in @offsets { offset == @fitted.offset(antenna) }
@@ -71,7 +73,7 @@ pub fn Solution.new(take measurements: List<Measurement>, scale: Scale) -> Solut
   count = numbers.size
   factor = scale.factor(count, reported)
   links = reported.map(link => scaling.scaled(link, factor))
-  judged = verdicts.judge(count, links)
+  judged = judging.judge(count, links)
   accepted = selection.accepted_links(links, judged)
   fitted = Fit(count, selection.links_to_fit(links, judged))
   chains = network.chain_groups(count, links)

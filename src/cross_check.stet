@@ -31,11 +31,10 @@ pub fn CrossCheck.passes(self, a: Size, b: Size) -> Bool {
 }
 
 // No difference depends on a link more than that of its own ends, so only a link that they can't
-// spare matters. Its share in their difference is over 99%, and all the links' shares add up to
-// less than the number of antennas, so there's at most about one such link for each antenna.
+// spare matters. Its leverage is over 99%, and all the links' leverages add up to less than the
+// number of antennas, so there's at most about one such link for each antenna.
 pub fn dominates(link: Link, fitted: Fit) -> Bool {
-  share = fitted.variance(link.first, link.second) / link.variance()
-  1.0 - share < 1.0 / max_growth.powi(2)
+  1.0 - fitted.leverage(link) < 1.0 / max_growth.powi(2)
 }
 
 // A link that dominates its loops. `others` is the weight that all the other links give to the

@@ -76,6 +76,12 @@ pub fn Fit.covariance(self, one: Link, other: Link) -> F64 {
   (across - along) / 2.0
 }
 
+// How much of the fitted difference between a link's ends comes from its own reading, which is all
+// of it, or 1, if it's on no loop. The fit has to have been made with it.
+pub fn Fit.leverage(self, link: Link) -> F64 {
+  @variance(link.first, link.second) / link.variance()
+}
+
 // Whether the loops fail that a link would close. The fit has to have been made without it.
 pub fn Fit.contradicts(self, link: Link) -> Bool {
   // NOTES.md sets the limit at five standard deviations, of the link and the others together.

@@ -23,8 +23,8 @@ pub type Blame {
   max_deviations: F64,
 }
 
-// `leverage` is the link's share in the fitted difference between its ends. `spread` is the
-// standard deviation of its residual, and `deviations` is the residual over that, with its sign.
+// `spread` is the standard deviation of the link's residual, and `deviations` is the residual over
+// that, with its sign.
 data Member { at: Size, link: Link, leverage: F64, spread: F64, deviations: F64 }
 
 pub fn Blame.new(count: Size, links: [Link], is_left_out: [Bool]) -> Blame {
@@ -37,7 +37,7 @@ pub fn Blame.new(count: Size, links: [Link], is_left_out: [Bool]) -> Blame {
     if cross_check.dominates(link, fitted) {
       positions.push(at)
     } else {
-      leverage = fitted.variance(link.first, link.second) / link.variance()
+      leverage = fitted.leverage(link)
       spread = link.uncertainty * (1.0 - leverage).sqrt()
       deviations = fitted.residual(link) / spread
       members.push(Member { at, link, leverage, spread, deviations })

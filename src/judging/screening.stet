@@ -71,30 +71,32 @@ fn search_from(count: Size, links: [Link], take is_suspect: List<Bool>) -> List<
 fn suspect_until_loops_close(count: Size, links: [Link], edit is_suspect: [Bool]) -> Fit {
   loop {
     fitted = Fit.without(count, links, is_suspect)
-    var misfits = List<Misfit>()
+    var outliers = List<Outlier>()
     for at, link in links {
-      if not is_suspect[at] and misfit_of(at, link, fitted) is some(misfit) { misfits.push(misfit) }
+      if not is_suspect[at] and as_outlier(at, link, fitted) is some(outlier) {
+        outliers.push(outlier)
+      }
     }
 
-    if misfits.is_empty() { return fitted }
-    for at in worst_batch(misfits) { is_suspect[at] = true }
+    if outliers.is_empty() { return fitted }
+    for at in worst_batch(outliers) { is_suspect[at] = true }
   }
 }
 
-// `deviations` is how far the loops through a link are from closing. `leverage` is the link's own
-// share in the fitted difference between its ends, which is 1 if it's on no loop.
-data Misfit { at: Size, deviations: F64, leverage: F64 }
+// A link of the fit that the others contradict. `deviations` is how far the loops through it are
+// from closing.
+data Outlier { at: Size, deviations: F64, leverage: F64 }
 
 // The test in `Fit.contradicts`, for a link that's part of the fit.
-fn misfit_of(at: Size, link: Link, fitted: Fit) -> Misfit? {
-  leverage = fitted.variance(link.first, link.second) / link.variance()
+fn as_outlier(at: Size, link: Link, fitted: Fit) -> Outlier? {
+  leverage = fitted.leverage(link)
   redundancy = 1.0 - leverage
   if redundancy < fit.precision { return none }  // No loop tests this link.
 
   // Rounding mustn't tip a link that's exactly at the limit.
   deviations = fitted.residual(link).abs() / (link.uncertainty * redundancy.sqrt())
   if deviations > tolerance * (1.0 + fit.precision) {
-    Misfit { at, deviations, leverage }
+    Outlier { at, deviations, leverage }
   } else {
     none
   }
@@ -103,16 +105,16 @@ fn misfit_of(at: Size, link: Link, fitted: Fit) -> Misfit? {
 // Returns the worst link and, to save fits in a large array, others that are at least half as bad.
 // Their leverages total at most a half. So they can't split the graph, which takes a total of 1,
 // and none is there only because one of the others drags it.
-fn worst_batch(take misfits: List<Misfit>) -> List<Size> {
-  worst = misfits.map(misfit => misfit.deviations).max() else return []
-  misfits.retain(misfit => misfit.deviations >= worst / 2.0)
-  misfits.sort_by(misfit => -misfit.deviations)
+fn worst_batch(take outliers: List<Outlier>) -> List<Size> {
+  worst = outliers.map(outlier => outlier.deviations).max() else return []
+  outliers.retain(outlier => outlier.deviations >= worst / 2.0)
+  outliers.sort_by(outlier => -outlier.deviations)
 
   var batch = List<Size>(), leverage = 0.0
-  for misfit in misfits {
-    leverage += misfit.leverage
+  for outlier in outliers {
+    leverage += outlier.leverage
     if leverage > 0.5 and not batch.is_empty() { break }
-    batch.push(misfit.at)
+    batch.push(outlier.at)
   }
 
   batch

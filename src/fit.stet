@@ -12,11 +12,11 @@ pub const precision = 1e-13
 pub const tolerance = 5.0
 
 // A number for each pair of antennas, at [higher][lower].
-type Triangle = List<List<F64>>
+type PairTable = List<List<F64>>
 
 // An antenna's offset is `whole` + `rest`. Keeping the large part in an integer saves the floats'
 // digits for what fails to cancel around loops.
-pub type Fit { groups: List<Int>, whole: List<Int>, rest: List<F64>, variances: Triangle }
+pub type Fit { groups: List<Int>, whole: List<Int>, rest: List<F64>, variances: PairTable }
 
 pub fn Fit.new(count: Size, links: [Link]) -> Fit {
   whole = network.forest_offsets(count, links)
@@ -97,10 +97,10 @@ fn left_over(link: Link, offsets: [Int]) -> F64 {
   F64(link.delay - (offsets[link.first] - offsets[link.second]))
 }
 
-fn zeros(count: Size) -> Triangle { List.filled_by(count, size => List.filled(size, 0.0)) }
+fn zeros(count: Size) -> PairTable { List.filled_by(count, size => List.filled(size, 0.0)) }
 
 // A pair's pull is its weight times the delay of its higher antenna behind its lower one.
-type Mesh { weights: Triangle, pulls: Triangle }
+type Mesh { weights: PairTable, pulls: PairTable }
 
 fn Mesh.add(edit self, link: Link, delay: F64) {
   (high, low) = (max(link.first, link.second), min(link.first, link.second))
@@ -136,7 +136,7 @@ fn Mesh.offsets(self) -> List<F64> {
 }
 
 // An antenna's error is that of its neighbors' mean, plus an independent one of variance 1 / total.
-fn Mesh.variances(self) -> Triangle {
+fn Mesh.variances(self) -> PairTable {
   var variances = zeros(@weights.size)
   for antenna, weights in @weights {
     total = weights.sum()

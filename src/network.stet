@@ -188,19 +188,3 @@ pub fn forest_offsets(count: Size, links: [Link]) -> List<Int> {
 
   offsets
 }
-
-// Returns each link at [first][second], and as its other end sees it at [second][first].
-pub fn by_ends(count: Size, links: [Link]) -> List<List<Link?>> {
-  var between = List.filled(count, List<Link?>.filled(count, none))
-  for link in links {
-    between[link.first][link.second] = link
-    between[link.second][link.first] = Link {
-      ..link,
-      first: link.second,
-      second: link.first,
-      delay: -link.delay,
-    }
-  }
-
-  between
-}

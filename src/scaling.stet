@@ -1,5 +1,6 @@
 // What an observation's reported uncertainties are multiplied by, since agents may understate them.
 import ./network { Link }
+import ./triangles { Triangles }
 
 pub type Tenths = Decimal(1)
 pub type Factor = Tenths where 1 <= it <= 20
@@ -34,15 +35,13 @@ pub fn scaled(link: Link, factor: Factor) -> Link {
 type Tally = [Int; 201]
 
 fn tally_triangles(count: Size, links: [Link]) -> Tally {
-  between = network.by_ends(count, links)
+  triangles = Triangles(count, links)
   var tally: Tally = [0; 201]
   for link in links {
     // Each triangle is counted from the link between its two lower antennas.
     for third in max(link.first, link.second) + 1..count {
-      direct = between[link.first][third] else continue
-      onward = between[link.second][third] else continue
-      variance = link.variance() + onward.variance() + direct.variance()
-      miss = F64(link.delay + onward.delay - direct.delay).abs() / variance.sqrt()
+      triangle = triangles.through(link, third) else continue
+      miss = triangle.gap / triangle.deviation
       if miss <= max_miss { tally[factor_for(miss).units] += 1 }
     }
   }

@@ -1,9 +1,10 @@
 // Finds suspects: links without which every loop adds up. The search is greedy, and picks one link
 // even where another would do as well, so a suspect isn't yet at fault.
 import graph
-import ./blame { Blame }
 import ../fit { Fit, tolerance }
 import ../network { Link }
+import ../triangles { Triangles }
+import ./blame { Blame }
 import ./subnetworks
 
 // Returns whether each link is a suspect. The other links still join all that were joined.
@@ -134,15 +135,12 @@ fn outside_the_best_forest(count: Size, links: [Link]) -> List<Bool> {
 
 // Returns how many of the triangles through each link add up.
 fn closed_triangles(count: Size, links: [Link]) -> List<Int> {
-  between = network.by_ends(count, links)
+  triangles = Triangles(count, links)
   links.map(link => {
     var closed = 0
     for third in 0..count {
-      direct = between[link.first][third] else continue
-      onward = between[link.second][third] else continue
-      variance = link.variance() + onward.variance() + direct.variance()
-      left_over = F64(link.delay + onward.delay - direct.delay)
-      if left_over.abs() <= tolerance * variance.sqrt() { closed += 1 }
+      triangle = triangles.through(link, third) else continue
+      if triangle.gap <= tolerance * triangle.deviation { closed += 1 }
     }
 
     closed

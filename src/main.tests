@@ -2,9 +2,9 @@
 import concurrency_check { Call, Timing }
 import tasks
 import server/scenarios { checkpoint, power_loss, send_sigterm, set_disk_fault, start, write_bytes }
-import ./delay_line
+import ./delay_line { Step }
 import ./model
-import ./model_server { Id, Server, Step }
+import ./model_server { Action, Id, Server }
 import ./samples { Noise }
 
 with scenarios
@@ -941,22 +941,25 @@ test "agents and operators keep to their own commands" {
 
 // ## Beside a plain model
 
-fn ask(step: Step) -> Text {
-  (caller, request) = step.request()
+fn ask(action: Action) -> Text {
+  (caller, request) = action.request()
   call(caller, request)
 }
 
-type Steps = List<Step> where it.size <= 12
+type Actions = List<Action> where it.size <= 12
 
-test "each reply is the model's, and a power failure loses nothing" (before: Steps, after: Steps) {
+test "each reply is the model's, and a power failure loses nothing" (
+  before: Actions,
+  after: Actions,
+) {
   with_server(() => {
     var server = Server {}
-    for steps in [before, after] {
-      for step in steps {
-        expect model.says(ask(step), server.answer(step))
+    for actions in [before, after] {
+      for action in actions {
+        expect model.says(ask(action), server.answer(action))
         expect model.says(ask(:observations), server.answer(:observations))
 
-        // This leaves a fit in memory, for the next step to make stale.
+        // This leaves a fit in memory, for the next action to make stale.
         for id in Id.all {
           expect model.says(ask(:antennas(id)), server.answer(:antennas(id)))
         }
@@ -974,33 +977,37 @@ test "each reply is the model's, and a power failure loses nothing" (before: Ste
 }
 
 test "under any --step, each reply is the model's, and a restart leaves no trace of it" (
-  steps: Steps,
-  delay_step: delay_line.Step,
+  actions: Actions,
+  step: Step,
 ) {
-  triangle = [report_step(1, 0, 100), report_step(2, 1, 50), report_step(2, 0, -100)]
+  triangle = [report_action(1, 0, 100), report_action(2, 1, 50), report_action(2, 0, -100)]
   questions =
-    Id.all.flat_map(id => [Step.correction(id, 2), :antennas(id), :links(id), :quality(id)])
+    Id.all.flat_map(id => [Action.correction(id, 2), :antennas(id), :links(id), :quality(id)])
   with_server(() => {
-    start_with_step("{delay_step}")
-    var server = Server { delay_step: delay_step.units }
-    for step in triangle + steps + questions { expect model.says(ask(step), server.answer(step)) }
+    start_with_step("{step}")
+    var server = Server { step: step.units }
+    for action in triangle + actions + questions {
+      expect model.says(ask(action), server.answer(action))
+    }
 
     start_without_step()
-    server.delay_step = 1
-    for step in questions + [:observations] { expect model.says(ask(step), server.answer(step)) }
+    server.step = 1
+    for action in questions + [:observations] {
+      expect model.says(ask(action), server.answer(action))
+    }
   })
 }
 
 // ## Questions that are asked during a change
 
-type Asked = Call<Step, Text>
+type Asked = Call<Action, Text>
 
-// Each caller takes its steps in turn. A step that got no reply, or `ERR down`, has no result.
-fn at_once(callers: [List<Step>], pace: Timing = Timing {}) -> List<Asked> {
+// Each caller takes its actions in turn. An action that got no reply, or `ERR down`, has no result.
+fn at_once(callers: [List<Action>], pace: Timing = Timing {}) -> List<Asked> {
   concurrency_check.merge(tasks.map_index(callers.size, number => {
     callers[number].map(next => {
-      concurrency_check.call_or_unknown(next, pace, step => {
-        (caller, request) = step.request()
+      concurrency_check.call_or_unknown(next, pace, action => {
+        (caller, request) = action.request()
 
         // A simulation may cancel this caller, and a scene can't go on if its own wait is canceled.
         reply = tasks.uncanceled(forever, () => call_on("caller {number}", caller, request))
@@ -1020,24 +1027,26 @@ fn is_explained(asked: [Asked]) -> Bool {
   violation is none
 }
 
-fn report_step(own: Int, other: Int, percent: Int) -> Step {
+fn report_action(own: Int, other: Int, percent: Int) -> Action {
   :report(:usual, own, other, Noise { uncertainty: 20, percent })
 }
 
 // A triangle, with its fit in memory.
 fn opening() -> List<Asked> {
-  reports = [report_step(1, 0, 100), report_step(2, 1, 50), report_step(2, 0, -100)]
+  reports = [report_action(1, 0, 100), report_action(2, 1, 50), report_action(2, 0, -100)]
   at_once([reports + [:set_reference(:usual, 1), :correction(:usual, 2)]])
 }
 
 fn closing() -> List<Asked> {
-  at_once([Id.all.flat_map(id => [Step.antennas(id), :links(id), :quality(id)]) + [:observations]])
+  at_once([
+    Id.all.flat_map(id => [Action.antennas(id), :links(id), :quality(id)]) + [:observations],
+  ])
 }
 
-type FewSteps = List<Step> where it.size <= 3
+type FewActions = List<Action> where it.size <= 3
 
 test "callers who act at once get the replies of some order, however slow the disk" (
-  callers: [FewSteps; 3],
+  callers: [FewActions; 3],
   is_slow: Bool,
 ) {
   with_server(() => {
@@ -1051,11 +1060,11 @@ test "callers who act at once get the replies of some order, however slow the di
 }
 
 test "whatever fails during a FORGET, a REFERENCE, a SCALE or a REPORT, no correction is stale" {
-  change: Step = each(:forget(:usual), :set_reference(:usual, 0), :set_scale(:usual, :fixed(3)))
-  questions: List<Step> = List.filled(3, :correction(:usual, 2))
+  change: Action = each(:forget(:usual), :set_reference(:usual, 0), :set_scale(:usual, :fixed(3)))
+  questions: List<Action> = List.filled(3, :correction(:usual, 2))
   with_server(() => {
     var asked = opening()
-    asked += simulate(() => at_once([[change, report_step(2, 0, 100)], questions]))
+    asked += simulate(() => at_once([[change, report_action(2, 0, 100)], questions]))
     after = closing()
     expect after.all(one => one.result is not none)
     expect is_explained(asked + after)

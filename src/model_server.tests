@@ -12,7 +12,8 @@ pub table Id | number: Int {
   other      | 70
 }
 
-pub type Step =
+// A request, together with who sends it.
+pub type Action =
   | report(Id, own: Dish, other: Dish, Noise)
   | correction(Id, own: Dish)
   | antennas(Id)
@@ -26,7 +27,7 @@ pub type Step =
 const truth: List<samples.SmallDelay> = [0, 1_000, -700, 250]
 
 // Returns who sends the request, and its line.
-pub fn Step.request(self) -> (Text, Text) {
+pub fn Action.request(self) -> (Text, Text) {
   match self {
     :report(id, own, other, noise) => {
       link = samples.honest_link(truth, own, other, noise)
@@ -60,23 +61,23 @@ fn Observation.factor(self) -> F64 { model.factors(@scale, @links.values())[0] }
 
 fn Observation.scaled(self) -> List<Judged> { model.scaled(@judged(), @factor()) }
 
-// `delay_step` is `--step`, in picoseconds.
-pub data Server { observations: Map<Id, Observation> = Map(), delay_step: Int = 1 }
+// `step` is `--step`, in picoseconds.
+pub data Server { observations: Map<Id, Observation> = Map(), step: Int = 1 }
 
-pub fn Server.answer(edit self, step: Step) -> List<Line> {
+pub fn Server.answer(edit self, action: Action) -> List<Line> {
   unknown: List<Line> = [words("ERR unknown_observation")]
-  match step {
+  match action {
     :report(id, own, other, noise) => {
       if own == other { return [words("ERR same_antenna")] }
       [words("OK {@record(id, samples.honest_link(truth, own, other, noise))}")]
     }
     :correction(id, own) => {
       found = @observations.get(id) else return unknown
-      [model.correction(found.scaled(), own, found.reference, @delay_step)]
+      [model.correction(found.scaled(), own, found.reference, @step)]
     }
     :antennas(id) => {
       found = @observations.get(id) else return unknown
-      model.antennas(found.scaled(), found.reference, @delay_step)
+      model.antennas(found.scaled(), found.reference, @step)
     }
     :links(id) => {
       found = @observations.get(id) else return unknown

@@ -21,7 +21,7 @@ pub fn blocks(count: Size, links: [Link]) -> List<Subnetwork> {
     (one, other) = (routes[link.first], routes[link.second])
     var fork = 0
     while fork < one.size and other.get(fork) == one[fork] { fork += 1 }
-    for step in one[fork..] + other[fork..] { _ = together.union(at, step) }
+    for on_loop in one[fork..] + other[fork..] { _ = together.union(at, on_loop) }
   }
 
   divide(links, List.filled_by(links.size, at => Int(together.find(at))))

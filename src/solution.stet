@@ -1,14 +1,13 @@
 // The consensus on one observation. It's worked out without a reference, so the choice of one can't
 // affect which links are set aside, or the fit.
-part proofs/solution
-
 import ./cross_check { CrossCheck }
 import ./delay_line { Step, finest_step, to_nearest_step }
 import ./fit { Fit }
 import ./judging
 import ./judging/retrial
-import ./measurement { Antenna, Measurement, Nanoseconds, Route }
+import ./measurement { Antenna, Measurement, Nanoseconds }
 import ./network { Link }
+import ./numbering
 import ./scaling { Factor, Scale }
 import ./scatter { Scatter }
 import ./selection { accepted_among }
@@ -50,7 +49,8 @@ pub type Solution {
   cross_check: CrossCheck,
   pub readonly scatter: Scatter,
 }
-  claim is_graph_of(@measurements, @numbers, @links) and are_scaled(@links, @measurements, @factor)
+  claim numbering.is_graph_of(@measurements, @numbers, @links)
+    and are_scaled(@links, @measurements, @factor)
   claim if @scale is :fixed(chosen) { @factor == chosen }
   claim @chains.size == @numbers.size and network.labels_chains(@links, @chains)
   claim @verdicts.size == @links.size and judging.have_grounds(@numbers.size, @links, @verdicts)
@@ -69,7 +69,7 @@ pub type Solution {
 pub fn Solution.new(take measurements: List<Measurement>, scale: Scale) -> Solution {
   claim result.measurements == old measurements and result.scale == scale
 
-  (numbers, reported) = graph_of(measurements)
+  (numbers, reported) = numbering.graph_of(measurements)
   count = numbers.size
   factor = scale.factor(count, reported)
   links = reported.map(link => scaling.scaled(link, factor))
@@ -98,64 +98,15 @@ pub fn Solution.new(take measurements: List<Measurement>, scale: Scale) -> Solut
   }
 }
 
-spec fn scatter_of(links: [Link], chains: [Int]) -> Scatter {
-  Scatter(links, Fit(chains.size, links), chains)
-}
-
-// Numbers the antennas, and makes a link of each measurement. The numbers set the order of the
-// fit's sums, so they go by name, which a faulty link can't affect.
-fn graph_of(measurements: [Measurement]) -> (Map<Antenna, Size>, List<Link>) {
-  claim is_graph_of(measurements, result.0, result.1) and are_as_reported(result.1, measurements)
-
-  var numbers = Map<Antenna, Size>(), links = List<Link>()
-  for antenna in names_in(measurements) { _ = numbers.get_or_insert(antenna, numbers.size) }
-
-  for at, measured in measurements {
-    invariant is_graph_of(measurements[..at], numbers, links)
-      and are_as_reported(links, measurements[..at])
-
-    links.push(Link {
-      first: numbers.get(measured.first) else panic("each antenna has a number"),
-      second: numbers.get(measured.second) else panic("each antenna has a number"),
-      delay: measured.reading.delay.units,
-      uncertainty: F64(measured.reading.uncertainty.units),
-    })
-  }
-
-  (numbers, links)
-}
-
-fn names_in(measurements: [Measurement]) -> List<Antenna> {
-  var names = Set<Antenna>()
-  for measured in measurements {
-    names.add(measured.first)
-    names.add(measured.second)
-  }
-
-  names.keys().sorted()
-}
-
-spec fn is_graph_of(
-  measurements: [Measurement],
-  numbers: Map<Antenna, Size>,
-  links: [Link],
-) -> Bool {
-  is_numbering(numbers) and links.size == measurements.size and every at, measured in measurements {
-    has_ends_of(links[at], measured, numbers) and links[at].delay == measured.reading.delay.units
-  }
-}
-
-spec fn are_as_reported(links: [Link], measurements: [Measurement]) -> Bool {
-  links.size == measurements.size and every at, measured in measurements {
-    identical(links[at].uncertainty, F64(measured.reading.uncertainty.units))
-  }
-}
-
 spec fn are_scaled(links: [Link], measurements: [Measurement], factor: Factor) -> Bool {
   links.size == measurements.size and every at, measured in measurements {
     reported = F64(measured.reading.uncertainty.units)
     identical(links[at].uncertainty, reported * F64(factor.units) / 10.0)
   }
+}
+
+spec fn scatter_of(links: [Link], chains: [Int]) -> Scatter {
+  Scatter(links, Fit(chains.size, links), chains)
 }
 
 // Returns the largest residual of a disputed link, without its sign, for each label in `chains`.
@@ -212,6 +163,22 @@ spec fn Solution.stands_behind(
   }
 }
 
+proof fn support_follows_the_labels(solution: Solution, from: Antenna, to: Antenna) {
+  claim numbering.have_one_label(solution.numbers, solution.accepted_chains, from, to)
+    == measurement.has_chain(solution.accepted(), from, to)
+  claim if from != to
+      and numbering.have_one_label(solution.numbers, solution.accepted_loops, from, to) {
+    measurement.has_two_chains(solution.accepted(), from, to)
+  }
+
+  (accepted, numbers) = (solution.accepted(), solution.numbers)
+  links = accepted_among(solution.links, solution.verdicts)
+  numbering.labels_follow_the_measurements(
+    accepted, numbers, links, solution.accepted_chains, from, to,
+  )
+  numbering.two_chains_have_names(accepted, numbers, links, from, to)
+}
+
 // Returns none if no chain of measurements joins the antenna to the reference. Without a step, the
 // delay is exact.
 pub fn Solution.correction(
@@ -221,7 +188,9 @@ pub fn Solution.correction(
   step: Step = finest_step,
 ) -> Correction? {
   claim (result is not none) == measurement.has_chain(@measurements, antenna, reference) by {
-    labels_follow_the_measurements(@measurements, @numbers, @links, @chains, antenna, reference)
+    numbering.labels_follow_the_measurements(
+      @measurements, @numbers, @links, @chains, antenna, reference,
+    )
   }
 
   claim if result is some(given) { @stands_behind(given.support, antenna, reference) } by {
@@ -372,7 +341,7 @@ pub proof fn a_dispute_is_never_understated(
   }
 
   if solution.measurements.get(at) is some(measured) {
-    labels_follow_the_measurements(
+    numbering.labels_follow_the_measurements(
       solution.measurements, solution.numbers, solution.links, solution.chains, measured.first,
       reference,
     )

@@ -1,6 +1,6 @@
 // Carries chains between the graph, whose antennas have numbers, and the measurements, where they
 // have names.
-part of solution
+part of numbering
 
 // Each antenna's number is its place in the Map, so no two have the same.
 spec fn is_numbering(numbers: Map<Antenna, Size>) -> Bool {
@@ -40,7 +40,7 @@ proof fn a_chain_has_names(
   }
 }
 
-spec fn have_one_label(
+pub spec fn have_one_label(
   numbers: Map<Antenna, Size>,
   labels: [Int],
   from: Antenna,
@@ -72,7 +72,7 @@ proof fn a_route_keeps_its_label(
   }
 }
 
-proof fn labels_follow_the_measurements(
+pub proof fn labels_follow_the_measurements(
   measurements: [Measurement],
   numbers: Map<Antenna, Size>,
   links: [Link],
@@ -107,7 +107,7 @@ proof fn labels_follow_the_measurements(
   }
 }
 
-proof fn two_chains_have_names(
+pub proof fn two_chains_have_names(
   measurements: [Measurement],
   numbers: Map<Antenna, Size>,
   links: [Link],
@@ -137,17 +137,4 @@ proof fn two_chains_have_names(
       prove measurement.share_no_pair(route.antennas, other_route.antennas)
     }
   }
-}
-
-proof fn support_follows_the_labels(solution: Solution, from: Antenna, to: Antenna) {
-  claim have_one_label(solution.numbers, solution.accepted_chains, from, to)
-    == measurement.has_chain(solution.accepted(), from, to)
-  claim if from != to and have_one_label(solution.numbers, solution.accepted_loops, from, to) {
-    measurement.has_two_chains(solution.accepted(), from, to)
-  }
-
-  (accepted, numbers) = (solution.accepted(), solution.numbers)
-  links = accepted_among(solution.links, solution.verdicts)
-  labels_follow_the_measurements(accepted, numbers, links, solution.accepted_chains, from, to)
-  two_chains_have_names(accepted, numbers, links, from, to)
 }

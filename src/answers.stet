@@ -79,7 +79,7 @@ pub fn Solution.correction(
   claim if result?.support is some(:checked | :noisy) {
     @numbers.get(antenna) is some(from)
       and @numbers.get(reference) is some(to)
-      and @cross_check.passes(from, to)
+      and @cross_check.passes(@accepted_fit, from, to)
       and @is_backed(from, to)
       and result?.uncertainty == from_picoseconds(@fitted.variance(from, to).sqrt())
       and (result?.support == :noisy) == @scatter.is_noisy()
@@ -121,17 +121,19 @@ fn Solution.delay(self, from: Size, to: Size, step: Step) -> Nanoseconds {
 fn Solution.support(self, from: Size, to: Size) -> Support {
   if @accepted_chains[from] != @accepted_chains[to] { return :disputed }
   if @accepted_loops[from] != @accepted_loops[to] { return :unchecked }
-  if not @cross_check.passes(from, to) or not @is_backed(from, to) { return :unchecked }
+  if not @cross_check.passes(@accepted_fit, from, to) or not @is_backed(from, to) {
+    return :unchecked
+  }
+
   if @scatter.is_noisy() { :noisy } else { :checked }
 }
 
 // Whether the accepted links alone give about the same figures. Even once they're widened, disputed
 // links can outweigh coarse ones.
 fn Solution.is_backed(self, from: Size, to: Size) -> Bool {
-  accepted = @cross_check.fitted
   uncertainty = @fitted.variance(from, to).sqrt()
-  (@fitted.difference(from, to) - accepted.difference(from, to)).abs() <= uncertainty
-    and uncertainty >= accepted.variance(from, to).sqrt() / 2.0
+  (@fitted.difference(from, to) - @accepted_fit.difference(from, to)).abs() <= uncertainty
+    and uncertainty >= @accepted_fit.variance(from, to).sqrt() / 2.0
 }
 
 // The antennas that have been measured.

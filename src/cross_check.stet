@@ -10,23 +10,23 @@ import ./network { Link }
 // How many times as large an uncertainty may be without one link.
 const max_growth = 10.0
 
-pub type CrossCheck { pub readonly fitted: Fit, mainstays: List<Mainstay> }
+pub type CrossCheck { mainstays: List<Mainstay> }
 
-// `loops` has the links' labels from `network.loop_groups`.
-pub fn CrossCheck.new(links: [Link], loops: [Int]) -> CrossCheck {
-  fitted = Fit(loops.size, links)
+// `fitted` is the fit of just these links, and `loops` has their labels from `network.loop_groups`.
+pub fn CrossCheck.new(links: [Link], fitted: Fit, loops: [Int]) -> CrossCheck {
   var dominant = List<Link>(), others = List<Link>()
   for link in links {
     if loops[link.first] != loops[link.second] { continue }
     if dominates(link, fitted) { dominant.push(link) } else { others.push(link) }
   }
 
-  CrossCheck { fitted, mainstays: find_mainstays(loops.size, dominant, others) }
+  CrossCheck { mainstays: find_mainstays(loops.size, dominant, others) }
 }
 
-// Whether the difference between two antennas of one loop group can spare any link.
-pub fn CrossCheck.passes(self, a: Size, b: Size) -> Bool {
-  variance = @fitted.variance(a, b)
+// Whether the difference between two antennas of one loop group can spare any link. `fitted` is the
+// fit that the check was made with.
+pub fn CrossCheck.passes(self, fitted: Fit, a: Size, b: Size) -> Bool {
+  variance = fitted.variance(a, b)
   @mainstays.all(one => variance + one.sway(a, b).powi(2) <= max_growth.powi(2) * variance)
 }
 

@@ -5,8 +5,8 @@ import ./samples { link }
 // would lose too many digits here, so these fits are the program's own.
 fn expect_same_as_refitting(count: Size, links: [Link]) {
   loops = network.loop_groups(count, links)
-  cross_check = CrossCheck(links, loops)
   whole = Fit(count, links)
+  cross_check = CrossCheck(links, whole, loops)
   refits = links.map(lost => Fit(count, links.filter(one => one != lost)))
   for pair in samples.all_pairs(0, count) {
     (a, b) = (pair.first, pair.second)
@@ -14,7 +14,7 @@ fn expect_same_as_refitting(count: Size, links: [Link]) {
 
     worst = refits.map(refit => refit.variance(a, b)).max() else panic("a loop has links")
     growth = (worst / whole.variance(a, b)).sqrt()
-    if (growth - 10.0).abs() > 1e-6 { expect cross_check.passes(a, b) == (growth < 10.0) }
+    if (growth - 10.0).abs() > 1e-6 { expect cross_check.passes(whole, a, b) == (growth < 10.0) }
   }
 }
 
@@ -45,15 +45,17 @@ test "the limit is kept to, though a link is a million times finer than its loop
   ]
   (middling, is_enough) = each((174_000, false), (174_200, true))
   links = [link(0, 1, 0, 1), link(1, 2, 0, middling)] + coarse
-  cross_check = CrossCheck(links, network.loop_groups(5, links))
-  expect cross_check.passes(0, 2) == is_enough
-  expect not cross_check.passes(0, 1)
+  fitted = Fit(5, links)
+  cross_check = CrossCheck(links, fitted, network.loop_groups(5, links))
+  expect cross_check.passes(fitted, 0, 2) == is_enough
+  expect not cross_check.passes(fitted, 0, 1)
 }
 
 test "in a ring of over a hundred equal links, neighbors are too far apart the other way" {
   (count, is_enough) = each((99, true), (101, false))
   ring = List.filled_by(count, at => link(at, (at + 1) % count))
-  cross_check = CrossCheck(ring, network.loop_groups(count, ring))
-  expect cross_check.passes(0, 1) == is_enough
-  expect cross_check.passes(0, 2)
+  fitted = Fit(count, ring)
+  cross_check = CrossCheck(ring, fitted, network.loop_groups(count, ring))
+  expect cross_check.passes(fitted, 0, 1) == is_enough
+  expect cross_check.passes(fitted, 0, 2)
 }

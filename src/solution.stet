@@ -15,6 +15,9 @@ import ./scatter { Scatter }
 import ./selection { accepted_among }
 import ./verdicts { Verdict }
 
+// There are two fits. The corrections and the residuals come from `fitted`, which takes in the
+// disputed links too. The misfit and a correction's support go by `accepted_fit`, which doesn't.
+//
 // `links` and `verdicts` run parallel to `measurements`, `worst_disputes` goes by the labels in
 // `chains`, and the other lists go by antenna number. Only `measurements` has the uncertainties as
 // reported: all the rest goes by the scaled ones in `links`.
@@ -29,6 +32,7 @@ pub type Solution {
   offsets: List<Int>,
   chains: List<Int>,
   worst_disputes: List<Nanoseconds>,
+  accepted_fit: Fit,
   accepted_chains: List<Int>,
   accepted_loops: List<Int>,
   cross_check: CrossCheck,
@@ -44,12 +48,19 @@ pub type Solution {
   claim @offsets.size == @numbers.size
     and every antenna, offset in @offsets { offset == @fitted.offset(antenna) }
   claim cover_disputes(@worst_disputes, @links, @verdicts, @fitted, @chains)
+  claim identical(@accepted_fit, Fit(@numbers.size, accepted_among(@links, @verdicts)))
   claim @accepted_chains.size == @numbers.size
     and network.labels_chains(accepted_among(@links, @verdicts), @accepted_chains)
   claim @accepted_loops.size == @numbers.size
     and network.labels_loops(accepted_among(@links, @verdicts), @accepted_loops)
-  claim identical(@cross_check, CrossCheck(accepted_among(@links, @verdicts), @accepted_loops))
-  claim identical(@scatter, scatter_of(accepted_among(@links, @verdicts), @accepted_chains))
+  claim identical(
+    @cross_check,
+    CrossCheck(accepted_among(@links, @verdicts), @accepted_fit, @accepted_loops),
+  )
+  claim identical(
+    @scatter,
+    Scatter(accepted_among(@links, @verdicts), @accepted_fit, @accepted_chains),
+  )
 
 pub fn Solution.new(take measurements: List<Measurement>, scale: Scale) -> Solution {
   claim result.measurements == old measurements and result.scale == scale
@@ -58,28 +69,31 @@ pub fn Solution.new(take measurements: List<Measurement>, scale: Scale) -> Solut
   count = numbers.size
   factor = scale.factor(count, reported)
   links = reported.map(link => scaling.scaled(link, factor))
-  judged = judging.judge(count, links)
-  accepted = selection.accepted_links(links, judged)
-  fitted = Fit(count, selection.links_to_fit(links, judged))
+  verdicts = judging.judge(count, links)
+
+  fitted = Fit(count, selection.links_to_fit(links, verdicts))
   chains = network.chain_groups(count, links)
+
+  accepted = selection.accepted_links(links, verdicts)
+  accepted_fit = Fit(count, accepted)
   accepted_chains = network.chain_groups(count, accepted)
   accepted_loops = network.loop_groups(count, accepted)
-  cross_check = CrossCheck(accepted, accepted_loops)
   Solution {
     offsets: List.filled_by(count, antenna => fitted.offset(antenna)),
-    worst_disputes: worst_disputes(links, judged, fitted, chains),
-    chains,
-    scatter: Scatter(accepted, cross_check.fitted, accepted_chains),
-    accepted_chains,
-    cross_check,
-    accepted_loops,
-    verdicts: judged,
+    worst_disputes: worst_disputes(links, verdicts, fitted, chains),
+    cross_check: CrossCheck(accepted, accepted_fit, accepted_loops),
+    scatter: Scatter(accepted, accepted_fit, accepted_chains),
     measurements,
     scale,
     factor,
-    numbers,
     links,
+    verdicts,
+    numbers,
     fitted,
+    chains,
+    accepted_fit,
+    accepted_chains,
+    accepted_loops,
   }
 }
 
@@ -90,22 +104,18 @@ spec fn are_scaled(links: [Link], measurements: [Measurement], factor: Factor) -
   }
 }
 
-spec fn scatter_of(links: [Link], chains: [Int]) -> Scatter {
-  Scatter(links, Fit(chains.size, links), chains)
-}
-
 // Returns the largest residual of a disputed link, without its sign, for each label in `chains`.
 fn worst_disputes(
   links: [Link],
-  judged: [Verdict],
+  verdicts: [Verdict],
   fitted: Fit,
   chains: [Int],
 ) -> List<Nanoseconds> {
-  claim cover_disputes(result, links, judged, fitted, chains)
+  claim cover_disputes(result, links, verdicts, fitted, chains)
 
   var worst = List<Nanoseconds>.filled(chains.size, 0)
   for at, link in links {
-    if judged[at] is :disputed(_) {
+    if verdicts[at] is :disputed(_) {
       label = chains[link.first]
       worst[label] = max(worst[label], residual(link, fitted).abs())
     }
@@ -117,12 +127,12 @@ fn worst_disputes(
 spec fn cover_disputes(
   worst: [Nanoseconds],
   links: [Link],
-  judged: [Verdict],
+  verdicts: [Verdict],
   fitted: Fit,
   chains: [Int],
 ) -> Bool {
   every at, link in links {
-    if judged.get(at) is some(:disputed(_)) {
+    if verdicts.get(at) is some(:disputed(_)) {
       chains.get(link.first) is some(label)
         and worst.get(label) is some(limit)
         and residual(link, fitted) returns _

@@ -58,14 +58,8 @@ proof fn support_follows_the_labels(solution: Solution, from: Antenna, to: Anten
   numbering.two_chains_have_names(accepted, numbers, links, from, to)
 }
 
-// Returns none if no chain of measurements joins the antenna to the reference. Without a step, the
-// delay is exact.
-pub fn Solution.correction(
-  self,
-  antenna: Antenna,
-  reference: Antenna,
-  step: Step = finest_step,
-) -> Correction? {
+// Returns none if no chain of measurements joins the antenna to the reference.
+pub fn Solution.correction(self, antenna: Antenna, reference: Antenna, step: Step) -> Correction? {
   claim (result is not none) == measurement.has_chain(@measurements, antenna, reference) by {
     numbering.labels_follow_the_measurements(
       @measurements, @numbers, @links, @chains, antenna, reference,

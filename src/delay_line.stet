@@ -1,10 +1,8 @@
 // An antenna's delay line, which shifts its signal only by whole steps.
 import ./measurement { Nanoseconds }
 
+// Every time is a whole number of picoseconds, so the finest step leaves a delay exact.
 pub type Step = Nanoseconds where 0.001 <= it <= 1_000
-
-// Every time is a whole number of these, so this step leaves a delay exact.
-pub const finest_step: Step = 0.001
 
 pub fn parse_step(word: Str) -> Step? { Step.of(try Nanoseconds.read(word)) }
 

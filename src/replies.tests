@@ -1,23 +1,13 @@
 // Sets whole replies beside the plain model's, for arrays that have noise on every link.
 import random
-import ./measurement { Nanoseconds, Reading }
 import ./model { Judged }
 import ./network { Link }
 import ./samples { Fault, Night, Node, are_joined, name }
-
-fn solve(measured: [Link], scale: Scale) -> Solution {
-  measurements = measured.map(link => {
-    uncertainty = Nanoseconds.units(link.uncertainty.to_int() else panic("it's small"))
-    reading = Reading { delay: Nanoseconds.units(link.delay), uncertainty }
-    Measurement { first: name(link.first), second: name(link.second), reading }
-  })
-
-  Solution(measurements, scale)
-}
+import ./solution { solve_links }
 
 fn expect_replies(judged: [Judged], reference: Node, scale: Scale = :fixed(1)) {
   measured = judged.map(one => one.link)
-  solved = solve(measured, scale)
+  solved = solve_links(measured, scale)
   factor = F64(solved.factor.units) / 10.0
   expect model.factors(scale, measured).has(factor)
 
@@ -70,7 +60,7 @@ test "one gross fault in the noise is set aside, or disputed with the links that
 
 // No short model gives the verdicts for several faults. verdicts.tests checks them.
 fn as_the_program_judges(measured: [Link], scale: Scale = :fixed(1)) -> List<Judged> {
-  given = solve(measured, scale).findings().map(finding => finding.verdict)
+  given = solve_links(measured, scale).findings().map(finding => finding.verdict)
   List.filled_by(measured.size, at => Judged { link: measured[at], verdict: given[at] })
 }
 
@@ -136,7 +126,7 @@ test "a scale gives the verdicts and corrections that larger uncertainties would
   drawn = samples.slipped_links(edit rng).map(link => Link { ..link, delay: 30 * link.delay })
   stated = drawn.map(link => Link { ..link, uncertainty: 10.0 * link.uncertainty })
   larger = drawn.map(link => Link { ..link, uncertainty: F64(factor.units) * link.uncertainty })
-  (scaled, plain) = (solve(stated, :fixed(factor)), solve(larger, :fixed(1)))
+  (scaled, plain) = (solve_links(stated, :fixed(factor)), solve_links(larger, :fixed(1)))
   expect antennas(scaled, "a", 0.001) == antennas(plain, "a", 0.001)
   expect scaled.findings().map(one => (one.residual, one.verdict))
     == plain.findings().map(one => (one.residual, one.verdict))

@@ -50,8 +50,12 @@ pub fn all_pairs(low: Size, high: Size) -> List<Link> {
   links
 }
 
-// The antennas are a, b, c and so on, so their names are in the order of their numbers.
-pub fn name(antenna: Size) -> Text { "abcdefg"[antenna..antenna + 1] }
+// The antennas are a to z, and then za, zb and so on, so their names are in the order of their
+// numbers.
+pub fn name(antenna: Size) -> Text {
+  letter = antenna % 26
+  "z".repeat(antenna / 26) + "abcdefghijklmnopqrstuvwxyz"[letter..letter + 1]
+}
 
 // ## Arrays with noise
 

@@ -3,7 +3,7 @@
 part answers
 
 import ./cross_check { CrossCheck }
-import ./delay_line { Step, finest_step, to_nearest_step }
+import ./delay_line { Step, to_nearest_step }
 import ./fit { Fit }
 import ./judging
 import ./judging/retrial

@@ -1,6 +1,6 @@
 import random
 import ./measurement { Delay, Reading }
-import ./samples { Drawn, Exponent, Night, Node, are_joined, links_of }
+import ./samples { Drawn, Exponent, Night, Node, are_joined, links_of, name }
 
 fn measured(reporter: Antenna, other: Antenna, reading: Reading) -> Measurement {
   measurement.from_report(reporter, other, reading) else panic("the antennas differ")
@@ -11,9 +11,8 @@ fn solve(reports: [(Antenna, Antenna, Delay)]) -> Solution {
   Solution(measurements, :fixed(1))
 }
 
-fn name(number: Int) -> Antenna { "dish{number}" }
-
-fn solve_links(links: [Link], scale: Scale = :fixed(1)) -> Solution {
+// replies.tests uses this too.
+pub fn solve_links(links: [Link], scale: Scale = :fixed(1)) -> Solution {
   measurements = links.map(link => {
     delay = Nanoseconds.units(link.delay)
     uncertainty = from_picoseconds(link.uncertainty)
@@ -23,9 +22,13 @@ fn solve_links(links: [Link], scale: Scale = :fixed(1)) -> Solution {
   Solution(measurements, scale)
 }
 
+fn Solution.exact_correction(self, antenna: Antenna, reference: Antenna) -> Correction? {
+  @correction(antenna, reference, 0.001)
+}
+
 test "a late antenna gets a negative correction, whose uncertainty grows along a chain" {
   solution = solve([("b", "a", 10), ("c", "b", 5)])
-  expect solution.correction("c", "a")
+  expect solution.exact_correction("c", "a")
     == Correction { delay: -15, uncertainty: 0.141, support: :unchecked }
 }
 
@@ -38,15 +41,15 @@ test "a faulty link changes no correction" {
   ]
   antenna: Antenna = each("b", "c", "d")
   with_fault = solve(good + [("b", "a", each(12, -1_000_000_000))])
-  expect with_fault.correction(antenna, "a") == solve(good).correction(antenna, "a")
+  expect with_fault.exact_correction(antenna, "a") == solve(good).exact_correction(antenna, "a")
 }
 
 test "a dispute is split down the middle, and leaves the rest of the array as it was" {
   solution =
     solve([("b", "a", 10), ("c", "a", 20), ("c", "b", 10), ("d", "a", 30), ("d", "b", 120)])
-  expect solution.correction("b", "a")
+  expect solution.exact_correction("b", "a")
     == Correction { delay: -10, uncertainty: 0.082, support: :checked }
-  expect solution.correction("d", "a")
+  expect solution.exact_correction("d", "a")
     == Correction { delay: -80, uncertainty: 70.711, support: :disputed }
 }
 
@@ -59,7 +62,7 @@ test "a link that's set aside adds nothing to a disputed correction's uncertaint
   ]
   solution = solve(level + [("b", "a", 9_000), ("e", "a", 30), ("e", "c", 130)])
   expect solution.findings().count(found => found.verdict is :faulty) == 1
-  expect solution.correction("e", "a")
+  expect solution.exact_correction("e", "a")
     == Correction { delay: -80, uncertainty: 70.711, support: :disputed }
 }
 
@@ -69,7 +72,7 @@ test "a correction takes a chain, and one that hangs on a single link is never c
   b: Node,
 ) {
   links = links_of(drawn)
-  correction = solve_links(links).correction(name(a), name(b))
+  correction = solve_links(links).exact_correction(name(a), name(b))
   expect (correction is not none) == are_joined(links, a, b)
   if correction?.support is some(:checked | :noisy) {
     expect links.all(lost => are_joined(links.filter(link => link != lost), a, b))
@@ -88,7 +91,7 @@ test "one gross fault never spoils a correction without a warning" (
   for edit link in links { link.delay = Int(truth[link.first]) - truth[link.second] }
   links[pick % links.size].delay += 50_000
 
-  if solve_links(links).correction(name(a), name(b)) is some(given)
+  if solve_links(links).exact_correction(name(a), name(b)) is some(given)
       and given.support is :checked | :noisy {
     expect given.delay.units == Int(truth[b]) - truth[a]
   }
@@ -105,7 +108,7 @@ test "one fault of any size never puts a checked correction 50 uncertainties out
 
   solution = solve_links(links, each(Scale.fixed(1), scale))
   for pair in samples.all_pairs(0, samples.count) {
-    given = solution.correction(name(pair.first), name(pair.second)) else continue
+    given = solution.exact_correction(name(pair.first), name(pair.second)) else continue
 
     // Both figures are rounded to a picosecond.
     if given.support is :checked | :noisy {
@@ -126,7 +129,7 @@ test "wild measurements at every scale still give each joined antenna a correcti
 
   solution = solve_links(links, each(Scale.fixed(1), scale))
   for link in links {
-    expect solution.correction(name(link.first), name(link.second)) is not none
+    expect solution.exact_correction(name(link.first), name(link.second)) is not none
   }
 }
 
@@ -146,7 +149,8 @@ test "several gross faults get no good link set aside, and spoil no checked corr
     if found.verdict is :faulty { expect found.measured.reading.delay != 0 }
   }
 
-  if solution.correction(name(a), name(b)) is some(given) and given.support is :checked | :noisy {
+  if solution.exact_correction(name(a), name(b)) is some(given)
+      and given.support is :checked | :noisy {
     expect given.delay.abs() <= 0.001  // Disputed links keep a trace of weight.
   }
 }
@@ -162,8 +166,8 @@ test "with three times the stated noise, 27 antennas are warned, and auto makes 
   (stated, scaled) = (solve_links(links), solve_links(links, :auto))
   expect scaled.findings().all(found => found.verdict is :accepted)
   for antenna in 1..27 {
-    expect stated.correction(name(antenna), name(0))?.support == :noisy
-    given = scaled.correction(name(antenna), name(0)) else panic("it's joined")
+    expect stated.exact_correction(name(antenna), name(0))?.support == :noisy
+    given = scaled.exact_correction(name(antenna), name(0)) else panic("it's joined")
     expect given.support is :checked and given.delay.abs() <= 5 * given.uncertainty
   }
 }
@@ -186,7 +190,7 @@ test "a step moves a delay to a neighbouring whole step, and changes nothing els
   solution = solve_links(links_of(drawn), scale)
   for step in steps_with(drawn_step) {
     for antenna in 0..samples.count {
-      exact = solution.correction(name(antenna), name(reference))
+      exact = solution.exact_correction(name(antenna), name(reference))
       stepped = solution.correction(name(antenna), name(reference), step)
       expect (stepped is none) == (exact is none)
       if exact is some(wanted) and stepped is some(given) {
@@ -259,7 +263,8 @@ test "where nothing is disputed, every correction is what it would be without th
     sound = solve_links(selection.accepted_links(links, spoiled.verdicts))
     for pair in samples.all_pairs(0, samples.count) {
       (antenna, reference) = (name(pair.first), name(pair.second))
-      expect spoiled.correction(antenna, reference) == sound.correction(antenna, reference)
+      expect spoiled.exact_correction(antenna, reference)
+        == sound.exact_correction(antenna, reference)
     }
   }
 }

@@ -6,41 +6,12 @@ import ./delay_line { Step }
 import ./model
 import ./model_server { Action, Id, Server }
 import ./samples { Noise }
+import ./scenes/harness {
+  antenna_tokens, call, call_on, nine_noisy_links, pairs_that_are, quality_line, report_delays,
+  report_each, restart, token, with_server,
+}
 
 with scenarios
-
-fn token(name: Str) -> Text { "the-test-token-of-{name}" }
-
-fn antenna_tokens(names: [Text]) -> Text {
-  "ANTENNA_TOKENS={names.map(name => "{name}:{token(name)}").join(",")}"
-}
-
-fn with_server(scenario: fn()) {
-  names = "abcdefghijmnopqr".char_list().map(letter => "{letter}")
-  scenarios.run(
-    main,
-    settings: [
-      "--listen",
-      "127.0.0.1:8090",
-      "--reference",
-      "a",
-      antenna_tokens(names),
-      "OPERATOR_TOKENS=ops:{token("ops")}",
-    ],
-    scenario,
-  )
-}
-
-// Signs in on a new connection, and sends the requests. Returns the replies to them, which are
-// empty if none came.
-fn call(caller: Str, requests: Str) -> Text { call_on(caller, caller, requests) }
-
-fn call_on(connection: Str, caller: Str, requests: Str) -> Text {
-  greeting = if caller == "ops" { "HELLO OPERATOR" } else { "HELLO" }
-  reply = write_bytes(connection, "{greeting} {token(caller)}\n{requests}\n", 10s)
-  scenarios.close(connection)
-  reply.bytes().utf8_lossy().trim_prefix("OK {caller}\n").trim_end()
-}
 
 // ## Connections
 
@@ -148,7 +119,7 @@ test "a report that can't be saved isn't confirmed" {
     expect call("a", "REPORT 7 b 1 1") == "OK added"
 
     power_loss()
-    start([])
+    restart()
     expect call("a", "REPORT 7 b 1 1") == "OK unchanged"
   })
 }
@@ -184,7 +155,7 @@ test "reporting a pair again, or from its other end, is no cross-check and adds 
 test "a restart with another default reference affects only new observations" {
   with_server(() => {
     _ = call("b", "REPORT 7 c 10 1")
-    start(["--listen", "127.0.0.1:8090", "--reference", "c"])
+    restart(reference: "c")
     _ = call("b", "REPORT 8 c 10 1")
     expect call("b", "CORRECTION 7\nCORRECTION 8") == "NONE a\nWARN -10.000 1.000 c unchecked"
   })
@@ -241,21 +212,6 @@ test "whatever fails, a confirmed report counts" {
 }
 
 // ## How far a correction can be trusted
-
-// For the pair "a-b" and the reading "30 0.1", a sends `REPORT 7 b 30 0.1`.
-fn report_each(pairs: Str, reading: Str) {
-  for pair in pairs.words() {
-    expect call(pair[..1], "REPORT 7 {pair[2..]} {reading}") == "OK added"
-  }
-}
-
-fn pairs_that_are(verdict: Str) -> Text {
-  listed = call("a", "LINKS 7")
-  listed.lines()
-    .filter(line => line.ends_with(verdict))
-    .map(line => line[..3].replace(" ", "-"))
-    .join(" ")
-}
 
 test "a loop that's too coarse to show a link's fault is no cross-check" {
   with_server(() => {
@@ -481,17 +437,6 @@ test "a coarse dispute in an unjoined group has no vote on a clear fault" {
 
 // ## Understated uncertainties
 
-// Each is a pair and its delay, as in "a-b 0.3, a-c -0.3", with an uncertainty of 0.1.
-fn report_delays(readings: Str) {
-  for reading in readings.split_text(", ") { report_each(reading[..3], "{reading[4..]} 0.1") }
-}
-
-fn quality_line(id: Int = 7) -> Text { call("ops", "QUALITY {id}").lines()[0] }
-
-// All the pairs of a to e but d-e.
-const nine_noisy_links =
-  "a-b 0.3, a-c -0.3, a-d 0.2, a-e -0.2, b-c 0.5, b-d -0.3, b-e 0.1, c-d 0.3, c-e -0.1"
-
 test "too much noise turns checked into noisy, and leaves the other supports" {
   with_server(() => {
     report_delays("{nine_noisy_links}, d-e 0.2, g-e 7")
@@ -516,7 +461,7 @@ test "auto ends the warning and takes the link back, whichever antenna is the re
     expect call("ops", "REFERENCE 7 c\nQUALITY 7") == "OK\n{before}"
 
     // Nobody has measured i, and a restart makes the server fit again.
-    start([])
+    restart()
     expect call("ops", "REFERENCE 7 i\nQUALITY 7") == "OK\n{before}"
   })
 }
@@ -640,16 +585,12 @@ test "a SCALE that's refused opens nothing" {
   })
 }
 
-fn start_with_scale(scale: Str) {
-  start(["--listen", "127.0.0.1:8090", "--reference", "a", "--scale", scale])
-}
-
 test "a scale survives a power failure, and another default affects only new observations" {
   with_server(() => {
     expect call("ops", "SCALE 1 2.50") == "OK"
     expect call("b", "REPORT 2 a 1 1") == "OK added"
     power_loss()
-    start_with_scale("auto")
+    restart(["--scale", "auto"])
 
     expect call("b", "REPORT 2 a 2 1\nREPORT 3 a 1 1") == "OK replaced\nOK added"
     expect call("ops", "REFERENCE 1 b\nREFERENCE 4 b") == "OK\nOK"
@@ -671,7 +612,7 @@ test "an observation that was stored before there were scales has a scale of 1" 
   with_server(() => {
     send_sigterm()
     for (name, contents) in store_before_scales { scenarios.write_file("data/{name}", contents) }
-    start_with_scale("auto")
+    restart(["--scale", "auto"])
     expect quality_line() == "OK 2 fixed 1.0 0 -"
     expect call("ops", "OBSERVATIONS") == "OK 2\n7 a 1\n8 c 0"
     expect call("b", "CORRECTION 7") == "WARN -10.000 0.100 a unchecked"
@@ -684,15 +625,9 @@ test "an observation that was stored before there were scales has a scale of 1" 
 //
 // Where either neighbouring step would be near enough, these expect the one that NOTES.md gives.
 
-fn start_with_step(step: Str) {
-  start(["--listen", "127.0.0.1:8090", "--reference", "a", "--step", step])
-}
-
-fn start_without_step() { start(["--listen", "127.0.0.1:8090", "--reference", "a"]) }
-
 test "a delay that's a whole number of steps stays as it is" {
   with_server(() => {
-    start_with_step("0.5")
+    restart(["--step", "0.5"])
     report_delays("b-a 10, c-b 5.5, c-a 15.5")
     expect call("b", "CORRECTION 7") == "OK -10.000 0.082 a checked"
     expect call("c", "CORRECTION 7") == "OK -15.500 0.082 a checked"
@@ -703,12 +638,12 @@ test "a delay that's a whole number of steps stays as it is" {
 test "a delay between two steps always gets the same one, and its report keeps every picosecond" {
   step = each("0.5", "0.50")
   with_server(() => {
-    start_with_step(step)
+    restart(["--step", step])
     report_delays("b-a 10.1, d-c 3")
     reply = "WARN -10.000 0.100 a unchecked"
     expect call("b", "CORRECTION 7\nCORRECTION 7") == "{reply}\n{reply}"
 
-    start_with_step(step)
+    restart(["--step", step])
     expect call("b", "CORRECTION 7") == reply
     expect call("b", "ANTENNAS 7")
       == "OK 4\na OK 0.000 0.000 a reference\nb {reply}\nc NONE a\nd NONE a"
@@ -721,33 +656,33 @@ test "a delay between two steps always gets the same one, and its report keeps e
 
 test "the step covers disputes and scales, and a restart brings the new one" {
   with_server(() => {
-    start_with_step("0.25")
+    restart(["--step", "0.25"])
     report_delays("b-a 10, c-b 5, c-a 16.2")
     expect call("c", "CORRECTION 7") == "WARN -15.750 0.983 a disputed"
     expect call("ops", "SCALE 7 2") == "OK"
     expect call("c", "CORRECTION 7") == "OK -15.750 0.163 a checked"
     expect quality_line() == "OK 3 fixed 2.0 1 3.46"
 
-    start_with_step("0.2")
+    restart(["--step", "0.2"])
     expect call("c", "CORRECTION 7") == "OK -15.800 0.163 a checked"
-    start_without_step()
+    restart()
     expect call("c", "CORRECTION 7") == "OK -15.800 0.163 a checked"
   })
 }
 
 test "the largest delay takes the largest step, or one that doesn't divide it" {
   with_server(() => {
-    start_with_step("1000")
+    restart(["--step", "1000"])
     report_delays("b-a -1000000000")
     expect call("b", "CORRECTION 7") == "WARN 1000000000.000 0.100 a unchecked"
-    start_with_step("0.003")
+    restart(["--step", "0.003"])
     expect call("b", "CORRECTION 7") == "WARN 999999999.999 0.100 a unchecked"
   })
 }
 
 test "a delay that goes to zero has no sign" {
   with_server(() => {
-    start_with_step("0.5")
+    restart(["--step", "0.5"])
     report_delays("b-a 0.1, c-a -0.1")
     expect call("b", "CORRECTION 7") == "WARN 0.000 0.100 a unchecked"
     expect call("c", "CORRECTION 7") == "WARN 0.000 0.100 a unchecked"
@@ -757,7 +692,7 @@ test "a delay that goes to zero has no sign" {
 // Under b, every exact delay is nearest to zero, which would put c level with a and b.
 test "a new reference changes no difference between delays in whole steps" {
   with_server(() => {
-    start_with_step("0.5")
+    restart(["--step", "0.5"])
     report_delays("b-a 0.2, c-a 0.4")
     for (reference, delays) in [
       ("a", "0.000 0.000 -0.500"),
@@ -773,7 +708,7 @@ test "a new reference changes no difference between delays in whole steps" {
 
 test "a delay can move by a step when an earlier name joins its group" {
   with_server(() => {
-    start_with_step("0.5")
+    restart(["--step", "0.5"])
     expect call("ops", "REFERENCE 7 b") == "OK"
     report_delays("c-b 0.2")
     expect call("c", "CORRECTION 7") == "WARN 0.000 0.100 b unchecked"
@@ -794,7 +729,7 @@ test "a faulty link doesn't tip a delay that's exactly between two picoseconds" 
     (second, "0.001", ["-14.712", "-14.711"]),
   )
   with_server(() => {
-    start_with_step(step)
+    restart(["--step", step])
     report_delays("a-b 0.47, a-d -6.829, b-d -7.416, {good}")
     expect either.map(delay => "OK {delay} 0.100 a checked").has(call("c", "CORRECTION 7"))
 
@@ -811,12 +746,12 @@ test "a step shows in no other reply, and restarting without it restores every a
     others = "LINKS 7\nQUALITY 7\nOBSERVATIONS"
     (corrections, other_replies) = (call("ops", "ANTENNAS 7"), call("ops", others))
 
-    start_with_step("0.25")
+    restart(["--step", "0.25"])
     expect call("b", "CORRECTION 7") == "WARN 0.250 0.068 a noisy"
     expect call("g", "REPORT 7 e 9 0.1\nREPORT 7 e 7.1 0.1") == "OK replaced\nOK replaced"
     expect call("ops", others) == other_replies
 
-    start_without_step()
+    restart()
     expect call("ops", "ANTENNAS 7") == corrections
     expect call("ops", others) == other_replies
   })
@@ -889,7 +824,7 @@ test "a new reference shifts every correction alike, and survives a power failur
       """
 
     power_loss()
-    start([])
+    restart()
     expect call("b", "CORRECTION 7") == "OK 5.000 0.087 c checked"
   })
 }
@@ -922,7 +857,7 @@ test "an operator can list the observations, and so learn what to forget" {
     expect call("c", "REPORT 10 a 1 1") == "OK added"
     expect call("ops", "REFERENCE 9 c\nOBSERVATIONS") == "OK\nOK 2\n9 c 0\n10 a 2"
 
-    start([])
+    restart()
     expect call("ops", "OBSERVATIONS") == "OK 2\n9 c 0\n10 a 2"
     expect call("ops", "FORGET 9\nOBSERVATIONS") == "OK\nOK 1\n10 a 2"
     expect call("b", "OBSERVATIONS") == "ERR operators_only"
@@ -966,7 +901,7 @@ test "each reply is the model's, and a power failure loses nothing" (
       }
 
       power_loss()
-      start([])
+      restart()
       expect model.says(ask(:observations), server.answer(:observations))
       for id in Id.all {
         expect model.says(ask(:links(id)), server.answer(:links(id)))
@@ -984,13 +919,13 @@ test "under any --step, each reply is the model's, and a restart leaves no trace
   questions =
     Id.all.flat_map(id => [Action.correction(id, 2), :antennas(id), :links(id), :quality(id)])
   with_server(() => {
-    start_with_step("{step}")
+    restart(["--step", "{step}"])
     var server = Server { step: step.units }
     for action in triangle + actions + questions {
       expect model.says(ask(action), server.answer(action))
     }
 
-    start_without_step()
+    restart()
     server.step = 1
     for action in questions + [:observations] {
       expect model.says(ask(action), server.answer(action))
@@ -1136,7 +1071,7 @@ test "the server doesn't start with a bad scale" {
   with_server(() => {
     send_sigterm()
     since = checkpoint()
-    start_with_scale(scale)
+    restart(["--scale", scale])
     expect since.exit_codes() == [2]
   })
 }
@@ -1146,7 +1081,7 @@ test "the server doesn't start with a bad step, and names the option" {
   with_server(() => {
     send_sigterm()
     since = checkpoint()
-    start_with_step(step)
+    restart(["--step", step])
     expect since.exit_codes() == [2]
     expect since.was_logged("--step")
   })

@@ -7,8 +7,8 @@ import ./model
 import ./model_server { Action, Id, Server }
 import ./samples { Noise }
 import ./scenes/harness {
-  antenna_tokens, call, call_on, nine_noisy_links, pairs_that_are, quality_line, report_delays,
-  report_each, restart, token, with_server,
+  antenna_tokens, call, call_on, every_pair, nine_noisy_links, pairs_that_are, quality_line, report,
+  one_fault, restart, token, with_server,
 }
 
 with scenarios
@@ -174,8 +174,7 @@ test "agents that report and ask at once each see their own report" {
 
 test "two slips that two other links could explain as well bring a warning" {
   with_server(() => {
-    _ = call("a", "REPORT 7 b 0 0.1\nREPORT 7 c 0 0.1\nREPORT 7 d 30 0.1")
-    _ = call("b", "REPORT 7 c 30 0.1\nREPORT 7 d 0 0.1")
+    report("a-b a-c b-d 0, a-d b-c 30")
     expect call("c", "REPORT 7 d 0 0.1\nCORRECTION 7") == "OK added\nWARN 15.000 15.000 a disputed"
   })
 }
@@ -183,10 +182,7 @@ test "two slips that two other links could explain as well bring a warning" {
 // c-e would have over half a vote against a shift of 38 ns, but has less against one of 34.
 test "two slips of nearly the same size are a tie if the smaller shift is" {
   with_server(() => {
-    report_each("a-d", "34 1")
-    report_each("b-c", "38 1")
-    report_each("c-e", "0 10")
-    report_each("a-b a-c a-e b-d c-d", "0 1")
+    report("a-d 34 ±1, b-c 38 ±1, c-e 0 ±10, a-b a-c a-e b-d c-d 0 ±1")
     expect pairs_that_are("disputed") == "a-c a-d b-c b-d c-e"
     expect pairs_that_are("accepted") == "a-b a-e c-d"
     expect call("c", "CORRECTION 7") == "WARN 13.642 24.353 a disputed"
@@ -196,7 +192,7 @@ test "two slips of nearly the same size are a tie if the smaller shift is" {
 
 test "mending a bad measurement ends its dispute" {
   with_server(() => {
-    _ = call("b", "REPORT 7 a 10 0.1\nREPORT 7 c -5 0.1")
+    report("b-a 10, b-c -5")
     expect call("c", "REPORT 7 a 45 0.1\nCORRECTION 7").ends_with("disputed")
     expect call("c", "REPORT 7 a 15 0.1\nCORRECTION 7") == "OK replaced\nOK -15.000 0.082 a checked"
   })
@@ -215,8 +211,7 @@ test "whatever fails, a confirmed report counts" {
 
 test "a loop that's too coarse to show a link's fault is no cross-check" {
   with_server(() => {
-    report_each("a-b", "30 0.1")
-    report_each("a-c b-c", "0 10")
+    report("a-b 30, a-c b-c 0 ±10")
     expect call("a", "LINKS 7").count("accepted") == 3
     expect call("b", "CORRECTION 7") == "WARN 29.999 0.100 a unchecked"
     expect call("c", "CORRECTION 7") == "OK 14.999 7.071 a checked"
@@ -233,8 +228,7 @@ test "a cross-check may be ten times coarser than its correction, and no more" {
     ("0.71", "WARN 0.000 0.100 a unchecked", "OK 0.000 0.505 a checked"),
   )
   with_server(() => {
-    report_each("a-b", "0 0.1")
-    report_each("a-c b-c", "0 {coarse}")
+    report("a-b 0, a-c b-c 0 ±{coarse}")
     expect call("b", "CORRECTION 7") == for_b
     expect call("c", "CORRECTION 7") == for_c
   })
@@ -242,8 +236,7 @@ test "a cross-check may be ten times coarser than its correction, and no more" {
 
 test "a fine link that nothing checks brings no warning to those it hardly matters to" {
   with_server(() => {
-    report_each("a-b", "0 0.001")
-    report_each("a-c b-c b-d c-d", "0 1000")
+    report("a-b 0 ±0.001, a-c b-c b-d c-d 0 ±1000")
     expect call("b", "CORRECTION 7") == "WARN 0.000 0.001 a unchecked"
     expect call("c", "CORRECTION 7") == "OK 0.000 632.456 a checked"
     expect call("d", "CORRECTION 7") == "OK 0.000 774.597 a checked"
@@ -252,12 +245,10 @@ test "a fine link that nothing checks brings no warning to those it hardly matte
 
 test "a correction that takes its figures from disputed links comes with a warning" {
   with_server(() => {
-    report_each("a-c a-d a-e c-d c-e d-e", "0 0.1")
-    report_each("a-b b-c", "0 50")
+    report("{every_pair("acde")} 0, a-b b-c 0 ±50")
     expect call("b", "CORRECTION 7") == "OK 0.000 35.355 a checked"
 
-    report_delays("a-f 0, b-f 100, c-f 1000, d-f -2000")
-    report_delays("f-g 1, a-g 0, c-g 0, d-g 3000, e-g -4000")
+    report("a-f 0, b-f 100, c-f 1000, d-f -2000, f-g 1, a-g 0, c-g 0, d-g 3000, e-g -4000")
     expect call("b", "CORRECTION 7") == "WARN -100.270 1.272 a unchecked"
     for sound in "c d e".words() { expect call(sound, "CORRECTION 7").starts_with("OK ") }
   })
@@ -265,18 +256,13 @@ test "a correction that takes its figures from disputed links comes with a warni
 
 test "a disputed correction is as uncertain as the worst dispute that's joined to it" {
   with_server(() => {
-    report_each("a-b a-c a-d a-e b-c b-d b-e c-d c-e d-e", "0 0.1")
-    for (pair, delay) in [("a-f", 400), ("b-f", 401), ("c-f", -200), ("d-f", 50), ("e-f", 0)] {
-      report_each(pair, "{delay} 0.1")
-    }
-
+    report("{every_pair("abcde")} 0, a-f 400, b-f 401, c-f -200, d-f 50, e-f 0")
     expect call("a", "LINKS 7").count("disputed") == 5
     expect call("a", "LINKS 7").contains("\nc f -200.000 0.100 -600.496 disputed\n")
     expect call("f", "CORRECTION 7") == "WARN 400.495 600.496 a disputed"
     expect call("b", "CORRECTION 7") == "OK -0.002 0.063 a checked"
 
-    report_each("g-h g-i", "0 0.1")
-    report_each("h-i", "9000 0.1")
+    report("g-h g-i 0, h-i 9000")
     expect call("a", "LINKS 7").count("3000.000 disputed") == 3
     expect call("f", "CORRECTION 7") == "WARN 400.495 600.496 a disputed"
 
@@ -287,9 +273,7 @@ test "a disputed correction is as uncertain as the worst dispute that's joined t
 
 test "a disputed correction keeps the fit's uncertainty if that's the larger" {
   with_server(() => {
-    report_each("b-a", "10 0.1")
-    report_each("c-b", "5 0.1")
-    report_each("c-a", "45 0.1")
+    report("b-a 10, c-b 5, c-a 45")
     expect call("a", "LINKS 7").count("10.000 disputed") == 3
     expect call("c", "CORRECTION 7") == "WARN -35.000 24.495 a disputed"
   })
@@ -298,9 +282,7 @@ test "a disputed correction keeps the fit's uncertainty if that's the larger" {
 // README.md gives these two as the limit of the vote, so change it if they change.
 test "equal faults in a sparse array can get a good link set aside" {
   with_server(() => {
-    report_each("a-f c-e", "-30 0.1")
-    report_each("b-c", "30 0.05")
-    report_each("a-c a-d a-e a-g b-e b-g c-f d-e e-f", "0 0.1")
+    report("a-f c-e -30, b-c 30 ±0.05, a-c a-d a-e a-g b-e b-g c-f d-e e-f 0")
     expect pairs_that_are("faulty") == "a-c"
     expect call("c", "CORRECTION 7") == "OK 30.000 0.092 a checked"
   })
@@ -308,9 +290,7 @@ test "equal faults in a sparse array can get a good link set aside" {
 
 test "equal faults in a sparse array can stay in dispute" {
   with_server(() => {
-    report_each("a-c b-e", "-30 0.1")
-    report_each("d-g", "30 0.1")
-    report_each("a-b a-d a-e b-f b-g c-f c-g d-e d-f e-f", "0 0.1")
+    report("a-c b-e -30, d-g 30, a-b a-d a-e b-f b-g c-f c-g d-e d-f e-f 0")
     expect pairs_that_are("disputed") == "a-b a-c b-e b-f c-f c-g d-g"
   })
 }
@@ -318,13 +298,11 @@ test "equal faults in a sparse array can stay in dispute" {
 // README.md gives this as a limit too.
 test "a faulty link can bring out two faults that were hiding each other" {
   with_server(() => {
-    report_delays("a-b -0.683, b-f 0.683")
-    report_each("a-c a-d a-e a-f a-g a-h b-d b-e b-g b-h c-d c-e c-f c-g c-h", "0 0.1")
-    report_each("d-e d-f d-g d-h e-f e-g e-h f-g f-h g-h", "0 0.1")
+    report("a-b -0.683, b-f 0.683, b-d b-e b-g b-h 0, {every_pair("acdefgh")} 0")
     expect call("a", "LINKS 7").count("accepted") == 27
     expect call("b", "CORRECTION 7") == "OK -0.285 0.052 a checked"
 
-    report_delays("b-c -0.683")
+    report("b-c -0.683")
     expect pairs_that_are("faulty") == "a-b b-c b-f"
     expect call("b", "CORRECTION 7") == "OK 0.000 0.065 a checked"
   })
@@ -333,12 +311,11 @@ test "a faulty link can bring out two faults that were hiding each other" {
 // README.md gives this as a limit too.
 test "a faulty link can move a disputed correction" {
   with_server(() => {
-    report_each("a-c a-e b-c b-e d-e", "0 0.1")
-    report_delays("b-d 100, c-d -500")
+    report("a-c a-e b-c b-e d-e 0, b-d 100, c-d -500")
     expect pairs_that_are("disputed") == "b-d c-d d-e"
     expect call("d", "CORRECTION 7") == "WARN 42.466 542.466 a disputed"
 
-    report_delays("c-e 2")
+    report("c-e 2")
     expect pairs_that_are("faulty") == "c-e"
     expect pairs_that_are("disputed") == "b-d c-d d-e"
     expect call("d", "CORRECTION 7") == "WARN 39.216 539.216 a disputed"
@@ -349,10 +326,10 @@ test "a faulty link can move a disputed correction" {
 
 test "a chain that's too coarse to settle a dispute leaves it standing" {
   with_server(() => {
-    report_delays("a-b 0, b-c 0, a-c 1.5")
+    report("a-b 0, b-c 0, a-c 1.5")
     expect call("c", "CORRECTION 7") == "WARN 1.000 1.227 a disputed"
 
-    report_each("a-d d-e e-f f-b", "0.2 0.4")
+    report("a-d d-e e-f f-b 0.2 ±0.4")
     expect pairs_that_are("faulty") == ""
     expect pairs_that_are("disputed") == "a-b a-c b-c"
     expect call("c", "CORRECTION 7").starts_with("WARN ")
@@ -361,8 +338,7 @@ test "a chain that's too coarse to settle a dispute leaves it standing" {
 
 test "a chain that's too coarse to settle a dispute clears none of its links" {
   with_server(() => {
-    report_delays("a-b 0, b-c 0, a-c 1.5")
-    report_each("a-d d-e e-f f-c", "0.2 0.4")
+    report("a-b 0, b-c 0, a-c 1.5, a-d d-e e-f f-c 0.2 ±0.4")
     expect pairs_that_are("disputed") == "a-b a-c b-c"
     expect call("c", "CORRECTION 7").starts_with("WARN ")
   })
@@ -370,7 +346,7 @@ test "a chain that's too coarse to settle a dispute clears none of its links" {
 
 test "a chain that's fine enough settles a dispute" {
   with_server(() => {
-    report_delays("a-b 0, b-c 0, a-c 1.5, a-d 0, d-e 0, e-f 0, f-c 0")
+    report("a-b 0, b-c 0, a-c 1.5, a-d 0, d-e 0, e-f 0, f-c 0")
     expect pairs_that_are("faulty") == "a-c"
     expect pairs_that_are("disputed") == ""
     expect call("c", "CORRECTION 7") == "OK 0.000 0.115 a checked"
@@ -378,15 +354,14 @@ test "a chain that's fine enough settles a dispute" {
 }
 
 test "an exact tie is a dispute, whatever the antennas are called" {
-  (halfway, tied) = each(
-    ("0 1", "b-d 2, c-d -2"),
-    ("0 1", "b-d -2, c-d 2"),
-    ("0 0.1", "b-d 0.5, c-d -0.5"),
-    ("0 0.1", "b-d -0.5, c-d 0.5"),
+  (uncertainty, tied) = each(
+    ("1", "b-d 2, c-d -2"),
+    ("1", "b-d -2, c-d 2"),
+    ("0.1", "b-d 0.5, c-d -0.5"),
+    ("0.1", "b-d -0.5, c-d 0.5"),
   )
   with_server(() => {
-    report_delays("a-b 0, a-c 0, b-c 0, {tied}")
-    report_each("a-d", halfway)
+    report("a-b 0, a-c 0, b-c 0, {tied}, a-d 0 ±{uncertainty}")
     expect pairs_that_are("faulty") == ""
     expect pairs_that_are("disputed") == "b-d c-d"
     expect call("d", "CORRECTION 7").starts_with("WARN ")
@@ -395,15 +370,11 @@ test "an exact tie is a dispute, whatever the antennas are called" {
 
 test "a second fault gets no good link set aside in the place of the first" {
   with_server(() => {
-    report_each("a-b b-c b-d", "0 0.05")
-    report_each("a-c", "0 0.1")
-    report_each("a-d b-e c-e", "0 0.5")
-    report_each("a-e", "0 1")
-    report_each("c-d", "2 0.05")
+    report("a-b b-c b-d 0 ±0.05, a-c 0, a-d b-e c-e 0 ±0.5, a-e 0 ±1, c-d 2 ±0.05")
     expect pairs_that_are("faulty") == "c-d"
     expect call("d", "CORRECTION 7") == "OK 0.000 0.067 a checked"
 
-    report_each("d-e", "-10 0.05")
+    report("d-e -10 ±0.05")
     expect pairs_that_are("faulty") == "c-d d-e"
     expect pairs_that_are("disputed") == ""
     expect call("d", "CORRECTION 7") == "OK 0.000 0.067 a checked"
@@ -412,13 +383,12 @@ test "a second fault gets no good link set aside in the place of the first" {
 
 test "faults in a second group change nothing in the first, though a link may join them" {
   with_server(() => {
-    report_delays("a-b 0, b-c 0, c-d 0, d-e 0, a-e 0, b-d 820")
+    report("a-b 0, b-c 0, c-d 0, d-e 0, a-e 0, b-d 820")
     expect pairs_that_are("faulty") == "b-d"
     expect call("d", "CORRECTION 7") == "OK 0.000 0.110 a checked"
 
-    report_each("m-n m-o m-r n-o o-p o-r p-q p-r q-r", "0 0.1")
-    report_delays("m-p 950, n-p 760, n-q 720, o-q 970")
-    if each(false, true) { report_delays("e-m 0") }
+    report("m-n m-o m-r n-o o-p o-r p-q p-r q-r 0, m-p 950, n-p 760, n-q 720, o-q 970")
+    if each(false, true) { report("e-m 0") }
     expect pairs_that_are("faulty") == "b-d m-p n-p n-q o-q"
     expect pairs_that_are("disputed") == ""
     expect call("d", "CORRECTION 7") == "OK 0.000 0.110 a checked"
@@ -427,9 +397,7 @@ test "faults in a second group change nothing in the first, though a link may jo
 
 test "a coarse dispute in an unjoined group has no vote on a clear fault" {
   with_server(() => {
-    report_delays("a-b 2, a-c 0, a-d 0, b-c 0, b-d 0, c-d 0")
-    report_each("g-i h-i", "0 10")
-    report_each("g-h", "88 10")
+    report("a-b 2, a-c 0, a-d 0, b-c 0, b-d 0, c-d 0, g-i h-i 0 ±10, g-h 88 ±10")
     expect pairs_that_are("faulty") == "a-b"
     expect call("b", "CORRECTION 7") == "OK 0.000 0.100 a checked"
   })
@@ -439,7 +407,7 @@ test "a coarse dispute in an unjoined group has no vote on a clear fault" {
 
 test "too much noise turns checked into noisy, and leaves the other supports" {
   with_server(() => {
-    report_delays("{nine_noisy_links}, d-e 0.2, g-e 7")
+    report("{nine_noisy_links}, d-e 0.2, g-e 7")
     expect pairs_that_are("faulty") == "b-c"
     expect call("b", "CORRECTION 7") == "WARN 0.167 0.068 a noisy"
     expect call("g", "CORRECTION 7") == "WARN -7.000 0.118 a unchecked"
@@ -451,7 +419,7 @@ test "too much noise turns checked into noisy, and leaves the other supports" {
 
 test "auto ends the warning and takes the link back, whichever antenna is the reference" {
   with_server(() => {
-    report_delays("{nine_noisy_links}, d-e 0.2, g-e 7")
+    report("{nine_noisy_links}, d-e 0.2, g-e 7")
     expect call("ops", "SCALE 7 auto") == "OK"
     expect quality_line() == "OK 6 auto 2.6 6 1.36"
     expect call("a", "LINKS 7").count("accepted") == 11
@@ -470,12 +438,12 @@ test "auto follows the latest readings, and leaves out the triangles that have a
   with_server(() => {
     expect call("ops", "SCALE 7 auto\nQUALITY 7") == "OK\nOK 0 auto 1.0 0 -"
     expect call("ops", "OBSERVATIONS") == "OK 1\n7 a 0"
-    report_delays(nine_noisy_links)
+    report(nine_noisy_links)
     expect quality_line() == "OK 5 auto 1.0 4 2.58"
-    report_delays("d-e 0.2")
+    report("d-e 0.2")
     expect quality_line() == "OK 5 auto 2.6 6 1.36"
 
-    report_delays("a-f 0.1, b-f -0.2, c-f 30, d-f 0.2, e-f -0.1")
+    report("a-f 0.1, b-f -0.2, c-f 30, d-f 0.2, e-f -0.1")
     expect quality_line() == "OK 6 auto 1.7 9 1.79"
     expect pairs_that_are("faulty") == "c-f"
     expect call("f", "CORRECTION 7") == "OK 0.017 0.104 a checked"
@@ -484,11 +452,11 @@ test "auto follows the latest readings, and leaves out the triangles that have a
 
 test "the factor stops at 20, and may take an uncertainty past 1,000 ns" {
   with_server(() => {
-    report_each("a-b a-c a-d a-e b-c b-d b-e c-d c-e d-e", "3 0.1")
+    report("{every_pair("abcde")} 3")
     expect call("ops", "SCALE 7 auto") == "OK"
     expect quality_line() == "OK 5 auto 20.0 6 0.87"
     expect call("e", "CORRECTION 7") == "OK 4.800 1.265 a checked"
-    report_each("g-a", "0 1000")
+    report("g-a 0 ±1000")
     expect call("g", "CORRECTION 7") == "WARN 0.000 20000.000 a unchecked"
   })
 }
@@ -496,8 +464,7 @@ test "the factor stops at 20, and may take an uncertainty past 1,000 ns" {
 // README.md gives this as a limit.
 test "auto can take two faults for noise, and accept them" {
   with_server(() => {
-    report_each("a-c a-d a-e b-c b-d b-e c-e d-e", "0 0.1")
-    report_delays("a-b 3, c-d 4")
+    report("a-c a-d a-e b-c b-d b-e c-e d-e 0, a-b 3, c-d 4")
     expect pairs_that_are("faulty") == "a-b c-d"
     expect call("d", "CORRECTION 7") == "OK 0.000 0.073 a checked"
 
@@ -510,8 +477,7 @@ test "auto can take two faults for noise, and accept them" {
 
 test "a dead receiver stands out in QUALITY, and isn't taken for noise" {
   with_server(() => {
-    report_each("a-b a-c a-d a-e b-c b-d b-e c-d c-e d-e", "0 0.1")
-    report_delays("a-f 400, b-f 401, c-f -200, d-f 50, e-f 0")
+    report("{every_pair("abcde")} 0, a-f 400, b-f 401, c-f -200, d-f 50, e-f 0")
     expect call("ops", "REFERENCE 7 f\nSCALE 7 auto") == "OK\nOK"
     expect call("a", "CORRECTION 7") == "WARN -400.495 600.496 f disputed"
     expect call("a", "QUALITY 7")
@@ -521,7 +487,7 @@ test "a dead receiver stands out in QUALITY, and isn't taken for noise" {
 
 test "noise counts even where no chain joins it to the reference" {
   with_server(() => {
-    report_delays("a-b 0, a-c 0, b-c 0, g-h 0, g-i 0, h-i 0.84")
+    report("a-b 0, a-c 0, b-c 0, g-h 0, g-i 0, h-i 0.84")
     expect call("a", "LINKS 7").count("accepted") == 6
     expect quality_line() == "OK 6 fixed 1.0 2 3.43"
     expect call("b", "CORRECTION 7") == "WARN 0.000 0.082 a noisy"
@@ -536,10 +502,10 @@ test "noise counts even where no chain joins it to the reference" {
 // README.md gives this as a limit.
 test "a quiet group that isn't joined to the reference can end the warning" {
   with_server(() => {
-    report_delays("{nine_noisy_links}, d-e 0.2")
+    report("{nine_noisy_links}, d-e 0.2")
     expect call("b", "CORRECTION 7") == "WARN 0.167 0.068 a noisy"
 
-    report_each("f-g f-h f-i f-j g-h g-i g-j h-i h-j i-j", "0 0.1")
+    report("{every_pair("fghij")} 0")
     expect quality_line() == "OK 10 fixed 1.0 11 1.74"
     expect pairs_that_are("faulty") == "b-c"
     expect call("b", "CORRECTION 7") == "OK 0.167 0.068 a checked"
@@ -548,7 +514,7 @@ test "a quiet group that isn't joined to the reference can end the warning" {
 
 test "a scale changes the answers and no reading, so setting it back restores them" {
   with_server(() => {
-    report_delays("b-a 10, c-b 5, c-a 16.2")
+    report("b-a 10, c-b 5, c-a 16.2")
     expect call("c", "CORRECTION 7") == "WARN -15.800 0.983 a disputed"
     expect call("c", "QUALITY 7") == "OK 3 fixed 1.0 0 -\na 0 2 0\nb 0 2 0\nc 0 2 0"
     questions = "CORRECTION 7\nANTENNAS 7\nLINKS 7\nQUALITY 7"
@@ -628,7 +594,7 @@ test "an observation that was stored before there were scales has a scale of 1" 
 test "a delay that's a whole number of steps stays as it is" {
   with_server(() => {
     restart(["--step", "0.5"])
-    report_delays("b-a 10, c-b 5.5, c-a 15.5")
+    report("b-a 10, c-b 5.5, c-a 15.5")
     expect call("b", "CORRECTION 7") == "OK -10.000 0.082 a checked"
     expect call("c", "CORRECTION 7") == "OK -15.500 0.082 a checked"
     expect call("a", "CORRECTION 7") == "OK 0.000 0.000 a reference"
@@ -639,7 +605,7 @@ test "a delay between two steps always gets the same one, and its report keeps e
   step = each("0.5", "0.50")
   with_server(() => {
     restart(["--step", step])
-    report_delays("b-a 10.1, d-c 3")
+    report("b-a 10.1, d-c 3")
     reply = "WARN -10.000 0.100 a unchecked"
     expect call("b", "CORRECTION 7\nCORRECTION 7") == "{reply}\n{reply}"
 
@@ -657,7 +623,7 @@ test "a delay between two steps always gets the same one, and its report keeps e
 test "the step covers disputes and scales, and a restart brings the new one" {
   with_server(() => {
     restart(["--step", "0.25"])
-    report_delays("b-a 10, c-b 5, c-a 16.2")
+    report("b-a 10, c-b 5, c-a 16.2")
     expect call("c", "CORRECTION 7") == "WARN -15.750 0.983 a disputed"
     expect call("ops", "SCALE 7 2") == "OK"
     expect call("c", "CORRECTION 7") == "OK -15.750 0.163 a checked"
@@ -673,7 +639,7 @@ test "the step covers disputes and scales, and a restart brings the new one" {
 test "the largest delay takes the largest step, or one that doesn't divide it" {
   with_server(() => {
     restart(["--step", "1000"])
-    report_delays("b-a -1000000000")
+    report("b-a -1000000000")
     expect call("b", "CORRECTION 7") == "WARN 1000000000.000 0.100 a unchecked"
     restart(["--step", "0.003"])
     expect call("b", "CORRECTION 7") == "WARN 999999999.999 0.100 a unchecked"
@@ -683,7 +649,7 @@ test "the largest delay takes the largest step, or one that doesn't divide it" {
 test "a delay that goes to zero has no sign" {
   with_server(() => {
     restart(["--step", "0.5"])
-    report_delays("b-a 0.1, c-a -0.1")
+    report("b-a 0.1, c-a -0.1")
     expect call("b", "CORRECTION 7") == "WARN 0.000 0.100 a unchecked"
     expect call("c", "CORRECTION 7") == "WARN 0.000 0.100 a unchecked"
   })
@@ -693,7 +659,7 @@ test "a delay that goes to zero has no sign" {
 test "a new reference changes no difference between delays in whole steps" {
   with_server(() => {
     restart(["--step", "0.5"])
-    report_delays("b-a 0.2, c-a 0.4")
+    report("b-a 0.2, c-a 0.4")
     for (reference, delays) in [
       ("a", "0.000 0.000 -0.500"),
       ("b", "0.000 0.000 -0.500"),
@@ -710,10 +676,10 @@ test "a delay can move by a step when an earlier name joins its group" {
   with_server(() => {
     restart(["--step", "0.5"])
     expect call("ops", "REFERENCE 7 b") == "OK"
-    report_delays("c-b 0.2")
+    report("c-b 0.2")
     expect call("c", "CORRECTION 7") == "WARN 0.000 0.100 b unchecked"
 
-    report_delays("b-a 0.1")
+    report("b-a 0.1")
     expect call("c", "CORRECTION 7") == "WARN -0.500 0.100 b unchecked"
   })
 }
@@ -730,11 +696,11 @@ test "a faulty link doesn't tip a delay that's exactly between two picoseconds" 
   )
   with_server(() => {
     restart(["--step", step])
-    report_delays("a-b 0.47, a-d -6.829, b-d -7.416, {good}")
+    report("a-b 0.47, a-d -6.829, b-d -7.416, {good}")
     expect either.map(delay => "OK {delay} 0.100 a checked").has(call("c", "CORRECTION 7"))
 
     before = call("c", "ANTENNAS 7")
-    report_delays(fault)
+    report(fault)
     expect pairs_that_are("faulty") == "a-c"
     expect call("c", "ANTENNAS 7") == before
   })
@@ -742,7 +708,7 @@ test "a faulty link doesn't tip a delay that's exactly between two picoseconds" 
 
 test "a step shows in no other reply, and restarting without it restores every answer" {
   with_server(() => {
-    report_delays("{nine_noisy_links}, d-e 0.2, g-e 7.1")
+    report("{nine_noisy_links}, d-e 0.2, g-e 7.1")
     others = "LINKS 7\nQUALITY 7\nOBSERVATIONS"
     (corrections, other_replies) = (call("ops", "ANTENNAS 7"), call("ops", others))
 
@@ -759,16 +725,9 @@ test "a step shows in no other reply, and restarting without it restores every a
 
 // ## Listings
 
-// The true delays behind a are 10 for b, 15 for c and 1 for d. c's measurement against a is wrong.
-fn report_with_one_fault() {
-  expect call("b", "REPORT 7 a 10 0.1") == "OK added"
-  expect call("c", "REPORT 7 b 5 0.1\nREPORT 7 a 45 0.1") == "OK added\nOK added"
-  expect call("d", "REPORT 7 a 1 0.1\nREPORT 7 c -14 0.1") == "OK added\nOK added"
-}
-
 test "the listings show each antenna's correction, and which link was set aside" {
   with_server(() => {
-    report_with_one_fault()
+    report(one_fault)
     expect call("e", "ANTENNAS 7\nLINKS 7") == """
       OK 4
       a OK 0.000 0.000 a reference
@@ -795,7 +754,7 @@ test "a reference that nobody has measured is listed, and gives nobody else a co
 test "names that differ in case are two antennas, and capitals are listed first" {
   with_server(() => {
     start([antenna_tokens(["a", "b", "B"])])
-    report_delays("b-a 1, B-a 2")
+    report("b-a 1, B-a 2")
     expect call("a", "ANTENNAS 7\nLINKS 7") == """
       OK 3
       B WARN -2.000 0.100 a unchecked
@@ -812,7 +771,7 @@ test "names that differ in case are two antennas, and capitals are listed first"
 
 test "a new reference shifts every correction alike, and survives a power failure" {
   with_server(() => {
-    report_with_one_fault()
+    report(one_fault)
     expect call("b", "CORRECTION 7") == "OK -10.000 0.087 a checked"
     expect call("ops", "REFERENCE 7 c") == "OK"
     expect call("ops", "ANTENNAS 7") == """
@@ -1036,7 +995,7 @@ test "a write that the disk holds up or refuses shows in no answer before it's s
 
 test "an antenna that's taken out of the array keeps its readings, and can't be named or sign in" {
   with_server(() => {
-    report_delays("b-a 10, c-b 5")
+    report("b-a 10, c-b 5")
     start([antenna_tokens(["a", "c"])])
     expect call("c", "CORRECTION 7") == "WARN -15.000 0.141 a unchecked"
     expect call("c", "ANTENNAS 7").contains("\nb WARN -10.000 0.100 a unchecked\n")

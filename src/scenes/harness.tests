@@ -1,6 +1,7 @@
 // What the scenes share. Each runs the real main on a simulated network, disk and clock.
 import server/scenarios { start, write_bytes }
 import ../main
+import ../samples
 
 // ## The server
 
@@ -42,11 +43,26 @@ pub fn call_on(connection: Str, caller: Str, requests: Str) -> Text {
 
 // ## Observation 7
 
-// For the pair "a-b" and the reading "30 0.1", a sends `REPORT 7 b 30 0.1`.
-pub fn report_each(pairs: Str, reading: Str) {
-  for pair in pairs.words() {
-    expect call(pair[..1], "REPORT 7 {pair[2..]} {reading}") == "OK added"
+// Reports new pairs, as in "a-b a-c 0, b-d 2 ±0.5", where b sends `REPORT 7 d 2 0.5`. A comma or a
+// new line ends each reading, and an uncertainty is 0.1 unless it's given.
+pub fn report(readings: Str) {
+  listed = readings.replace("\n", ",")
+  for reading in listed.split(',') {
+    (measured, uncertainty) = reading.cut_text(" ±")
+    (pairs, some(delay)) = measured.trim().cut_last(' ') else panic("it has a pair and a delay")
+    for pair in pairs.words() {
+      (own, some(other)) = pair.cut('-') else panic("a pair has two ends")
+      expect call(own, "REPORT 7 {other} {delay} {uncertainty else "0.1"}") == "OK added"
+    }
   }
+}
+
+// For "abc", this is "a-b a-c b-c".
+pub fn every_pair(antennas: Str) -> Text {
+  letters = antennas.char_list()
+  samples.all_pairs(0, letters.size)
+    .map(pair => "{letters[pair.first]}-{letters[pair.second]}")
+    .join(" ")
 }
 
 pub fn pairs_that_are(verdict: Str) -> Text {
@@ -57,13 +73,11 @@ pub fn pairs_that_are(verdict: Str) -> Text {
     .join(" ")
 }
 
-// Each is a pair and its delay, as in "a-b 0.3, a-c -0.3", with an uncertainty of 0.1.
-pub fn report_delays(readings: Str) {
-  for reading in readings.split_text(", ") { report_each(reading[..3], "{reading[4..]} 0.1") }
-}
-
 pub fn quality_line(id: Int = 7) -> Text { call("ops", "QUALITY {id}").lines()[0] }
 
 // All the pairs of a to e but d-e.
 pub const nine_noisy_links =
   "a-b 0.3, a-c -0.3, a-d 0.2, a-e -0.2, b-c 0.5, b-d -0.3, b-e 0.1, c-d 0.3, c-e -0.1"
+
+// The true delays behind a are 10 for b, 15 for c and 1 for d. c's measurement against a is wrong.
+pub const one_fault = "b-a 10, c-b 5, c-a 45, d-a 1, d-c -14"

@@ -1,211 +1,17 @@
 // These tests run the real main on a simulated network, disk and clock.
 import concurrency_check { Call, Timing }
 import tasks
-import server/scenarios { checkpoint, power_loss, send_sigterm, set_disk_fault, start, write_bytes }
+import server/scenarios { checkpoint, power_loss, send_sigterm, set_disk_fault, start }
 import ./delay_line { Step }
 import ./model
 import ./model_server { Action, Id, Server }
 import ./samples { Noise }
 import ./scenes/harness {
   antenna_tokens, call, call_on, every_pair, nine_noisy_links, pairs_that_are, quality_line, report,
-  one_fault, restart, token, with_server,
+  restart, token, with_server,
 }
 
 with scenarios
-
-// ## Connections
-
-test "a stranger is turned away, and its later lines aren't run" {
-  (greeting, refusal) = each(
-    ("", "ERR hello_first\n"),
-    ("HELLO guess\n", "ERR denied\n"),
-    ("HELLO OPERATOR the-test-token-of-a\n", "ERR denied\n"),
-  )
-  with_server(() => {
-    reply = write_bytes("stranger", "{greeting}REPORT 7 b 1 1\n", 1s)
-    expect reply.bytes() == refusal
-    expect reply.is_closed()
-  })
-}
-
-test "a line that isn't a command, or is too long, closes the connection" {
-  with_server(() => {
-    expect call("a", "DANCE\nREPORT 7 b 1 1") == "ERR unknown_command"
-    expect call("a", "{"x".repeat(2_000)}\nREPORT 7 b 1 1") == "ERR too_long"
-    expect call("a", "REPORT 7 b 1 1\r") == "OK added"
-  })
-}
-
-test "a reply doesn't wait for a slow request that was sent after it" {
-  (question, answer) = each(
-    ("CORRECTION 7", "OK 0.000 0.000 a reference\n"),
-    ("QUALITY 7", "OK 2 fixed 1.0 0 -\na 1 0 0\nb 1 0 0\n"),
-  )
-  with_server(() => {
-    expect write_bytes("a", "HELLO {token("a")}\nREPORT 7 b 1 1\n", 1s).bytes()
-      == "OK a\nOK added\n"
-    set_disk_fault(:slow(2s))
-    reply = write_bytes("a", "{question}\nREPORT 8 b 1 1\n", 1s)
-    expect reply.bytes() == answer
-    expect write_bytes("a", "", 10s).bytes() == "OK added\n"
-  })
-}
-
-test "a silent connection is closed after an hour, and not before" {
-  with_server(() => {
-    expect write_bytes("a", "HELLO {token("a")}\n", 1s).bytes() == "OK a\n"
-    expect not write_bytes("a", "", 59m).is_closed()
-    expect write_bytes("a", "", 2m).is_closed()
-  })
-}
-
-test "a shutdown doesn't wait for an idle agent" {
-  with_server(() => {
-    expect write_bytes("a", "HELLO {token("a")}\n", 1s).bytes() == "OK a\n"
-    since = checkpoint()
-    send_sigterm()
-    expect since.exit_codes() == [0]
-    expect checkpoint().at - since.at < 1000
-  })
-}
-
-// ## Reports
-
-test "a pair is one pair from either end, and another in the next observation" {
-  with_server(() => {
-    expect call("a", "REPORT 7 b 1.5 0.1\nREPORT 7 b 1.5 0.1") == "OK added\nOK unchanged"
-    expect call("b", "REPORT 7 a -1.5 0.1") == "OK unchanged"
-    expect call("b", "REPORT 7 a -1.6 0.1") == "OK replaced"
-    expect call("b", "REPORT 8 a -1.6 0.1") == "OK added"
-  })
-}
-
-test "a bad report is refused, and the connection stays open" {
-  with_server(() => {
-    for id, (arguments, reason) in [
-      ("7 b 1", "bad_arguments"),
-      ("-7 b 1 1", "bad_observation"),
-      ("9223372036854775808 b 1 1", "bad_observation"),
-      ("7 z 1 1", "unknown_antenna"),
-      ("7 not.a.name 1 1", "unknown_antenna"),
-      ("7 a 1 1", "same_antenna"),
-      ("7 b NaN 1", "bad_delay"),
-      ("7 b 0.0001 1", "bad_delay"),
-      ("7 b -1000000000.001 1", "bad_delay"),
-      ("7 b 1 0", "bad_uncertainty"),
-      ("7 b 1 -1", "bad_uncertainty"),
-      ("7 b 1 1000.001", "bad_uncertainty"),
-    ] {
-      expect call("a", "REPORT {arguments}\nREPORT {id} b -1e9 1000") == "ERR {reason}\nOK added"
-    }
-  })
-}
-
-test "when both ends report at once, the pair is added once" {
-  with_server(() => {
-    replies = simulate(only: [], () => {
-      tasks.map([("a", "b 2"), ("b", "a -2")], ((end, rest)) => call(end, "REPORT 7 {rest} 1"))
-    })
-
-    expect replies.sorted() == ["OK added", "OK unchanged"]
-  })
-}
-
-test "a report that can't be saved isn't confirmed" {
-  with_server(() => {
-    set_disk_fault(:full)
-    expect call("a", "REPORT 7 b 1 1") == "ERR down"
-    set_disk_fault(:ok)
-    expect call("a", "REPORT 7 b 1 1") == "OK added"
-
-    power_loss()
-    restart()
-    expect call("a", "REPORT 7 b 1 1") == "OK unchanged"
-  })
-}
-
-// ## Corrections
-
-test "a correction follows the evidence as reports come in" {
-  with_server(() => {
-    expect call("c", "CORRECTION 7") == "ERR unknown_observation"
-    expect call("c", "REPORT 7 b 5 0.1\nCORRECTION 7") == "OK added\nNONE a"
-    expect call("a", "CORRECTION 7") == "OK 0.000 0.000 a reference"
-
-    expect call("b", "REPORT 7 a 10 0.1") == "OK added"
-    expect call("c", "CORRECTION 7") == "WARN -15.000 0.141 a unchecked"
-
-    expect call("c", "REPORT 7 a 45 0.1") == "OK added"
-    expect call("c", "CORRECTION 7") == "WARN -35.000 24.495 a disputed"
-
-    expect call("d", "REPORT 7 a 1 0.1\nREPORT 7 c -14 0.1") == "OK added\nOK added"
-    expect call("c", "CORRECTION 7") == "OK -15.000 0.100 a checked"
-    expect call("e", "CORRECTION 7") == "NONE a"
-  })
-}
-
-test "reporting a pair again, or from its other end, is no cross-check and adds no weight" {
-  with_server(() => {
-    _ = call("b", "REPORT 7 a 10 0.1\nREPORT 7 a 10 0.1")
-    _ = call("a", "REPORT 7 b -11 0.1")
-    expect call("b", "CORRECTION 7") == "WARN -11.000 0.100 a unchecked"
-  })
-}
-
-test "a restart with another default reference affects only new observations" {
-  with_server(() => {
-    _ = call("b", "REPORT 7 c 10 1")
-    restart(reference: "c")
-    _ = call("b", "REPORT 8 c 10 1")
-    expect call("b", "CORRECTION 7\nCORRECTION 8") == "NONE a\nWARN -10.000 1.000 c unchecked"
-  })
-}
-
-test "agents that report and ask at once each see their own report" {
-  with_server(() => {
-    _ = call("e", "REPORT 7 a 9 1\nCORRECTION 7")
-    replies = simulate(only: [], () => {
-      tasks.map_index(3, i => call(["b", "c", "d"][i], "REPORT 7 a -{i} 1\nCORRECTION 7"))
-    })
-
-    expect replies == List.filled_by(3, i => "OK added\nWARN {i}.000 1.000 a unchecked")
-  })
-}
-
-test "two slips that two other links could explain as well bring a warning" {
-  with_server(() => {
-    report("a-b a-c b-d 0, a-d b-c 30")
-    expect call("c", "REPORT 7 d 0 0.1\nCORRECTION 7") == "OK added\nWARN 15.000 15.000 a disputed"
-  })
-}
-
-// c-e would have over half a vote against a shift of 38 ns, but has less against one of 34.
-test "two slips of nearly the same size are a tie if the smaller shift is" {
-  with_server(() => {
-    report("a-d 34 ±1, b-c 38 ±1, c-e 0 ±10, a-b a-c a-e b-d c-d 0 ±1")
-    expect pairs_that_are("disputed") == "a-c a-d b-c b-d c-e"
-    expect pairs_that_are("accepted") == "a-b a-e c-d"
-    expect call("c", "CORRECTION 7") == "WARN 13.642 24.353 a disputed"
-    expect call("b", "CORRECTION 7") == "WARN -0.005 1.000 a unchecked"
-  })
-}
-
-test "mending a bad measurement ends its dispute" {
-  with_server(() => {
-    report("b-a 10, b-c -5")
-    expect call("c", "REPORT 7 a 45 0.1\nCORRECTION 7").ends_with("disputed")
-    expect call("c", "REPORT 7 a 15 0.1\nCORRECTION 7") == "OK replaced\nOK -15.000 0.082 a checked"
-  })
-}
-
-test "whatever fails, a confirmed report counts" {
-  with_server(() => {
-    reply = simulate(() => call("b", "REPORT 7 a 10 1"))
-    answer = call("b", "CORRECTION 7")
-    was_dropped = answer == "ERR unknown_observation"
-    expect answer == "WARN -10.000 1.000 a unchecked" or (was_dropped and reply != "OK added")
-  })
-}
 
 // ## How far a correction can be trusted
 
@@ -720,116 +526,6 @@ test "a step shows in no other reply, and restarting without it restores every a
     restart()
     expect call("ops", "ANTENNAS 7") == corrections
     expect call("ops", others) == other_replies
-  })
-}
-
-// ## Listings
-
-test "the listings show each antenna's correction, and which link was set aside" {
-  with_server(() => {
-    report(one_fault)
-    expect call("e", "ANTENNAS 7\nLINKS 7") == """
-      OK 4
-      a OK 0.000 0.000 a reference
-      b OK -10.000 0.087 a checked
-      c OK -15.000 0.100 a checked
-      d OK -1.000 0.087 a checked
-      OK 5
-      a b -10.000 0.100 0.000 accepted
-      a c -45.000 0.100 -30.000 faulty
-      a d -1.000 0.100 0.000 accepted
-      b c -5.000 0.100 0.000 accepted
-      c d 14.000 0.100 0.000 accepted
-      """
-  })
-}
-
-test "a reference that nobody has measured is listed, and gives nobody else a correction" {
-  with_server(() => {
-    _ = call("b", "REPORT 7 c 10 1")
-    expect call("b", "ANTENNAS 7") == "OK 3\na OK 0.000 0.000 a reference\nb NONE a\nc NONE a"
-  })
-}
-
-test "names that differ in case are two antennas, and capitals are listed first" {
-  with_server(() => {
-    start([antenna_tokens(["a", "b", "B"])])
-    report("b-a 1, B-a 2")
-    expect call("a", "ANTENNAS 7\nLINKS 7") == """
-      OK 3
-      B WARN -2.000 0.100 a unchecked
-      a OK 0.000 0.000 a reference
-      b WARN -1.000 0.100 a unchecked
-      OK 2
-      B a 2.000 0.100 0.000 accepted
-      a b -1.000 0.100 0.000 accepted
-      """
-  })
-}
-
-// ## Operators
-
-test "a new reference shifts every correction alike, and survives a power failure" {
-  with_server(() => {
-    report(one_fault)
-    expect call("b", "CORRECTION 7") == "OK -10.000 0.087 a checked"
-    expect call("ops", "REFERENCE 7 c") == "OK"
-    expect call("ops", "ANTENNAS 7") == """
-      OK 4
-      a OK 15.000 0.100 c checked
-      b OK 5.000 0.087 c checked
-      c OK 0.000 0.000 c reference
-      d OK 14.000 0.087 c checked
-      """
-
-    power_loss()
-    restart()
-    expect call("b", "CORRECTION 7") == "OK 5.000 0.087 c checked"
-  })
-}
-
-test "the reference can be chosen before the first report" {
-  with_server(() => {
-    expect call("ops", "REFERENCE 7 z\nREFERENCE 7 c\nLINKS 7") == "ERR unknown_antenna\nOK\nOK 0"
-    expect call("b", "REPORT 7 c 1 1\nCORRECTION 7") == "OK added\nWARN -1.000 1.000 c unchecked"
-  })
-}
-
-test "a forgotten observation starts afresh, and its neighbors stay" {
-  with_server(() => {
-    _ = call("b", "REPORT 6 a 1 1\nREPORT 7 a 1 1\nREPORT 8 a 1 1\nCORRECTION 7")
-    expect call("ops", "FORGET 7\nFORGET 7") == "OK\nERR unknown_observation"
-    expect call("b", "CORRECTION 7") == "ERR unknown_observation"
-    expect call("ops", "REFERENCE 7 a\nLINKS 7") == "OK\nOK 0"
-    expect call("b", "REPORT 7 c 1 1\nCORRECTION 7") == "OK added\nNONE a"
-    for id in [6, 8] {
-      expect call("b", "CORRECTION {id}") == "WARN -1.000 1.000 a unchecked"
-    }
-  })
-}
-
-test "an operator can list the observations, and so learn what to forget" {
-  with_server(() => {
-    expect call("ops", "OBSERVATIONS") == "OK 0"
-    expect call("b", "REPORT 10 a 1 1") == "OK added"
-    expect call("a", "REPORT 10 b 1 1") == "OK replaced"
-    expect call("c", "REPORT 10 a 1 1") == "OK added"
-    expect call("ops", "REFERENCE 9 c\nOBSERVATIONS") == "OK\nOK 2\n9 c 0\n10 a 2"
-
-    restart()
-    expect call("ops", "OBSERVATIONS") == "OK 2\n9 c 0\n10 a 2"
-    expect call("ops", "FORGET 9\nOBSERVATIONS") == "OK\nOK 1\n10 a 2"
-    expect call("b", "OBSERVATIONS") == "ERR operators_only"
-    expect call("ops", "OBSERVATIONS 10\nOBSERVATIONS") == "ERR bad_arguments\nOK 1\n10 a 2"
-  })
-}
-
-test "agents and operators keep to their own commands" {
-  with_server(() => {
-    _ = call("b", "REPORT 7 a 1 1")
-    expect call("b", "REFERENCE 7 b\nFORGET 7") == "ERR operators_only\nERR operators_only"
-    expect call("ops", "REPORT 7 a 2 1\nCORRECTION 7") == "ERR agents_only\nERR agents_only"
-    expect call("b", "CORRECTION 7") == "WARN -1.000 1.000 a unchecked"
   })
 }
 

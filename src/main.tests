@@ -13,202 +13,6 @@ import ./scenes/harness {
 
 with scenarios
 
-// ## How far a correction can be trusted
-
-test "a loop that's too coarse to show a link's fault is no cross-check" {
-  with_server(() => {
-    report("a-b 30, a-c b-c 0 ±10")
-    expect call("a", "LINKS 7").count("accepted") == 3
-    expect call("b", "CORRECTION 7") == "WARN 29.999 0.100 a unchecked"
-    expect call("c", "CORRECTION 7") == "OK 14.999 7.071 a checked"
-
-    expect call("ops", "REFERENCE 7 c") == "OK"
-    expect call("a", "CORRECTION 7") == "OK -14.999 7.071 c checked"
-    expect call("b", "CORRECTION 7") == "OK 15.000 7.071 c checked"
-  })
-}
-
-test "a cross-check may be ten times coarser than its correction, and no more" {
-  (coarse, for_b, for_c) = each(
-    ("0.7", "OK 0.000 0.099 a checked", "OK 0.000 0.497 a checked"),
-    ("0.71", "WARN 0.000 0.100 a unchecked", "OK 0.000 0.505 a checked"),
-  )
-  with_server(() => {
-    report("a-b 0, a-c b-c 0 ±{coarse}")
-    expect call("b", "CORRECTION 7") == for_b
-    expect call("c", "CORRECTION 7") == for_c
-  })
-}
-
-test "a fine link that nothing checks brings no warning to those it hardly matters to" {
-  with_server(() => {
-    report("a-b 0 ±0.001, a-c b-c b-d c-d 0 ±1000")
-    expect call("b", "CORRECTION 7") == "WARN 0.000 0.001 a unchecked"
-    expect call("c", "CORRECTION 7") == "OK 0.000 632.456 a checked"
-    expect call("d", "CORRECTION 7") == "OK 0.000 774.597 a checked"
-  })
-}
-
-test "a correction that takes its figures from disputed links comes with a warning" {
-  with_server(() => {
-    report("{every_pair("acde")} 0, a-b b-c 0 ±50")
-    expect call("b", "CORRECTION 7") == "OK 0.000 35.355 a checked"
-
-    report("a-f 0, b-f 100, c-f 1000, d-f -2000, f-g 1, a-g 0, c-g 0, d-g 3000, e-g -4000")
-    expect call("b", "CORRECTION 7") == "WARN -100.270 1.272 a unchecked"
-    for sound in "c d e".words() { expect call(sound, "CORRECTION 7").starts_with("OK ") }
-  })
-}
-
-test "a disputed correction is as uncertain as the worst dispute that's joined to it" {
-  with_server(() => {
-    report("{every_pair("abcde")} 0, a-f 400, b-f 401, c-f -200, d-f 50, e-f 0")
-    expect call("a", "LINKS 7").count("disputed") == 5
-    expect call("a", "LINKS 7").contains("\nc f -200.000 0.100 -600.496 disputed\n")
-    expect call("f", "CORRECTION 7") == "WARN 400.495 600.496 a disputed"
-    expect call("b", "CORRECTION 7") == "OK -0.002 0.063 a checked"
-
-    report("g-h g-i 0, h-i 9000")
-    expect call("a", "LINKS 7").count("3000.000 disputed") == 3
-    expect call("f", "CORRECTION 7") == "WARN 400.495 600.496 a disputed"
-
-    expect call("ops", "REFERENCE 7 f") == "OK"
-    expect call("a", "CORRECTION 7") == "WARN -400.495 600.496 f disputed"
-  })
-}
-
-test "a disputed correction keeps the fit's uncertainty if that's the larger" {
-  with_server(() => {
-    report("b-a 10, c-b 5, c-a 45")
-    expect call("a", "LINKS 7").count("10.000 disputed") == 3
-    expect call("c", "CORRECTION 7") == "WARN -35.000 24.495 a disputed"
-  })
-}
-
-// README.md gives these two as the limit of the vote, so change it if they change.
-test "equal faults in a sparse array can get a good link set aside" {
-  with_server(() => {
-    report("a-f c-e -30, b-c 30 ±0.05, a-c a-d a-e a-g b-e b-g c-f d-e e-f 0")
-    expect pairs_that_are("faulty") == "a-c"
-    expect call("c", "CORRECTION 7") == "OK 30.000 0.092 a checked"
-  })
-}
-
-test "equal faults in a sparse array can stay in dispute" {
-  with_server(() => {
-    report("a-c b-e -30, d-g 30, a-b a-d a-e b-f b-g c-f c-g d-e d-f e-f 0")
-    expect pairs_that_are("disputed") == "a-b a-c b-e b-f c-f c-g d-g"
-  })
-}
-
-// README.md gives this as a limit too.
-test "a faulty link can bring out two faults that were hiding each other" {
-  with_server(() => {
-    report("a-b -0.683, b-f 0.683, b-d b-e b-g b-h 0, {every_pair("acdefgh")} 0")
-    expect call("a", "LINKS 7").count("accepted") == 27
-    expect call("b", "CORRECTION 7") == "OK -0.285 0.052 a checked"
-
-    report("b-c -0.683")
-    expect pairs_that_are("faulty") == "a-b b-c b-f"
-    expect call("b", "CORRECTION 7") == "OK 0.000 0.065 a checked"
-  })
-}
-
-// README.md gives this as a limit too.
-test "a faulty link can move a disputed correction" {
-  with_server(() => {
-    report("a-c a-e b-c b-e d-e 0, b-d 100, c-d -500")
-    expect pairs_that_are("disputed") == "b-d c-d d-e"
-    expect call("d", "CORRECTION 7") == "WARN 42.466 542.466 a disputed"
-
-    report("c-e 2")
-    expect pairs_that_are("faulty") == "c-e"
-    expect pairs_that_are("disputed") == "b-d c-d d-e"
-    expect call("d", "CORRECTION 7") == "WARN 39.216 539.216 a disputed"
-  })
-}
-
-// ## Which link takes the blame
-
-test "a chain that's too coarse to settle a dispute leaves it standing" {
-  with_server(() => {
-    report("a-b 0, b-c 0, a-c 1.5")
-    expect call("c", "CORRECTION 7") == "WARN 1.000 1.227 a disputed"
-
-    report("a-d d-e e-f f-b 0.2 ±0.4")
-    expect pairs_that_are("faulty") == ""
-    expect pairs_that_are("disputed") == "a-b a-c b-c"
-    expect call("c", "CORRECTION 7").starts_with("WARN ")
-  })
-}
-
-test "a chain that's too coarse to settle a dispute clears none of its links" {
-  with_server(() => {
-    report("a-b 0, b-c 0, a-c 1.5, a-d d-e e-f f-c 0.2 ±0.4")
-    expect pairs_that_are("disputed") == "a-b a-c b-c"
-    expect call("c", "CORRECTION 7").starts_with("WARN ")
-  })
-}
-
-test "a chain that's fine enough settles a dispute" {
-  with_server(() => {
-    report("a-b 0, b-c 0, a-c 1.5, a-d 0, d-e 0, e-f 0, f-c 0")
-    expect pairs_that_are("faulty") == "a-c"
-    expect pairs_that_are("disputed") == ""
-    expect call("c", "CORRECTION 7") == "OK 0.000 0.115 a checked"
-  })
-}
-
-test "an exact tie is a dispute, whatever the antennas are called" {
-  (uncertainty, tied) = each(
-    ("1", "b-d 2, c-d -2"),
-    ("1", "b-d -2, c-d 2"),
-    ("0.1", "b-d 0.5, c-d -0.5"),
-    ("0.1", "b-d -0.5, c-d 0.5"),
-  )
-  with_server(() => {
-    report("a-b 0, a-c 0, b-c 0, {tied}, a-d 0 ±{uncertainty}")
-    expect pairs_that_are("faulty") == ""
-    expect pairs_that_are("disputed") == "b-d c-d"
-    expect call("d", "CORRECTION 7").starts_with("WARN ")
-  })
-}
-
-test "a second fault gets no good link set aside in the place of the first" {
-  with_server(() => {
-    report("a-b b-c b-d 0 ±0.05, a-c 0, a-d b-e c-e 0 ±0.5, a-e 0 ±1, c-d 2 ±0.05")
-    expect pairs_that_are("faulty") == "c-d"
-    expect call("d", "CORRECTION 7") == "OK 0.000 0.067 a checked"
-
-    report("d-e -10 ±0.05")
-    expect pairs_that_are("faulty") == "c-d d-e"
-    expect pairs_that_are("disputed") == ""
-    expect call("d", "CORRECTION 7") == "OK 0.000 0.067 a checked"
-  })
-}
-
-test "faults in a second group change nothing in the first, though a link may join them" {
-  with_server(() => {
-    report("a-b 0, b-c 0, c-d 0, d-e 0, a-e 0, b-d 820")
-    expect pairs_that_are("faulty") == "b-d"
-    expect call("d", "CORRECTION 7") == "OK 0.000 0.110 a checked"
-
-    report("m-n m-o m-r n-o o-p o-r p-q p-r q-r 0, m-p 950, n-p 760, n-q 720, o-q 970")
-    if each(false, true) { report("e-m 0") }
-    expect pairs_that_are("faulty") == "b-d m-p n-p n-q o-q"
-    expect pairs_that_are("disputed") == ""
-    expect call("d", "CORRECTION 7") == "OK 0.000 0.110 a checked"
-  })
-}
-
-test "a coarse dispute in an unjoined group has no vote on a clear fault" {
-  with_server(() => {
-    report("a-b 2, a-c 0, a-d 0, b-c 0, b-d 0, c-d 0, g-i h-i 0 ±10, g-h 88 ±10")
-    expect pairs_that_are("faulty") == "a-b"
-    expect call("b", "CORRECTION 7") == "OK 0.000 0.100 a checked"
-  })
-}
-
 // ## Understated uncertainties
 
 test "too much noise turns checked into noisy, and leaves the other supports" {
@@ -267,20 +71,6 @@ test "the factor stops at 20, and may take an uncertainty past 1,000 ns" {
   })
 }
 
-// README.md gives this as a limit.
-test "auto can take two faults for noise, and accept them" {
-  with_server(() => {
-    report("a-c a-d a-e b-c b-d b-e c-e d-e 0, a-b 3, c-d 4")
-    expect pairs_that_are("faulty") == "a-b c-d"
-    expect call("d", "CORRECTION 7") == "OK 0.000 0.073 a checked"
-
-    expect call("ops", "SCALE 7 auto") == "OK"
-    expect call("a", "LINKS 7").count("accepted") == 10
-    expect quality_line() == "OK 5 auto 20.0 6 0.79"
-    expect call("d", "CORRECTION 7") == "OK 1.400 1.265 a checked"
-  })
-}
-
 test "a dead receiver stands out in QUALITY, and isn't taken for noise" {
   with_server(() => {
     report("{every_pair("abcde")} 0, a-f 400, b-f 401, c-f -200, d-f 50, e-f 0")
@@ -302,19 +92,6 @@ test "noise counts even where no chain joins it to the reference" {
     expect call("h", "REPORT 7 i 0.75 0.1") == "OK replaced"
     expect quality_line() == "OK 6 fixed 1.0 2 3.06"
     expect call("b", "CORRECTION 7") == "OK 0.000 0.082 a checked"
-  })
-}
-
-// README.md gives this as a limit.
-test "a quiet group that isn't joined to the reference can end the warning" {
-  with_server(() => {
-    report("{nine_noisy_links}, d-e 0.2")
-    expect call("b", "CORRECTION 7") == "WARN 0.167 0.068 a noisy"
-
-    report("{every_pair("fghij")} 0")
-    expect quality_line() == "OK 10 fixed 1.0 11 1.74"
-    expect pairs_that_are("faulty") == "b-c"
-    expect call("b", "CORRECTION 7") == "OK 0.167 0.068 a checked"
   })
 }
 

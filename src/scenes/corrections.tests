@@ -1,7 +1,7 @@
 // How a correction follows the reports.
 import tasks
-import server/scenarios
-import ./harness { call, pairs_that_are, report, restart, with_server }
+import server/scenarios { set_disk_fault }
+import ./harness { call, call_on, pairs_that_are, report, restart, with_server }
 
 with scenarios
 
@@ -83,5 +83,31 @@ test "whatever fails, a confirmed report counts" {
     answer = call("b", "CORRECTION 7")
     was_dropped = answer == "ERR unknown_observation"
     expect answer == "WARN -10.000 1.000 a unchecked" or (was_dropped and reply != "OK added")
+  })
+}
+
+test "a write that the disk holds up or refuses shows in no answer before it's saved" {
+  (caller, request) = each(
+    ("b", "REPORT 7 a 20 1"),
+    ("ops", "REFERENCE 7 b"),
+    ("ops", "SCALE 7 2"),
+    ("ops", "FORGET 7"),
+  )
+  (fault, reply): (scenarios.DiskFault, Text) = each((:full, "ERR down"), (:slow(2s), "OK"))
+  with_server(() => {
+    expect call("b", "REPORT 7 a 10 1") == "OK added"
+    set_disk_fault(fault)
+    tasks.all(
+      () => { expect call(caller, request).starts_with(reply) },
+      () => {
+        _ = tasks.sleep(50ms)
+        expect call_on("reader", "b", "CORRECTION 7") == "WARN -10.000 1.000 a unchecked"
+      },
+    )
+
+    // If the write was refused, this one takes the revision that it would have had.
+    set_disk_fault(:ok)
+    expect call("ops", "REFERENCE 7 a\nSCALE 7 1") == "OK\nOK"
+    expect call("b", "REPORT 7 a 30 1\nCORRECTION 7").ends_with("\nWARN -30.000 1.000 a unchecked")
   })
 }

@@ -43,11 +43,10 @@ pub fn call_on(connection: Str, caller: Str, requests: Str) -> Text {
 
 // ## Observation 7
 
-// Reports new pairs, as in "a-b a-c 0, b-d 2 ±0.5", where b sends `REPORT 7 d 2 0.5`. A comma or a
-// new line ends each reading, and an uncertainty is 0.1 unless it's given.
+// Reports new pairs, as in "a-b a-c 0, b-d 2 ±0.5", where b sends `REPORT 7 d 2 0.5`. An
+// uncertainty is 0.1 unless it's given.
 pub fn report(readings: Str) {
-  listed = readings.replace("\n", ",")
-  for reading in listed.split(',') {
+  for reading in readings.split(',') {
     (measured, uncertainty) = reading.cut_text(" ±")
     (pairs, some(delay)) = measured.trim().cut_last(' ') else panic("it has a pair and a delay")
     for pair in pairs.words() {

@@ -1,87 +1,13 @@
 #!/usr/bin/env python3
 """Runs the built server with the largest array: 256 agents at once, and all 32,640 pairs."""
-import contextlib
-import itertools
-import os
-import random
-import secrets
 import socket
-import subprocess
+import sys
 import time
 from concurrent.futures import ThreadPoolExecutor
 
-PORT = int(os.environ["PORT"])
-NAMES = [f"dish-{number:027}" for number in range(256)]
-PAIRS = list(itertools.combinations(NAMES, 2))
-TOKENS = {name: secrets.token_hex(16) for name in NAMES}
-OPERATOR_TOKEN = secrets.token_hex(16)
-
-rng = random.Random(1)
-TRUTH = {name: rng.uniform(-4e8, 4e8) for name in NAMES}
-
-
-class Client:
-    def __init__(self, hello):
-        self.stream = socket.create_connection(("127.0.0.1", PORT), timeout=150).makefile("rw")
-        assert self.ask(hello)[0] == "OK"
-
-    def ask(self, request):
-        print(request, file=self.stream, flush=True)
-        return self.stream.readline().split()
-
-    def listing(self, request):
-        status, count = self.ask(request)
-        assert status == "OK", count
-        return [self.stream.readline().split() for _ in range(int(count))]
-
-
-@contextlib.contextmanager
-def running_server(*options):
-    command = [os.environ["PROGRAM"], "--listen", f"127.0.0.1:{PORT}", "--reference", NAMES[0], *options]
-    settings = {
-        "ANTENNA_TOKENS": ",".join(f"{name}:{token}" for name, token in TOKENS.items()),
-        "OPERATOR_TOKENS": f"ops:{OPERATOR_TOKEN}",
-    }
-    with subprocess.Popen(command, env=os.environ | settings, stdout=subprocess.PIPE) as server:
-        try:
-            assert server.stdout.readline().startswith(b"listening")
-            yield
-        finally:
-            server.terminate()
-    assert server.returncode == 0
-
-
-@contextlib.contextmanager
-def timed(label):
-    began = time.monotonic()
-    yield
-    print(f"{label}: {time.monotonic() - began:.2f} s")
-
-
-def all_at_once(work):
-    with ThreadPoolExecutor(len(NAMES)) as pool:
-        return dict(zip(NAMES, pool.map(work, NAMES)))
-
-
-def usual_uncertainty(pair):
-    return rng.choice([0.05, 0.1, 0.3])
-
-
-def report_pairs(agents, observation, faults, uncertainty_of=usual_uncertainty, noise=1):
-    """Reports every pair, with `noise` times the noise that it states, and its fault."""
-    requests = {name: [] for name in NAMES}
-    for first, second in PAIRS:
-        uncertainty = uncertainty_of((first, second))
-        error = rng.gauss(0, noise * uncertainty) + faults.get((first, second), 0)
-        delay = TRUTH[first] - TRUTH[second] + error
-        requests[first].append(f"REPORT {observation} {second} {delay:.3f} {uncertainty}")
-
-    def report(name):
-        for request in requests[name]:
-            assert agents[name].ask(request) == ["OK", "added"]
-
-    with timed(f"reporting {len(PAIRS)} pairs"):
-        all_at_once(report)
+sys.dont_write_bytecode = True
+from harness import NAMES, PAIRS, PORT, TOKENS, all_at_once, check_lined_up, report_pairs
+from harness import rng, running_server, sign_everyone_in, timed, usual_uncertainty
 
 
 def observe(agents, observation, faults, uncertainty_of=usual_uncertainty):
@@ -93,13 +19,6 @@ def observe(agents, observation, faults, uncertainty_of=usual_uncertainty):
     links = agents[NAMES[0]].listing(f"LINKS {observation}")
     assert len(links) == len(PAIRS)
     return corrections, {(link[0], link[1]): link[5] for link in links}
-
-
-def check_lined_up(corrections, names, reference):
-    for name in set(names) - {reference}:
-        status, delay, uncertainty, *rest = corrections[name]
-        assert [status, *rest] == ["OK", reference, "checked"], (name, corrections[name])
-        assert abs(TRUTH[name] + float(delay) - TRUTH[reference]) < 5 * float(uncertainty)
 
 
 def check_scattered_faults(agents, operator):
@@ -174,8 +93,7 @@ def check_hanging_up(agents):
 
 def main():
     with running_server():
-        agents = {name: Client(f"HELLO {token}") for name, token in TOKENS.items()}
-        operator = Client(f"HELLO OPERATOR {OPERATOR_TOKEN}")
+        agents, operator = sign_everyone_in()
         check_scattered_faults(agents, operator)
         check_dead_receivers(agents)
         check_faults_among_noisy_receivers(agents)

@@ -3,13 +3,13 @@
 import sys
 
 sys.dont_write_bytecode = True
-from full_array import NAMES, OPERATOR_TOKEN, TOKENS, Client, all_at_once, rng, running_server, timed
+from harness import NAMES, all_at_once, rng, running_server, sign_in_agent, sign_in_operator, timed
 
 
 def open_observations(numbers):
     """The one agent uses many connections, so that its reports share each write to the disk."""
     requests = [f"REPORT {number} {NAMES[0]} 1 1" for number in numbers]
-    connections = {name: Client(f"HELLO {TOKENS[NAMES[1]]}") for name in NAMES}
+    connections = {name: sign_in_agent(NAMES[1]) for name in NAMES}
 
     def report(name):
         for request in requests[NAMES.index(name) :: len(NAMES)]:
@@ -26,11 +26,11 @@ def main():
 
     with running_server():
         open_observations(numbers)
-        other = Client(f"HELLO {TOKENS[NAMES[2]]}")
+        other = sign_in_agent(NAMES[2])
         refused = f"REPORT {2**63 - 2} {NAMES[0]} 1 1"
         assert other.ask(refused) == ["ERR", "full"]
 
-        operator = Client(f"HELLO OPERATOR {OPERATOR_TOKEN}")
+        operator = sign_in_operator()
         with timed("listing them"):
             listed = operator.listing("OBSERVATIONS")
         assert listed == [[str(number), NAMES[0], "1"] for number in sorted(numbers)]

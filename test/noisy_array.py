@@ -4,15 +4,14 @@ import collections
 import sys
 
 sys.dont_write_bytecode = True
-from full_array import NAMES, OPERATOR_TOKEN, PAIRS, TOKENS, Client
-from full_array import all_at_once, check_lined_up, report_pairs, rng, running_server, timed
+from harness import NAMES, PAIRS
+from harness import all_at_once, check_lined_up, report_pairs, rng, running_server, sign_everyone_in, timed
 
 
 def main():
     faults = {pair: rng.choice([-1, 1]) * 10 ** rng.uniform(2, 8) for pair in rng.sample(PAIRS, 1500)}
     with running_server():
-        agents = {name: Client(f"HELLO {token}") for name, token in TOKENS.items()}
-        operator = Client(f"HELLO OPERATOR {OPERATOR_TOKEN}")
+        agents, operator = sign_everyone_in()
         report_pairs(agents, 1, faults, noise=5)
         assert operator.ask("SCALE 1 auto") == ["OK"]
         with timed("all corrections, under auto"):
@@ -22,15 +21,12 @@ def main():
         verdicts = {(link[0], link[1]): link[5] for link in operator.listing("LINKS 1")}
         assert verdicts == {pair: "faulty" if pair in faults else "accepted" for pair in PAIRS}
 
-        def quality(name):
-            return [agents[name].ask("QUALITY 1")] + [agents[name].stream.readline().split() for _ in NAMES]
-
         with timed("QUALITY, for all the agents"):
-            replies = list(all_at_once(quality).values())
+            replies = list(all_at_once(lambda name: agents[name].headed_listing("QUALITY 1")).values())
         assert all(reply == replies[0] for reply in replies)
 
-        (status, count, mode, factor, loops, misfit), *lines = replies[0]
-        assert [status, count, mode] == ["OK", "256", "auto"] and 4.8 <= float(factor) <= 5.3
+        (mode, factor, loops, misfit), lines = replies[0]
+        assert mode == "auto" and 4.8 <= float(factor) <= 5.3
         assert int(loops) == len(PAIRS) - len(faults) - 255
         assert abs(float(misfit) - 5 / float(factor)) < 0.02
         faulty = collections.Counter(name for pair in faults for name in pair)

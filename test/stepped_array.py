@@ -3,16 +3,10 @@
 import sys
 
 sys.dont_write_bytecode = True
-from full_array import NAMES, OPERATOR_TOKEN, PAIRS, TOKENS, Client
-from full_array import all_at_once, report_pairs, rng, running_server, timed
+from harness import NAMES, PAIRS, all_at_once, report_pairs, rng, running_server, sign_everyone_in, timed
 
 FULL, CHAIN = 1, 2
 REFERENCES = NAMES[::51]
-
-
-def sign_in():
-    agents = {name: Client(f"HELLO {token}") for name, token in TOKENS.items()}
-    return agents, Client(f"HELLO OPERATOR {OPERATOR_TOKEN}")
 
 
 def picoseconds(time):
@@ -45,7 +39,7 @@ def check_steps(listings, exact_listings, step):
 
 def main():
     with running_server():
-        agents, operator = sign_in()
+        agents, operator = sign_everyone_in()
         report_pairs(agents, FULL, {pair: 10 ** rng.uniform(1, 8) for pair in rng.sample(PAIRS, 1500)})
         for earlier, later in zip(NAMES, NAMES[1:]):
             assert agents[later].ask(f"REPORT {CHAIN} {earlier} 999999999.998 0.1") == ["OK", "added"]
@@ -53,12 +47,12 @@ def main():
 
     for step in ["0.002", "0.003", "0.500", "1000.000"]:
         with running_server("--step", step), timed(f"all corrections, in steps of {step}"):
-            agents, operator = sign_in()
+            agents, operator = sign_everyone_in()
             for observation in exact:
                 check_steps(corrections(agents, operator, observation), exact[observation], picoseconds(step))
 
     with running_server():
-        agents, operator = sign_in()
+        agents, operator = sign_everyone_in()
         assert all(corrections(agents, operator, observation) == exact[observation] for observation in exact)
 
 

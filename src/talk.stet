@@ -49,8 +49,9 @@ pub fn handle_connection(edit connection: listener.Connection, array: Roster) {
       continue
     }
 
-    // Replies are held back only through a run of writes. Flushing there would end the connection
-    // of an agent that has sent its reports and hung up, and lose the rest of them.
+    // Replies are held back only through a run of writes. If the agent has hung up, sending them
+    // ends the connection, and loses the reports that haven't been read. So a short run survives
+    // that, but a long one may not: an agent has to read its replies before it hangs up.
     if request.is_question() { connection.flush() }
     if request is :links(_) { connection.reserve_memory(links_reply_memory) }
     connection.send("{respond(array, caller, request)}\n")

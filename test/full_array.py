@@ -79,7 +79,8 @@ def check_fine_links_among_coarse(agents):
     check_lined_up(corrections, order[128:], NAMES[0])
 
 
-def check_hanging_up(agents):
+def check_hanging_up_after_a_short_run(agents):
+    """These few arrive in one read, so they're kept. A longer run can lose its unconfirmed reports."""
     lines = [f"HELLO {TOKENS[NAMES[0]]}"] + [f"REPORT 4 {name} 1 1" for name in NAMES[2:22]]
     assert agents[NAMES[0]].ask(f"REPORT 4 {NAMES[1]} 1 1") == ["OK", "added"]
     with socket.create_connection(("127.0.0.1", PORT)) as hasty:
@@ -87,7 +88,7 @@ def check_hanging_up(agents):
 
     deadline = time.monotonic() + 30
     while len(agents[NAMES[0]].listing("LINKS 4")) < 21:
-        assert time.monotonic() < deadline, "reports were lost when their agent hung up"
+        assert time.monotonic() < deadline, "a short run of reports was lost when its agent hung up"
         time.sleep(0.05)
 
 
@@ -99,7 +100,7 @@ def main():
         check_faults_among_noisy_receivers(agents)
         check_pure_noise(agents, operator)
         check_fine_links_among_coarse(agents)
-        check_hanging_up(agents)
+        check_hanging_up_after_a_short_run(agents)
 
 
 if __name__ == "__main__":

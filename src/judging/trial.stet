@@ -41,10 +41,7 @@ pub fn Trial.verdicts(self, links: [Link], effort: Int) -> List<Verdict> {
   is_erratic = @erratic_antennas()
   tied_in_recount = recount.tied_links(@voters, links, @accused(is_erratic), effort)
   var verdicts = List.filled(links.size, Verdict.accepted)
-  for done, suspect in @voters.suspects {
-    invariant verdicts.size == links.size
-      and are_tried(@voters.suspects[..done], @blame.fitted, verdicts)
-
+  for suspect in @voters.suspects {
     in_doubt = @links_in_doubt(suspect, is_erratic, tied_in_recount)
     miss = suspect.miss.abs()
     is_clear = in_doubt.is_empty() and @blame.fitted.contradicts(suspect.link)

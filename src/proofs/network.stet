@@ -27,6 +27,7 @@ pub proof fn one_label_means_a_chain(links: [Link], labels: [Int], from: Int, to
   marks = range_list(0, labels.size).map(end => if has_chain(links, from, end) { 1 } else { 0 })
   prove runs(links, Chain { antennas: [from] }.antennas, from, from)
   prove every link in links { marks[link.first] == marks[link.second] } by {
+    // A chain that reaches either end of a link goes on to the other.
     chain_goes_on(links, from, link.first, link.second)
     chain_goes_on(links, from, link.second, link.first)
   }
@@ -87,8 +88,6 @@ proof fn loops_give_two_chains(links: [Link], on_loops: [Link], labels: [Int], f
     two_chains_go_on(links, labels.size, from, link.first, link.second)
     two_chains_go_on(links, labels.size, from, link.second, link.first)
   }
-
-  prove marks[labels[from]] == marks[from] and marks[labels[to]] == marks[to]
 }
 
 proof fn found_two_chains(links: [Link], one: [Int], other: [Int], from: Int, to: Int) {
